@@ -1,0 +1,16 @@
+# Notes
+
+## Open questions about the spec
+- **When is a warning due, if staff move the schedule by hand?** A step may have a planned length, and each of its warnings is due a given time before that runs out. Only staff end a step, even when it runs late.
+- **When has a warning expired?** After 30 seconds, or sooner if the next warning is due, the planned length runs out or the step ends. A device that connects before then gets it for the time that's left.
+- **What is "the same moment"?** Presses made while looking at the same step count once, however late they arrive. So do presses less than a second apart, since a tablet can update while a finger is on its way down.
+- **Where do schedules and pictures come from?** Staff load a schedule from a tablet, and the whole room follows it. A picture is a name or an address that devices know how to show. The server holds no images.
+
+## Rules that must always hold
+1. A device that connects or reconnects is shown exactly the current step.
+2. A warning that has expired is never shown again.
+3. A warning is never sent after its step has ended.
+4. When two staff members press advance at the same moment, the schedule moves forward once.
+5. The current step is always one of the schedule's steps.
+6. Only staff can move or change the schedule.
+7. Restarting the server never takes the class back to an earlier step.
