@@ -1,0 +1,134 @@
+// The event loop, which holds every connection. Each round handles what has arrived, and then
+// brings every client up to date.
+import conns { Conns }
+import error
+import net
+import tasks
+import ./classroom { Classroom, Refusal }
+import ./protocol { Command, Goodbye, Message }
+import ./state
+
+const limits = conns.Limits {
+  max_unsent_bytes: 64 << 10,  // A client that falls further behind than this is dropped.
+  max_connections: 1_000,
+  idle_timeout: forever,
+  write_timeout: 30s,
+}
+
+type ClientId = Int
+
+type Client {
+  input: List<u8> = [],  // the start of a line that hasn't all arrived
+  shown: Int? = none,    // the revision that it was last sent
+}
+
+// A connection that's closing is still in `connections`, but no longer in `clients`.
+type Hub {
+  connections: Conns<ClientId> = Conns<ClientId>.new(limits),
+  clients: Map<ClientId, Client> = Map(),
+  last_id: ClientId = 0,
+}
+
+// Serves clients until the task is canceled.
+pub fn run(listener: net.Conn) {
+  var hub = Hub {}
+  while not tasks.is_canceled() {
+    hub.update_clients()
+    hub.connections.wait_and_accept([listener.id()])
+    while hub.connections.next() is some(event) { hub.handle(take event) }
+  }
+}
+
+// ## Receiving
+
+fn Hub.handle(edit self, take event: conns.Event<ClientId>) {
+  match take event {
+    :accepted(socket, _) => @accept(take socket)
+    :data(id, bytes) => @receive(id, bytes)
+    :read_closed(id) => @close(id)
+    :closed(id, _) => _ = @clients.swap_remove(id)
+    :writable(_) => {}
+  }
+}
+
+fn Hub.accept(edit self, take socket: net.Conn) {
+  @last_id += 1
+  if @connections.add(@last_id, take socket) { @clients[@last_id] = Client {} }
+}
+
+// Runs each line that these bytes complete, unless an earlier one ends the connection.
+fn Hub.receive(edit self, id: ClientId, bytes: [u8]) {
+  var unread = bytes
+  loop {
+    edit client = @clients.get(id) else return
+    (part, rest) = unread.cut('\n')
+    if client.input.size + part.size > protocol.max_line_size { return @dismiss(id, :too_long) }
+    client.input.extend(part)
+    unread = rest else return
+
+    // A bad line ends the connection, since the client may be speaking some other protocol.
+    command = protocol.parse(replace(edit client.input, [])) else return @dismiss(id, :bad_line)
+    @run_command(id, command)
+  }
+}
+
+fn Hub.run_command(edit self, id: ClientId, command: Command) {
+  match command {
+    :load(revision, plan_json) => @send(id, load(revision, plan_json))
+  }
+}
+
+fn load(revision: Int, plan_json: Str) -> Message {
+  plan = protocol.parse_plan(plan_json) catch e { return :invalid("{e}") }
+  save(room => room.load(revision, plan))
+}
+
+// Returns the reply to a change. The loop waits for the disk, so changes are made one at a time.
+fn save(apply: pure fn(edit Classroom) fails Refusal uses nothing) -> Message {
+  revision = state.change(apply) catch e {
+    match e {
+      Refusal(refusal) => return :refused(refusal)
+      error.Error(failure) => {
+        Log.line("can't save a change: {failure}")
+        return :unconfirmed
+      }
+    }
+  }
+
+  :ok(revision)
+}
+
+// ## Sending
+
+// Sends the current view to each client that doesn't have it.
+fn Hub.update_clients(edit self) {
+  view = state.read(room => room.view())
+  for id in @clients.keys() {
+    edit client = @clients.get(id) else continue
+    if client.shown == view.revision { continue }
+    client.shown = view.revision
+    @send(id, :view(view))
+  }
+}
+
+fn Hub.send(edit self, id: ClientId, message: Message) {
+  if @connections.send(id, message.line()) is not :queued { @drop(id) }
+}
+
+// ## Ending a connection
+
+fn Hub.dismiss(edit self, id: ClientId, reason: Goodbye) {
+  @send(id, :bye(reason))
+  @close(id)
+}
+
+// Ends a connection once what's waiting for it has been sent.
+fn Hub.close(edit self, id: ClientId) {
+  if @clients.swap_remove(id) is not none { @connections.close(id) }
+}
+
+// Resets a connection, which discards what's waiting for it, here and in the operating system.
+fn Hub.drop(edit self, id: ClientId) {
+  _ = @clients.swap_remove(id)
+  @connections.abort(id)
+}

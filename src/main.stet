@@ -1,0 +1,37 @@
+// visual-schedule --listen HOST:PORT --data DIR
+//
+// Keeps a classroom's devices showing the current step of its picture schedule. README.md describes
+// the protocol.
+import cli
+import net
+import sockets
+import system
+import server/saved_state
+import ./hub
+import ./state { database }
+
+const shutdown_timeout = 5s
+
+data Options is cli.Cli {
+  listen: net.Address,  // where devices and tablets connect
+  data: cli.File,       // the folder that holds the schedule and the class's place in it
+}
+
+fn serve(address: net.Address) {
+  listener = net.listen(address.host, address.port)
+  port = LocalPort.of_conn(listener) else address.port.number()
+  Console.line("listening on {address.line_with_port(port)}")
+  hub.run(listener)
+}
+
+// The exit code is 2 for a bad setting, 3 if the data is in use, 4 if it's damaged, and 1 for any
+// other failure.
+fn main() {
+  system.private_file_modes()  // so that this machine's other users can't read what it saves
+  options = cli.read<Options>("visual-schedule")
+  with saved_state.Store = database.open_in(options.data.path()) {
+    _ = sockets.until_signal([:term, :int], shutdown_timeout, () => {
+      database.upkeep().run(() => serve(options.listen))
+    })
+  }
+}
