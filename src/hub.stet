@@ -4,6 +4,7 @@ import conns { Conns }
 import error
 import net
 import tasks
+import ./access { Access, Role }
 import ./classroom { Classroom, Refusal }
 import ./protocol { Command, Goodbye, Message }
 import ./state
@@ -18,20 +19,23 @@ const limits = conns.Limits {
 type ClientId = Int
 
 type Client {
+  socket: net.ConnId,
+  role: Role? = none,    // There's none until it signs in.
   input: List<u8> = [],  // the start of a line that hasn't all arrived
   shown: Int? = none,    // the revision that it was last sent
 }
 
 // A connection that's closing is still in `connections`, but no longer in `clients`.
 type Hub {
+  access: Access,
   connections: Conns<ClientId> = Conns<ClientId>.new(limits),
   clients: Map<ClientId, Client> = Map(),
   last_id: ClientId = 0,
 }
 
 // Serves clients until the task is canceled.
-pub fn run(listener: net.Conn) {
-  var hub = Hub {}
+pub fn run(listener: net.Conn, access: Access) {
+  var hub = Hub { access }
   while not tasks.is_canceled() {
     hub.update_clients()
     hub.connections.wait_and_accept([listener.id()])
@@ -53,7 +57,8 @@ fn Hub.handle(edit self, take event: conns.Event<ClientId>) {
 
 fn Hub.accept(edit self, take socket: net.Conn) {
   @last_id += 1
-  if @connections.add(@last_id, take socket) { @clients[@last_id] = Client {} }
+  client = Client { socket: socket.id() }
+  if @connections.add(@last_id, take socket) { @clients[@last_id] = client }
 }
 
 // Runs each line that these bytes complete, unless an earlier one ends the connection.
@@ -62,7 +67,10 @@ fn Hub.receive(edit self, id: ClientId, bytes: [u8]) {
   loop {
     edit client = @clients.get(id) else return
     (part, rest) = unread.cut('\n')
-    if client.input.size + part.size > protocol.max_line_size { return @dismiss(id, :too_long) }
+    if client.input.size + part.size > protocol.max_line_size(client.role) {
+      return @dismiss(id, :too_long)
+    }
+
     client.input.extend(part)
     unread = rest else return
 
@@ -73,7 +81,14 @@ fn Hub.receive(edit self, id: ClientId, bytes: [u8]) {
 }
 
 fn Hub.run_command(edit self, id: ClientId, command: Command) {
+  edit client = @clients.get(id) else return
+  if not command.is_allowed_for(client.role) { return @dismiss(id, :not_allowed) }
+
   match command {
+    :sign_in(role, token) => {
+      if not @access.admits(client.socket, role, token) { return @dismiss(id, :bad_token) }
+      client.role = role
+    }
     :load(revision, plan_json) => @send(id, load(revision, plan_json))
   }
 }
@@ -100,12 +115,12 @@ fn save(apply: pure fn(edit Classroom) fails Refusal uses nothing) -> Message {
 
 // ## Sending
 
-// Sends the current view to each client that doesn't have it.
+// Sends the current view to each client that has signed in and doesn't have it.
 fn Hub.update_clients(edit self) {
   view = state.read(room => room.view())
   for id in @clients.keys() {
     edit client = @clients.get(id) else continue
-    if client.shown == view.revision { continue }
+    if client.role is none or client.shown == view.revision { continue }
     client.shown = view.revision
     @send(id, :view(view))
   }

@@ -1,12 +1,13 @@
 // visual-schedule --listen HOST:PORT --data DIR
 //
 // Keeps a classroom's devices showing the current step of its picture schedule. README.md describes
-// the protocol.
+// the protocol. STAFF_TOKENS and STUDENT_TOKENS list who may connect.
 import cli
 import net
 import sockets
 import system
 import server/saved_state
+import ./access { Access }
 import ./hub
 import ./state { database }
 
@@ -17,11 +18,11 @@ data Options is cli.Cli {
   data: cli.File,       // the folder that holds the schedule and the class's place in it
 }
 
-fn serve(address: net.Address) {
+fn serve(address: net.Address, access: Access) {
   listener = net.listen(address.host, address.port)
   port = LocalPort.of_conn(listener) else address.port.number()
   Console.line("listening on {address.line_with_port(port)}")
-  hub.run(listener)
+  hub.run(listener, access)
 }
 
 // The exit code is 2 for a bad setting, 3 if the data is in use, 4 if it's damaged, and 1 for any
@@ -29,9 +30,10 @@ fn serve(address: net.Address) {
 fn main() {
   system.private_file_modes()  // so that this machine's other users can't read what it saves
   options = cli.read<Options>("visual-schedule")
+  access = Access.from_env()
   with saved_state.Store = database.open_in(options.data.path()) {
     _ = sockets.until_signal([:term, :int], shutdown_timeout, () => {
-      database.upkeep().run(() => serve(options.listen))
+      database.upkeep().run(() => serve(options.listen, access))
     })
   }
 }

@@ -1,16 +1,34 @@
 // The lines that clients and the server send. README.md describes them.
 import json { Json }
+import ./access { Role }
 import ./classroom { Plan, Refusal, View }
 
-pub const max_line_size = 1 << 20  // This has room for the largest schedule.
+// Only staff need room for a schedule.
+pub fn max_line_size(role: Role?) -> Size {
+  if role == :staff { 1 << 20 } else { 1 << 10 }
+}
 
 // A schedule is still JSON here, since a mistake in one doesn't end the connection.
-pub type Command = load(revision: Int, plan_json: Text)
+pub type Command = sign_in(role: Role, token: Text) | load(revision: Int, plan_json: Text)
+
+// `role` is none for a client that hasn't signed in.
+pub fn Command.is_allowed_for(self, role: Role?) -> Bool {
+  claim if role == :staff { result == (self is not :sign_in(_, _)) }
+  claim if role is none { result == (self is :sign_in(_, _)) }
+  claim if role == :student { not result }
+
+  match self {
+    :sign_in(_, _) => role is none
+    :load(_, _) => role == :staff
+  }
+}
 
 // Returns none if the line isn't a command.
 pub fn parse(line: [u8]) -> Command? {
   (word, rest) = (try line.utf8()).trim_suffix("\r").cut(' ')
   match word {
+    "student" => :sign_in(:student, try rest)
+    "staff" => :sign_in(:staff, try rest)
     "load" => {
       (revision, plan_json) = (try rest).cut(' ')
       :load(try revision.to_int(), try plan_json)
@@ -23,7 +41,7 @@ pub fn parse(line: [u8]) -> Command? {
 pub fn parse_plan(plan_json: Str) -> Plan { json.decode_strict<Plan>(plan_json) }
 
 // Why the server ends a connection.
-pub type Goodbye = bad_line | too_long
+pub type Goodbye = bad_line | too_long | bad_token | not_allowed
 
 pub type Message =
   | view(View)
