@@ -14,3 +14,6 @@
 5. The current step is always one of the schedule's steps.
 6. Only staff can move or change the schedule.
 7. Restarting the server never takes the class back to an earlier step.
+
+## Other rules
+- While a change is being saved, the server answers nobody. A slow disk delays what devices show, and never makes it wrong.

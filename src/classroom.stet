@@ -4,6 +4,10 @@ import json { Json }
 import server/store
 import ./schedule { Label, Picture, Step, Steps }
 
+// A press this soon after a step appears was meant for the step before: the tablet updated while a
+// finger was on its way down.
+const settling_time = 1s
+
 // A schedule, and which of its steps the class is on.
 pub data Plan { steps: Steps, index: Size = 0 }
   where index < steps.size, "index has to be one of the steps, counting from 0"
@@ -20,7 +24,7 @@ pub Classroom is store.Row
 
 pub fn Classroom.new() -> Classroom { Classroom {} }
 
-pub type Refusal = stale
+pub type Refusal = stale | no_schedule | last_step | too_soon
 
 // Replaces the schedule, and begins the step that the plan names.
 pub fn Classroom.load(edit self, seen_revision: Int, take plan: Plan) fails Refusal {
@@ -31,6 +35,45 @@ pub fn Classroom.load(edit self, seen_revision: Int, take plan: Plan) fails Refu
   if seen_revision != @revision { fail Refusal.stale }
   @plan = plan
   @revision += 1
+}
+
+// Moves to the next step. `shown_for` is how long devices have been shown the current one.
+pub fn Classroom.advance(edit self, seen_revision: Int, shown_for: Duration) fails Refusal {
+  spec has_next_step = old @plan is some(before) and before.index + 1 < before.steps.size
+
+  claim succeeds == (seen_revision == old @revision and has_next_step and shown_for >= 1s)
+  claim if succeeds {
+    @revision == old @revision + 1
+      and old @plan is some(before)
+      and @plan is some(after)
+      and after.index == before.index + 1
+      and after.steps == before.steps
+  }
+
+  claim if fails { identical(self, old self) }
+
+  if seen_revision != @revision { fail Refusal.stale }
+  edit plan = @plan else fail Refusal.no_schedule
+  if plan.index + 1 == plan.steps.size { fail Refusal.last_step }
+  if shown_for < settling_time { fail Refusal.too_soon }
+  plan.index += 1
+  @revision += 1
+}
+
+// No activity is skipped because two people pressed advance on the same step, however far apart
+// their presses arrive. This is here for its claim, and nothing calls it.
+pub fn double_press_skips_nothing(
+  take room: Classroom,
+  seen_revision: Int,
+  first: Duration,
+  second: Duration,
+) -> Bool {
+  claim result
+
+  before = room.plan?.index else 0
+  room.advance(seen_revision, first) catch _ {}
+  room.advance(seen_revision, second) catch _ {}
+  (room.plan?.index else 0) <= before + 1
 }
 
 // ## What devices show

@@ -8,6 +8,7 @@ import ./access { Access, Role }
 import ./classroom { Classroom, Refusal }
 import ./protocol { Command, Goodbye, Message }
 import ./state
+import ./stopwatch { Stopwatch }
 
 const limits = conns.Limits {
   max_unsent_bytes: 64 << 10,  // A client that falls further behind than this is dropped.
@@ -28,6 +29,7 @@ type Client {
 // A connection that's closing is still in `connections`, but no longer in `clients`.
 type Hub {
   access: Access,
+  stopwatch: Stopwatch,
   connections: Conns<ClientId> = Conns<ClientId>.new(limits),
   clients: Map<ClientId, Client> = Map(),
   last_id: ClientId = 0,
@@ -35,12 +37,23 @@ type Hub {
 
 // Serves clients until the task is canceled.
 pub fn run(listener: net.Conn, access: Access) {
-  var hub = Hub { access }
+  var hub = Hub { access, stopwatch: start_stopwatch() }
   while not tasks.is_canceled() {
     hub.update_clients()
     hub.connections.wait_and_accept([listener.id()])
     while hub.connections.next() is some(event) { hub.handle(take event) }
   }
+}
+
+// ## Time
+
+fn start_stopwatch() -> Stopwatch {
+  state.read(room => Stopwatch(room.revision, Clock.monotonic()))
+}
+
+// Starts the stopwatch again if another step has begun. Call this before reading it.
+fn Hub.update_stopwatch(edit self) {
+  if @stopwatch.revision != state.read(room => room.revision) { @stopwatch = start_stopwatch() }
 }
 
 // ## Receiving
@@ -90,12 +103,19 @@ fn Hub.run_command(edit self, id: ClientId, command: Command) {
       client.role = role
     }
     :load(revision, plan_json) => @send(id, load(revision, plan_json))
+    :advance(revision) => @send(id, @advance(revision))
   }
 }
 
 fn load(revision: Int, plan_json: Str) -> Message {
   plan = protocol.parse_plan(plan_json) catch e { return :invalid("{e}") }
   save(room => room.load(revision, plan))
+}
+
+fn Hub.advance(edit self, revision: Int) -> Message {
+  @update_stopwatch()
+  shown_for = @stopwatch.shown_for(Clock.monotonic())
+  save(room => room.advance(revision, shown_for))
 }
 
 // Returns the reply to a change. The loop waits for the disk, so changes are made one at a time.
@@ -117,6 +137,7 @@ fn save(apply: pure fn(edit Classroom) fails Refusal uses nothing) -> Message {
 
 // Sends the current view to each client that has signed in and doesn't have it.
 fn Hub.update_clients(edit self) {
+  @update_stopwatch()
   view = state.read(room => room.view())
   for id in @clients.keys() {
     edit client = @clients.get(id) else continue

@@ -1,5 +1,9 @@
 // These tests run the real main on a simulated network, disk and clock.
-import server/scenarios { checkpoint, close, power_loss, send_sigterm, start, write_bytes }
+import concurrency_check { Call, Timing }
+import tasks
+import server/scenarios {
+  checkpoint, close, power_loss, send_sigterm, set_disk_fault, start, wait, write_bytes,
+}
 
 with scenarios
 
@@ -12,6 +16,8 @@ const morning = `{"steps":[`
   + `{"name":"Recess","picture":"recess.png"}]}`
 
 const circle = `"step":{"index":0,"count":3,"name":"Circle","picture":"circle.png"}`
+const snack = `"step":{"index":1,"count":3,"name":"Snack","picture":"snack.png"}`
+const recess = `"step":{"index":2,"count":3,"name":"Recess","picture":"recess.png"}`
 
 // The line that shows these members of a view.
 fn view(revision: Int, members: Str) -> Text { "view \{\"revision\":{revision},{members}}\n" }
@@ -44,6 +50,12 @@ fn receive(connection: Str) -> Text { send(connection, "") }
 // These sign in on a new connection, and return the first view.
 fn join_as_staff(connection: Str) -> Text { send(connection, "staff {staff_token}\n") }
 fn join_as_student(connection: Str) -> Text { send(connection, "student {student_token}\n") }
+
+// Connects "teacher", who loads the first schedule.
+fn begin_day(schedule: Str) {
+  _ = join_as_staff("teacher")
+  expect send("teacher", "load 0 {schedule}\n").starts_with("ok 1\n")
+}
 
 // Sends text that should end the connection, and returns all that came back.
 fn last_words(connection: Str, text: Str) -> Text {
@@ -120,11 +132,12 @@ test "a client is shown nothing until it gives a token for its role" {
   })
 }
 
-test "only staff can load a schedule" {
+test "only staff can load or advance a schedule" {
   with_server(() => {
-    expect last_words("stranger", "load 0 {morning}\n") == "bye not_allowed\n"
+    command = each("load 0 {morning}\n", "advance 0\n")
+    expect last_words("stranger", command) == "bye not_allowed\n"
     _ = join_as_student("sam")
-    expect last_words("sam", "load 0 {morning}\n") == "bye not_allowed\n"
+    expect last_words("sam", command) == "bye not_allowed\n"
     expect join_as_student("kit") == empty_view
   })
 }
@@ -144,5 +157,157 @@ test "the server doesn't start if a student's token is also a staff token" {
     since = checkpoint()
     start(["STUDENT_TOKENS=sam:{staff_token}"])
     expect since.exit_codes() == [2]
+  })
+}
+
+// ## Advancing
+
+test "staff advance a step at a time, and stop at the last one" {
+  with_server(() => {
+    _ = join_as_staff("aide")
+    expect send("aide", "advance 0\n") == "refused no_schedule\n"
+    begin_day(morning)
+    _ = join_as_student("sam")
+
+    wait(1s)
+    expect send("teacher", "advance 1\n") == "ok 2\n" + view(2, snack)
+    expect receive("sam") == view(2, snack)
+    wait(1s)
+    expect send("teacher", "advance 2\n") == "ok 3\n" + view(3, recess)
+    wait(1s)
+    expect send("teacher", "advance 3\n") == "refused last_step\n"
+  })
+}
+
+test "a device that missed some steps is shown only the current one" {
+  with_server(() => {
+    begin_day(morning)
+    _ = join_as_student("sam")
+    close("sam")
+    for revision in [1, 2] {
+      wait(1s)
+      _ = send("teacher", "advance {revision}\n")
+    }
+
+    expect join_as_student("sam") == view(3, recess)
+  })
+}
+
+test "a second press does nothing, whether or not its tablet had updated" {
+  with_server(() => {
+    begin_day(morning)
+    _ = join_as_staff("aide")
+    wait(1s)
+    _ = send("teacher", "advance 1\n")
+    expect receive("aide") == view(2, snack)
+    expect send("aide", "advance 2\n") == "refused too_soon\n"
+
+    wait(2s)
+    expect send("aide", "advance 1\n") == "refused stale\n"
+    expect join_as_student("sam") == view(2, snack)
+  })
+}
+
+test "two presses that arrive together move one step" {
+  with_server(() => {
+    begin_day(morning)
+    wait(1s)
+    expect send("teacher", "advance 1\nadvance 2\n") == "ok 2\nrefused too_soon\n" + view(2, snack)
+  })
+}
+
+test "staff undo a mistaken press by loading the schedule at an earlier step" {
+  with_server(() => {
+    begin_day(morning.replace("]}", `],"index":2}`))
+    expect join_as_student("sam") == view(1, recess)
+    _ = send("teacher", "load 1 {morning.replace("]}", `],"index":1}`)}\n")
+    expect receive("sam") == view(2, snack)
+    expect send("teacher", "load 2 {morning.replace("]}", `],"index":3}`)}\n")
+      .starts_with("invalid ")
+  })
+}
+
+// Presses advance, and returns the reply without the views around it.
+fn press(tablet: Str, revision: Int) -> Text {
+  lines = send(tablet, "advance {revision}\n").lines()
+  lines.filter(line => not line.starts_with("view ")).join("\n")
+}
+
+// Whether a press gets its reply from a class that takes one press at a time. The class is on the
+// step numbered `current`, of three, and each has been shown for long enough.
+fn fits_one_at_a_time(edit current: Int, call: Call<Int, Text>) -> Bool {
+  if call.request != current { return call.result == "refused stale" }
+  if current == 3 { return call.result == "refused last_step" }
+  current += 1
+  call.result == "ok {current}"
+}
+
+test "simultaneous presses have a sequential explanation, and move one step" {
+  with_server(() => {
+    begin_day(morning)
+    tablets = ["teacher", "aide-1", "aide-2"]
+    for tablet in tablets[1..] { _ = join_as_staff(tablet) }
+
+    var calls = List<List<Call<Int, Text>>>()
+    simulate(only: [], () => {
+      for revision in 1..=3 {
+        wait(1s)
+        timing = Timing { gaps: [0s, 0s, 1ms, 150ms] }
+        calls.push(tasks.map(tablets, tablet => {
+          concurrency_check.call(revision, timing, seen => press(tablet, seen))
+        }))
+
+        expect join_as_student("sam-{revision}")
+          == if revision == 1 { view(2, snack) } else { view(3, recess) }
+      }
+    })
+
+    history = concurrency_check.merge(calls)
+    expect concurrency_check.find_violation(1, history, fits_one_at_a_time) is none
+  })
+}
+
+test "a press that can't be saved isn't shown, and can be tried again" {
+  with_server(() => {
+    begin_day(morning)
+    wait(1s)
+    set_disk_fault(:full)
+    expect send("teacher", "advance 1\n") == "unconfirmed\n"
+    expect join_as_student("sam") == view(1, circle)
+
+    set_disk_fault(:ok)
+    wait(5s)
+    expect send("teacher", "advance 1\n") == "ok 2\n" + view(2, snack)
+  })
+}
+
+test "a device that connects during a slow save waits, and is shown the new step" {
+  with_server(() => {
+    begin_day(morning)
+    wait(1s)
+    set_disk_fault(:slow(2s))
+    expect send("teacher", "advance 1\n") == ""
+    expect join_as_student("sam") == ""
+    wait(2s)
+    expect receive("sam") == view(2, snack)
+  })
+}
+
+// This runs many times, with a crash, a power loss or a bad disk at each write and sync in turn.
+test "whatever fails, a step that was shown is kept, and a repeated press moves once" {
+  with_server(() => {
+    begin_day(morning)
+    _ = join_as_student("sam")
+    wait(1s)
+    heard = simulate(() => send("teacher", "advance 1\n") + receive("sam"))
+
+    wait(5s)  // A slow sync may still be under way.
+    now_showing = join_as_staff("aide")
+    expect now_showing == view(2, snack)
+      or (now_showing == view(1, circle) and not heard.contains("2"))
+
+    wait(1s)
+    _ = press("aide", 1)
+    expect join_as_student("kit") == view(2, snack)
   })
 }

@@ -9,7 +9,10 @@ pub fn max_line_size(role: Role?) -> Size {
 }
 
 // A schedule is still JSON here, since a mistake in one doesn't end the connection.
-pub type Command = sign_in(role: Role, token: Text) | load(revision: Int, plan_json: Text)
+pub type Command =
+  | sign_in(role: Role, token: Text)
+  | load(revision: Int, plan_json: Text)
+  | advance(revision: Int)
 
 // `role` is none for a client that hasn't signed in.
 pub fn Command.is_allowed_for(self, role: Role?) -> Bool {
@@ -19,7 +22,7 @@ pub fn Command.is_allowed_for(self, role: Role?) -> Bool {
 
   match self {
     :sign_in(_, _) => role is none
-    :load(_, _) => role == :staff
+    :load(_, _) | :advance(_) => role == :staff
   }
 }
 
@@ -33,6 +36,7 @@ pub fn parse(line: [u8]) -> Command? {
       (revision, plan_json) = (try rest).cut(' ')
       :load(try revision.to_int(), try plan_json)
     }
+    "advance" => :advance(try (try rest).to_int())
     else => none
   }
 }
