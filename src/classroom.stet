@@ -2,7 +2,7 @@
 // clock.
 import json { Json }
 import server/store
-import ./schedule { Label, Picture, Step, Steps }
+import ./schedule { DueWarning, Label, Picture, Step, Steps }
 
 // A press this soon after a step appears was meant for the step before: the tablet updated while a
 // finger was on its way down.
@@ -17,6 +17,7 @@ pub type Classroom {
   // looking at, so one that was overtaken, or sent twice, does nothing.
   pub readonly revision: Int = 0,
   pub readonly plan: Plan? = none,  // There's none until staff load the first schedule.
+  pub readonly started_at: Moment = Moment.epoch(),  // when the current step began
 }
 
 pub Plan is Json
@@ -26,24 +27,34 @@ pub fn Classroom.new() -> Classroom { Classroom {} }
 
 pub type Refusal = stale | no_schedule | last_step | too_soon
 
+fn Classroom.begin_step(edit self, now: Moment) {
+  @revision += 1
+  @started_at = now
+}
+
 // Replaces the schedule, and begins the step that the plan names.
-pub fn Classroom.load(edit self, seen_revision: Int, take plan: Plan) fails Refusal {
+pub fn Classroom.load(edit self, seen_revision: Int, take plan: Plan, now: Moment) fails Refusal {
   claim succeeds == (seen_revision == old @revision)
-  claim if succeeds { @plan == old plan and @revision == old @revision + 1 }
+  claim if succeeds {
+    @plan == old plan and @revision == old @revision + 1 and @started_at == now
+  }
+
   claim if fails { identical(self, old self) }
 
   if seen_revision != @revision { fail Refusal.stale }
   @plan = plan
-  @revision += 1
+  @begin_step(now)
 }
 
 // Moves to the next step. `shown_for` is how long devices have been shown the current one.
-pub fn Classroom.advance(edit self, seen_revision: Int, shown_for: Duration) fails Refusal {
+pub fn Classroom.advance(edit self, seen_revision: Int, shown_for: Duration, now: Moment)
+    fails Refusal {
   spec has_next_step = old @plan is some(before) and before.index + 1 < before.steps.size
 
   claim succeeds == (seen_revision == old @revision and has_next_step and shown_for >= 1s)
   claim if succeeds {
     @revision == old @revision + 1
+      and @started_at == now
       and old @plan is some(before)
       and @plan is some(after)
       and after.index == before.index + 1
@@ -57,7 +68,7 @@ pub fn Classroom.advance(edit self, seen_revision: Int, shown_for: Duration) fai
   if plan.index + 1 == plan.steps.size { fail Refusal.last_step }
   if shown_for < settling_time { fail Refusal.too_soon }
   plan.index += 1
-  @revision += 1
+  @begin_step(now)
 }
 
 // No activity is skipped because two people pressed advance on the same step, however far apart
@@ -67,12 +78,13 @@ pub fn double_press_skips_nothing(
   seen_revision: Int,
   first: Duration,
   second: Duration,
+  now: Moment,
 ) -> Bool {
   claim result
 
   before = room.plan?.index else 0
-  room.advance(seen_revision, first) catch _ {}
-  room.advance(seen_revision, second) catch _ {}
+  room.advance(seen_revision, first, now) catch _ {}
+  room.advance(seen_revision, second, now) catch _ {}
   (room.plan?.index else 0) <= before + 1
 }
 
@@ -81,11 +93,17 @@ pub fn double_press_skips_nothing(
 pub data StepView { index: Size, count: Size, name: Label, picture: Picture }
 
 // All that a device shows. Each view replaces the one before, so there's no history to replay.
-pub data View { revision: Int, step: StepView? = none }
+pub data View { revision: Int, step: StepView? = none, warning: DueWarning? = none }
 
 pub View is Json
 
-pub fn Classroom.view(self) -> View {
+// Whether a device that has one of these views needn't be sent the other.
+pub fn View.looks_like(self, other: View) -> Bool {
+  @revision == other.revision and @warning?.index == other.warning?.index
+}
+
+// `elapsed_ms` is the time since the current step began.
+pub fn Classroom.view(self, elapsed_ms: Int) -> View {
   claim result.revision == @revision
   claim (result.step is none) == (@plan is none)
   claim if @plan is some(plan) and result.step is some(shown) {
@@ -96,7 +114,24 @@ pub fn Classroom.view(self) -> View {
       and shown.picture == plan.steps[plan.index].picture
   }
 
+  // The only warning in a view is the one that's due in the current step.
+  claim if @plan is some(plan) {
+    result.warning == plan.steps[plan.index].warning_at(elapsed_ms)
+  } else {
+    result.warning is none
+  }
+
   Plan { steps, index } = @plan else return View { revision: @revision }
-  Step { name, picture } = steps[index]
-  View { revision: @revision, step: StepView { index, count: steps.size, name, picture } }
+  step = steps[index]
+  View {
+    revision: @revision,
+    step: StepView { index, count: steps.size, name: step.name, picture: step.picture },
+    warning: step.warning_at(elapsed_ms),
+  }
+}
+
+// How long until the view changes by itself, if it ever will.
+pub fn Classroom.ms_until_change(self, elapsed_ms: Int) -> Int? {
+  plan = try @plan
+  plan.steps[plan.index].ms_until_change(elapsed_ms)
 }

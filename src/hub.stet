@@ -5,10 +5,12 @@ import error
 import net
 import tasks
 import ./access { Access, Role }
-import ./classroom { Classroom, Refusal }
+import ./classroom { Classroom, Refusal, View }
 import ./protocol { Command, Goodbye, Message }
 import ./state
 import ./stopwatch { Stopwatch }
+
+const max_wait = 1s  // The loop looks at the date at least this often, in case it has jumped.
 
 const limits = conns.Limits {
   max_unsent_bytes: 64 << 10,  // A client that falls further behind than this is dropped.
@@ -23,7 +25,7 @@ type Client {
   socket: net.ConnId,
   role: Role? = none,    // There's none until it signs in.
   input: List<u8> = [],  // the start of a line that hasn't all arrived
-  shown: Int? = none,    // the revision that it was last sent
+  shown: View? = none,   // what it was last sent
 }
 
 // A connection that's closing is still in `connections`, but no longer in `clients`.
@@ -39,21 +41,36 @@ type Hub {
 pub fn run(listener: net.Conn, access: Access) {
   var hub = Hub { access, stopwatch: start_stopwatch() }
   while not tasks.is_canceled() {
-    hub.update_clients()
-    hub.connections.wait_and_accept([listener.id()])
+    hub.update_stopwatch()
+    now = Clock.monotonic()
+    hub.update_clients(now)
+    tasks.limit_waits(
+      hub.next_round(now) - Clock.monotonic(),
+      () => hub.connections.wait_and_accept([listener.id()]),
+    )
     while hub.connections.next() is some(event) { hub.handle(take event) }
   }
 }
 
 // ## Time
 
-fn start_stopwatch() -> Stopwatch {
-  state.read(room => Stopwatch(room.revision, Clock.monotonic()))
-}
+fn start_stopwatch() -> Stopwatch { state.read(room => Stopwatch(room, Clock.monotonic())) }
 
 // Starts the stopwatch again if another step has begun. Call this before reading it.
 fn Hub.update_stopwatch(edit self) {
   if @stopwatch.revision != state.read(room => room.revision) { @stopwatch = start_stopwatch() }
+  @stopwatch.catch_up(Clock.monotonic(), Clock.now())
+}
+
+// When the round that updated the clients at `now` has to be followed by another.
+fn Hub.next_round(self, now: MonotonicTime) -> MonotonicTime {
+  ms = state.read(room => room.ms_until_change(@stopwatch.elapsed(now).ms()))
+  now
+    + if ms is some(until_change) {
+      min(Duration.from_ms(until_change), max_wait)
+    } else {
+      max_wait
+    }
 }
 
 // ## Receiving
@@ -109,17 +126,17 @@ fn Hub.run_command(edit self, id: ClientId, command: Command) {
 
 fn load(revision: Int, plan_json: Str) -> Message {
   plan = protocol.parse_plan(plan_json) catch e { return :invalid("{e}") }
-  save(room => room.load(revision, plan))
+  save((room, now) => room.load(revision, plan, now))
 }
 
 fn Hub.advance(edit self, revision: Int) -> Message {
   @update_stopwatch()
   shown_for = @stopwatch.shown_for(Clock.monotonic())
-  save(room => room.advance(revision, shown_for))
+  save((room, now) => room.advance(revision, shown_for, now))
 }
 
 // Returns the reply to a change. The loop waits for the disk, so changes are made one at a time.
-fn save(apply: pure fn(edit Classroom) fails Refusal uses nothing) -> Message {
+fn save(apply: pure fn(edit Classroom, Moment) fails Refusal uses nothing) -> Message {
   revision = state.change(apply) catch e {
     match e {
       Refusal(refusal) => return :refused(refusal)
@@ -136,13 +153,12 @@ fn save(apply: pure fn(edit Classroom) fails Refusal uses nothing) -> Message {
 // ## Sending
 
 // Sends the current view to each client that has signed in and doesn't have it.
-fn Hub.update_clients(edit self) {
-  @update_stopwatch()
-  view = state.read(room => room.view())
+fn Hub.update_clients(edit self, now: MonotonicTime) {
+  view = state.read(room => room.view(@stopwatch.elapsed(now).ms()))
   for id in @clients.keys() {
     edit client = @clients.get(id) else continue
-    if client.role is none or client.shown == view.revision { continue }
-    client.shown = view.revision
+    if client.role is none or (client.shown is some(shown) and shown.looks_like(view)) { continue }
+    client.shown = view
     @send(id, :view(view))
   }
 }

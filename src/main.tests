@@ -1,8 +1,9 @@
 // These tests run the real main on a simulated network, disk and clock.
 import concurrency_check { Call, Timing }
+import sim
 import tasks
 import server/scenarios {
-  checkpoint, close, power_loss, send_sigterm, set_disk_fault, start, wait, write_bytes,
+  checkpoint, close, move_clock, power_loss, send_sigterm, set_disk_fault, start, wait, write_bytes,
 }
 
 with scenarios
@@ -309,5 +310,97 @@ test "whatever fails, a step that was shown is kept, and a repeated press moves 
     wait(1s)
     _ = press("aide", 1)
     expect join_as_student("kit") == view(2, snack)
+  })
+}
+
+// ## Warnings
+
+// Circle has a warning from its 2nd second to its 5th, and another from then to its 8th.
+const timed_morning = morning.replace(
+  `"circle.png"`,
+  `"circle.png","seconds":8,"warnings":[`
+    + `{"seconds_before":6,"text":"Snack soon"},{"seconds_before":3,"text":"Tidy up"}]`,
+)
+
+fn warning_view(index: Int, text: Str, ms_left: Int) -> Text {
+  view(1, "{circle},\"warning\":\{\"index\":{index},\"text\":\"{text}\",\"ms_left\":{ms_left}}")
+}
+
+// For a test that expects exact times, so that no task may resume late.
+fn with_punctual_server(scenario: fn()) {
+  sim.set_max_delay(0ms)
+  with_server(scenario)
+}
+
+// Returns a clock reading from when the step began.
+fn begin_timed_day() -> Int {
+  _ = join_as_staff("teacher")
+  started_at = checkpoint().at
+  _ = send("teacher", "load 0 {timed_morning}\n")
+  started_at
+}
+
+fn wait_until(at_ms: Int) { wait(Duration.from_ms(at_ms - checkpoint().at)) }
+
+test "a connected device is sent each warning when it's due, and then a view without one" {
+  with_punctual_server(() => {
+    started_at = begin_timed_day()
+    expect join_as_student("sam") == view(1, circle)
+    wait_until(started_at + 2_000)
+    expect receive("sam") == warning_view(0, "Snack soon", 3_000)
+    wait_until(started_at + 5_000)
+    expect receive("sam") == warning_view(1, "Tidy up", 3_000)
+    wait_until(started_at + 8_000)
+    expect receive("sam") == view(1, circle)
+  })
+}
+
+test "a device that connects late gets only what's left of the warning that's due" {
+  with_punctual_server(() => {
+    started_at = begin_timed_day()
+    wait_until(started_at + 7_000)
+    expect join_as_student("sam") == warning_view(1, "Tidy up", 1_000)
+    wait_until(started_at + 8_000)
+    expect join_as_student("kit") == view(1, circle)
+  })
+}
+
+test "advancing early cancels the step's warnings" {
+  with_punctual_server(() => {
+    started_at = begin_timed_day()
+    _ = join_as_student("sam")
+    wait(1s)
+    _ = send("teacher", "advance 1\n")
+    wait_until(started_at + 9_000)
+    expect receive("sam") == view(2, snack)
+  })
+}
+
+test "a step's time keeps running while the server is down" {
+  with_punctual_server(() => {
+    started_at = begin_timed_day()
+    power_loss()
+    wait_until(started_at + 5_000)
+    start([])
+    wait_until(started_at + 7_000)
+    expect join_as_student("sam") == warning_view(1, "Tidy up", 1_000)
+  })
+}
+
+test "setting the date back doesn't bring a warning back" {
+  with_punctual_server(() => {
+    wait_until(begin_timed_day() + 9_000)
+    move_clock(-6s)
+    expect join_as_student("sam") == view(1, circle)
+  })
+}
+
+test "warnings that passed while the machine was asleep aren't shown" {
+  with_punctual_server(() => {
+    started_at = begin_timed_day()
+    _ = join_as_student("sam")
+    move_clock(1h)
+    wait_until(started_at + 9_000)
+    expect receive("sam") == ""
   })
 }
