@@ -97,11 +97,6 @@ pub data View { revision: Int, step: StepView? = none, warning: DueWarning? = no
 
 pub View is Json
 
-// Whether a device that has one of these views needn't be sent the other.
-pub fn View.looks_like(self, other: View) -> Bool {
-  @revision == other.revision and @warning?.index == other.warning?.index
-}
-
 // `elapsed_ms` is the time since the current step began.
 pub fn Classroom.view(self, elapsed_ms: Int) -> View {
   claim result.revision == @revision

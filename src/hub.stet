@@ -5,8 +5,9 @@ import error
 import net
 import tasks
 import ./access { Access, Role }
-import ./classroom { Classroom, Refusal, View }
+import ./classroom { Classroom, Refusal }
 import ./protocol { Command, Goodbye, Message }
+import ./screen { Screen }
 import ./state
 import ./stopwatch { Stopwatch }
 
@@ -25,7 +26,7 @@ type Client {
   socket: net.ConnId,
   role: Role? = none,    // There's none until it signs in.
   input: List<u8> = [],  // the start of a line that hasn't all arrived
-  shown: View? = none,   // what it was last sent
+  screen: Screen = Screen.new(),
 }
 
 // A connection that's closing is still in `connections`, but no longer in `clients`.
@@ -121,6 +122,7 @@ fn Hub.run_command(edit self, id: ClientId, command: Command) {
     }
     :load(revision, plan_json) => @send(id, load(revision, plan_json))
     :advance(revision) => @send(id, @advance(revision))
+    :seen(warning) => client.screen.confirm(warning)
   }
 }
 
@@ -152,14 +154,18 @@ fn save(apply: pure fn(edit Classroom, Moment) fails Refusal uses nothing) -> Me
 
 // ## Sending
 
-// Sends the current view to each client that has signed in and doesn't have it.
+// Sends the current view to each client that has signed in and doesn't have it. Nothing is
+// written until the loop waits, so this has to come between the last change and that wait.
 fn Hub.update_clients(edit self, now: MonotonicTime) {
   view = state.read(room => room.view(@stopwatch.elapsed(now).ms()))
   for id in @clients.keys() {
     edit client = @clients.get(id) else continue
-    if client.role is none or (client.shown is some(shown) and shown.looks_like(view)) { continue }
-    client.shown = view
-    @send(id, :view(view))
+    if client.role is none { continue }
+    match client.screen.update(view) {
+      :up_to_date => {}
+      :send => @send(id, :view(view))
+      :reset => @drop(id)
+    }
   }
 }
 
@@ -174,9 +180,11 @@ fn Hub.dismiss(edit self, id: ClientId, reason: Goodbye) {
   @close(id)
 }
 
-// Ends a connection once what's waiting for it has been sent.
+// Ends a connection once what's waiting for it has been sent, unless that may include a warning,
+// which nothing would then stop from arriving late.
 fn Hub.close(edit self, id: ClientId) {
-  if @clients.swap_remove(id) is not none { @connections.close(id) }
+  client = @clients.swap_remove(id) else return
+  if client.screen.unconfirmed is none { @connections.close(id) } else { @connections.abort(id) }
 }
 
 // Resets a connection, which discards what's waiting for it, here and in the operating system.

@@ -1,5 +1,6 @@
 // These tests run the real main on a simulated network, disk and clock.
 import concurrency_check { Call, Timing }
+import fake_net
 import sim
 import tasks
 import server/scenarios {
@@ -326,10 +327,13 @@ fn warning_view(index: Int, text: Str, ms_left: Int) -> Text {
   view(1, "{circle},\"warning\":\{\"index\":{index},\"text\":\"{text}\",\"ms_left\":{ms_left}}")
 }
 
-// For a test that expects exact times, so that no task may resume late.
+// For a test that expects exact times, so that no task resumes late and the network takes no time.
 fn with_punctual_server(scenario: fn()) {
   sim.set_max_delay(0ms)
-  with_server(scenario)
+  with_server(() => {
+    fake_net.Network.set_faults(fake_net.no_faults)
+    scenario()
+  })
 }
 
 // Returns a clock reading from when the step began.
@@ -348,8 +352,10 @@ test "a connected device is sent each warning when it's due, and then a view wit
     expect join_as_student("sam") == view(1, circle)
     wait_until(started_at + 2_000)
     expect receive("sam") == warning_view(0, "Snack soon", 3_000)
+    _ = send("sam", "seen 1 0\n")
     wait_until(started_at + 5_000)
     expect receive("sam") == warning_view(1, "Tidy up", 3_000)
+    _ = send("sam", "seen 1 1\n")
     wait_until(started_at + 8_000)
     expect receive("sam") == view(1, circle)
   })
@@ -373,6 +379,34 @@ test "advancing early cancels the step's warnings" {
     _ = send("teacher", "advance 1\n")
     wait_until(started_at + 9_000)
     expect receive("sam") == view(2, snack)
+  })
+}
+
+test "a device that confirmed a warning stays connected when its step ends" {
+  with_punctual_server(() => {
+    wait_until(begin_timed_day() + 3_000)
+    expect join_as_student("sam") == warning_view(0, "Snack soon", 2_000)
+    _ = send("sam", "seen 1 0\n")
+    _ = press("teacher", 1)
+    expect receive("sam") == view(2, snack)
+  })
+}
+
+test "a warning that isn't confirmed in time ends the connection" {
+  with_punctual_server(() => {
+    started_at = begin_timed_day()
+    wait_until(started_at + 3_000)
+    expect join_as_student("sam") == warning_view(0, "Snack soon", 2_000)
+    _ = send("sam", each("", "seen 1 1\n", "seen 0 0\n"))
+    if each(true, false) { _ = press("teacher", 1) } else { wait_until(started_at + 5_000) }
+    expect last_words("sam", "") == ""
+  })
+}
+
+test "a device that connects just as its step ends isn't sent that step's warning" {
+  with_punctual_server(() => {
+    wait_until(begin_timed_day() + 3_000)
+    expect send("aide", "staff {staff_token}\nadvance 1\n") == "ok 2\n" + view(2, snack)
   })
 }
 

@@ -2,6 +2,7 @@
 import json { Json }
 import ./access { Role }
 import ./classroom { Plan, Refusal, View }
+import ./screen { WarningId }
 
 // Only staff need room for a schedule.
 pub fn max_line_size(role: Role?) -> Size {
@@ -13,16 +14,18 @@ pub type Command =
   | sign_in(role: Role, token: Text)
   | load(revision: Int, plan_json: Text)
   | advance(revision: Int)
+  | seen(WarningId)
 
 // `role` is none for a client that hasn't signed in.
 pub fn Command.is_allowed_for(self, role: Role?) -> Bool {
   claim if role == :staff { result == (self is not :sign_in(_, _)) }
   claim if role is none { result == (self is :sign_in(_, _)) }
-  claim if role == :student { not result }
+  claim if role == :student { result == (self is :seen(_)) }
 
   match self {
     :sign_in(_, _) => role is none
     :load(_, _) | :advance(_) => role == :staff
+    :seen(_) => role is not none
   }
 }
 
@@ -37,6 +40,10 @@ pub fn parse(line: [u8]) -> Command? {
       :load(try revision.to_int(), try plan_json)
     }
     "advance" => :advance(try (try rest).to_int())
+    "seen" => {
+      (revision, index) = (try rest).cut(' ')
+      :seen(WarningId { revision: try revision.to_int(), index: try (try index).to_int() })
+    }
     else => none
   }
 }
