@@ -11,12 +11,17 @@ import ./screen { Screen }
 import ./state
 import ./stopwatch { Stopwatch }
 
-const max_wait = 1s  // The loop looks at the date at least this often, in case it has jumped.
+const sign_in_timeout = 5s
+const silence_timeout = 15s  // Clients ping every 5 seconds.
+const max_clients = 500
+
+// The loop runs at least this often, to notice a silent client or a date that has jumped.
+const max_wait = 1s
 
 const limits = conns.Limits {
-  max_unsent_bytes: 64 << 10,  // A client that falls further behind than this is dropped.
-  max_connections: 1_000,
-  idle_timeout: forever,
+  max_unsent_bytes: 64 << 10,          // A client that falls further behind than this is dropped.
+  max_connections: max_clients + 100,  // The rest are for connections that are closing.
+  idle_timeout: forever,               // Its timer would count what we send as a sign of life.
   write_timeout: 30s,
 }
 
@@ -24,8 +29,9 @@ type ClientId = Int
 
 type Client {
   socket: net.ConnId,
-  role: Role? = none,    // There's none until it signs in.
-  input: List<u8> = [],  // the start of a line that hasn't all arrived
+  deadline: MonotonicTime,  // when it's dropped, unless it signs in or, after that, sends anything
+  role: Role? = none,       // There's none until it signs in.
+  input: List<u8> = [],     // the start of a line that hasn't all arrived
   screen: Screen = Screen.new(),
 }
 
@@ -44,6 +50,7 @@ pub fn run(listener: net.Conn, access: Access) {
   while not tasks.is_canceled() {
     hub.update_stopwatch()
     now = Clock.monotonic()
+    hub.drop_silent_clients(now)
     hub.update_clients(now)
     tasks.limit_waits(
       hub.next_round(now) - Clock.monotonic(),
@@ -88,8 +95,16 @@ fn Hub.handle(edit self, take event: conns.Event<ClientId>) {
 
 fn Hub.accept(edit self, take socket: net.Conn) {
   @last_id += 1
-  client = Client { socket: socket.id() }
-  if @connections.add(@last_id, take socket) { @clients[@last_id] = client }
+  client = Client { socket: socket.id(), deadline: Clock.monotonic() + sign_in_timeout }
+  if not @connections.add(@last_id, take socket) { return }
+  @clients[@last_id] = client
+  if @clients.size > max_clients { @dismiss(@oldest_stranger(), :full) }
+}
+
+// When the server is full, this client makes way, so that strangers can't keep the class out.
+fn Hub.oldest_stranger(self) -> ClientId {
+  strangers = @clients.filter_map((id, client) => if client.role is none { id } else { none })
+  strangers.min() else panic("the newest client hasn't signed in")
 }
 
 // Runs each line that these bytes complete, unless an earlier one ends the connection.
@@ -97,6 +112,7 @@ fn Hub.receive(edit self, id: ClientId, bytes: [u8]) {
   var unread = bytes
   loop {
     edit client = @clients.get(id) else return
+    if client.role is not none { client.deadline = Clock.monotonic() + silence_timeout }
     (part, rest) = unread.cut('\n')
     if client.input.size + part.size > protocol.max_line_size(client.role) {
       return @dismiss(id, :too_long)
@@ -123,6 +139,7 @@ fn Hub.run_command(edit self, id: ClientId, command: Command) {
     :load(revision, plan_json) => @send(id, load(revision, plan_json))
     :advance(revision) => @send(id, @advance(revision))
     :seen(warning) => client.screen.confirm(warning)
+    :ping => @send(id, :pong)
   }
 }
 
@@ -174,6 +191,12 @@ fn Hub.send(edit self, id: ClientId, message: Message) {
 }
 
 // ## Ending a connection
+
+// A device that loses the network doesn't close its connection.
+fn Hub.drop_silent_clients(edit self, now: MonotonicTime) {
+  silent = @clients.filter_map((id, client) => if client.deadline <= now { id } else { none })
+  for id in silent { @drop(id) }
+}
 
 fn Hub.dismiss(edit self, id: ClientId, reason: Goodbye) {
   @send(id, :bye(reason))

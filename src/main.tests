@@ -438,3 +438,50 @@ test "warnings that passed while the machine was asleep aren't shown" {
     expect receive("sam") == ""
   })
 }
+
+// ## Clients that misbehave
+
+test "a client that pings stays connected, and a silent one is dropped" {
+  with_server(() => {
+    for name in ["sam", "kit"] { _ = join_as_student(name) }
+    for _ in 0..4 {
+      wait(5s)
+      expect send("sam", "ping\n") == "pong\n"
+    }
+
+    expect last_words("kit", "") == ""
+  })
+}
+
+test "a client has five seconds to sign in, however it spends them" {
+  with_server(() => {
+    for _ in 0..4 { expect not write_bytes("stranger", "s", 1s).is_closed() }
+
+    wait(1.5s)
+    expect last_words("stranger", "") == ""
+  })
+}
+
+test "a client that stops reading is dropped, and holds nobody else up" {
+  with_server(() => {
+    _ = join_as_student("sam")
+    _ = join_as_staff("teacher")
+    schedule = morning.replace("circle.png", "x".repeat(1_000))
+    for revision in 0..130 {
+      expect send("teacher", "load {revision} {schedule}\n").starts_with("ok ")
+    }
+
+    expect not last_words("sam", "").contains(`"revision":130`)
+  })
+}
+
+test "strangers can't keep the class out" {
+  with_server(() => {
+    _ = join_as_student("sam")
+    _ = tasks.map_index(499, i => receive("stranger-{i}"))
+    expect join_as_staff("teacher") == empty_view
+    expect send("sam", "ping\n") == "pong\n"
+    goodbyes = tasks.map_index(499, i => receive("stranger-{i}")).filter(it => it != "")
+    expect goodbyes == ["bye full\n"]
+  })
+}

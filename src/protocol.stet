@@ -15,17 +15,18 @@ pub type Command =
   | load(revision: Int, plan_json: Text)
   | advance(revision: Int)
   | seen(WarningId)
+  | ping
 
 // `role` is none for a client that hasn't signed in.
 pub fn Command.is_allowed_for(self, role: Role?) -> Bool {
   claim if role == :staff { result == (self is not :sign_in(_, _)) }
   claim if role is none { result == (self is :sign_in(_, _)) }
-  claim if role == :student { result == (self is :seen(_)) }
+  claim if role == :student { result == (self is :seen(_) | :ping) }
 
   match self {
     :sign_in(_, _) => role is none
     :load(_, _) | :advance(_) => role == :staff
-    :seen(_) => role is not none
+    :seen(_) | :ping => role is not none
   }
 }
 
@@ -44,6 +45,7 @@ pub fn parse(line: [u8]) -> Command? {
       (revision, index) = (try rest).cut(' ')
       :seen(WarningId { revision: try revision.to_int(), index: try (try index).to_int() })
     }
+    "ping" if rest is none => :ping
     else => none
   }
 }
@@ -52,7 +54,7 @@ pub fn parse(line: [u8]) -> Command? {
 pub fn parse_plan(plan_json: Str) -> Plan { json.decode_strict<Plan>(plan_json) }
 
 // Why the server ends a connection.
-pub type Goodbye = bad_line | too_long | bad_token | not_allowed
+pub type Goodbye = bad_line | too_long | bad_token | not_allowed | full
 
 pub type Message =
   | view(View)
@@ -60,6 +62,7 @@ pub type Message =
   | refused(Refusal)
   | invalid(reason: Text)
   | unconfirmed
+  | pong
   | bye(Goodbye)
 
 pub fn Message.line(self) -> Text {
@@ -69,6 +72,7 @@ pub fn Message.line(self) -> Text {
     :refused(refusal) => "refused {refusal.name}\n"
     :invalid(reason) => "invalid {json.quote(reason)}\n"
     :unconfirmed => "unconfirmed\n"
+    :pong => "pong\n"
     :bye(goodbye) => "bye {goodbye.name}\n"
   }
 }
