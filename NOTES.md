@@ -17,3 +17,4 @@
 
 ## Other rules
 - While a change is being saved, the server answers nobody. A slow disk delays what devices show, and never makes it wrong.
+- A step's time keeps running while the server is down or its machine is asleep, and setting the date back doesn't rewind it. If the date is set back while the server is down, the step resumes from no earlier than the end of its last expired warning (which is saved within a second), and its remaining warnings come late.

@@ -18,6 +18,8 @@ pub type Classroom {
   pub readonly revision: Int = 0,
   pub readonly plan: Plan? = none,  // There's none until staff load the first schedule.
   pub readonly started_at: Moment = Moment.epoch(),  // when the current step began
+  // How much of the step is known to have passed, in case the date is set back across a restart.
+  pub readonly progress: Duration = 0s,
 }
 
 pub Plan is Json
@@ -30,7 +32,10 @@ pub type Refusal = stale | no_schedule | last_step | too_soon
 fn Classroom.begin_step(edit self, now: Moment) {
   @revision += 1
   @started_at = now
+  @progress = 0s
 }
+
+pub fn Classroom.record_progress(edit self, elapsed: Duration) { @progress = elapsed }
 
 // Replaces the schedule, and begins the step that the plan names.
 pub fn Classroom.load(edit self, seen_revision: Int, take plan: Plan, now: Moment) fails Refusal {

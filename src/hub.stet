@@ -7,7 +7,7 @@ import tasks
 import ./access { Access, Role }
 import ./classroom { Classroom, Refusal }
 import ./protocol { Command, Goodbye, Message }
-import ./screen { Screen }
+import ./screen { Screen, WarningId }
 import ./state
 import ./stopwatch { Stopwatch }
 
@@ -39,6 +39,7 @@ type Client {
 type Hub {
   access: Access,
   stopwatch: Stopwatch,
+  last_warning: WarningId? = none,  // the one that was due in the last round
   connections: Conns<ClientId> = Conns<ClientId>.new(limits),
   clients: Map<ClientId, Client> = Map(),
   last_id: ClientId = 0,
@@ -56,6 +57,7 @@ pub fn run(listener: net.Conn, access: Access) {
       hub.next_round(now) - Clock.monotonic(),
       () => hub.connections.wait_and_accept([listener.id()]),
     )
+    hub.save_progress(now)
     while hub.connections.next() is some(event) { hub.handle(take event) }
   }
 }
@@ -68,6 +70,17 @@ fn start_stopwatch() -> Stopwatch { state.read(room => Stopwatch(room, Clock.mon
 fn Hub.update_stopwatch(edit self) {
   if @stopwatch.revision != state.read(room => room.revision) { @stopwatch = start_stopwatch() }
   @stopwatch.catch_up(Clock.monotonic(), Clock.now())
+}
+
+// Saves the step's time whenever a warning has expired, so that no restart can bring it back. This
+// comes after the round's wait, so that the disk doesn't hold up the next warning.
+fn Hub.save_progress(edit self, now: MonotonicTime) {
+  elapsed = @stopwatch.elapsed(now)
+  current = screen.warning_in(state.read(room => room.view(elapsed.ms())))
+  previous = replace(edit @last_warning, current) else return
+  if previous != current and previous.revision == @stopwatch.revision {
+    _ = save((room, _) => room.record_progress(elapsed))  // The class goes on if this fails.
+  }
 }
 
 // When the round that updated the clients at `now` has to be followed by another.

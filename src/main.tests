@@ -429,6 +429,18 @@ test "setting the date back doesn't bring a warning back" {
   })
 }
 
+test "restarting with the date set back doesn't bring a warning back" {
+  with_punctual_server(() => {
+    wait_until(begin_timed_day() + 9_100)  // An expiry is saved within a second.
+    power_loss()
+    move_clock(each(-3s, -6s, -1h))
+    start([])
+    expect join_as_student("sam") == view(1, circle)
+    wait(9s)
+    expect receive("sam") == ""
+  })
+}
+
 test "warnings that passed while the machine was asleep aren't shown" {
   with_punctual_server(() => {
     started_at = begin_timed_day()

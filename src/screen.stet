@@ -17,7 +17,7 @@ pub fn Screen.new() -> Screen { Screen {} }
 
 pub type Update = up_to_date | send | reset
 
-fn warning_in(view: View) -> WarningId? {
+pub fn warning_in(view: View) -> WarningId? {
   WarningId { revision: view.revision, index: (try view.warning).index }
 }
 

@@ -7,11 +7,16 @@ pub type Stopwatch {
   pub readonly revision: Int,  // which step it's timing
   started_at: Moment,
   shown_at: MonotonicTime,
-  missed: Duration = 0s,  // the part of the step that the steady clock didn't count
+  missed: Duration,  // the part of the step that the steady clock didn't count
 }
 
 pub fn Stopwatch.new(room: Classroom, now: MonotonicTime) -> Stopwatch {
-  Stopwatch { revision: room.revision, started_at: room.started_at, shown_at: now }
+  Stopwatch {
+    revision: room.revision,
+    started_at: room.started_at,
+    shown_at: now,
+    missed: room.progress,
+  }
 }
 
 // How long this run of the server has been showing the step.
