@@ -1,0 +1,198 @@
+// A school morning with scripted devices that drop off and come back. Every line that they hear is
+// checked against a plain model of the spec.
+import fake_net
+import json
+import random
+import sim
+import system { FakeDisk, FakeEnv }
+import test_peers { PeerEvent, Step, with_peers }
+import server/saved_state
+
+const port = 8090
+const staff_token = "staff-token-0123456789"
+const student_token = "student-token-0123456789"
+
+with fake_net,
+  Fs, Disk, FileInfo, FileControl = FakeDisk.new(),
+  Env = FakeEnv {
+    vars: Map.of_pairs([
+      ("STAFF_TOKENS", "lee:{staff_token}"),
+      ("STUDENT_TOKENS", "sam:{student_token}"),
+    ]),
+  }
+
+const tablets: List<Text> = ["teacher", "aide"]
+const devices: List<Text> = ["sam", "kit", "ana"]
+
+// Someone acts this often. No warning then appears or expires within a few milliseconds of an
+// action, so there's one right answer at every check.
+const turn_ms = 350
+const turn_count = 40
+const step_count = 4
+
+// Each step is planned to last 4 seconds, and has warnings 3 seconds and 1 second before that.
+fn schedule() -> Text {
+  step = `{"name":"step #","picture":"#.png","seconds":4,"warnings":[`
+    + `{"seconds_before":3,"text":"soon #"},{"seconds_before":1,"text":"now #"}]}`
+  `{"steps":[` + List.filled_by(step_count, i => step.replace("#", "{i}")).join(",") + "]}"
+}
+
+// ## The model
+
+data Showing { name: Text, picture: Text, warning: Text? }
+
+type Model { index: Int = 0, started_ms: Int = 0 }
+
+fn Model.press(edit self, now_ms: Int) {
+  if now_ms - @started_ms >= 1_000 and @index < step_count - 1 {
+    self = Model { index: @index + 1, started_ms: now_ms }
+  }
+}
+
+fn Model.showing(self, now_ms: Int) -> Showing {
+  warning: Text? = match now_ms - @started_ms {
+    1_000..=2_999 => "soon {@index}"
+    3_000..=3_999 => "now {@index}"
+    else => none
+  }
+
+  Showing { name: "step {@index}", picture: "{@index}.png", warning }
+}
+
+// ## The people and their devices
+
+// A device that's out of range keeps its connection, but nothing reaches it.
+type Link = online | offline | out_of_range
+
+type Morning {
+  rng: random.Rng,
+  model: Model = Model {},
+  turns: Int = 0,
+  links: Map<Text, Link> = Map(),
+  screens: Map<Text, Showing> = Map(),  // Connecting clears one.
+}
+
+fn act(peer: Str, action: test_peers.Action) -> Step { Step { peer, action } }
+fn say(peer: Str, line: Str) -> Step { act(peer, :send(copy "{line}\n".bytes)) }
+
+fn Morning.connect(edit self, peer: Str) -> List<Step> {
+  @links[peer] = :online
+  _ = @screens.swap_remove(peer)
+  sign_in = if tablets.has(peer) { "staff {staff_token}" } else { "student {student_token}" }
+  [act(peer, :dial(port)), say(peer, sign_in)]
+}
+
+fn Morning.move_device(edit self, device: Str) -> List<Step> {
+  match @links.get(device) else :offline {
+    :offline => @connect(device)
+    :out_of_range => {
+      @links[device] = :online
+      [act(device, :limit_reads(1 << 20, 1))]
+    }
+    :online if @rng.below(2) == 0 => {
+      @links[device] = :out_of_range
+      [act(device, :limit_reads(0, 1))]
+    }
+    :online => {
+      @links[device] = :offline
+      [act(device, if @rng.below(2) == 0 { :close } else { :reset })]
+    }
+  }
+}
+
+// Checks every screen that's online, and then has someone act.
+fn Morning.take_turn(edit self, now_ms: Int) -> List<Step> {
+  for peer, link in @links {
+    if link is :online { expect @screens.get(peer) == @model.showing(now_ms) }
+  }
+
+  @turns += 1
+  if @turns == 1 {
+    @model.started_ms = now_ms
+    return @connect("teacher") + [say("teacher", "load 0 {schedule()}")]
+  }
+
+  if @turns == 2 { return @connect("aide") }
+  if @rng.below(8) > 0 { return @move_device(devices[@rng.below(devices.size)]) }
+
+  // One tablet presses advance, or both do.
+  press = "advance {@model.index + 1}"
+  @model.press(now_ms)
+  tablets[@rng.below(2)..].map(tablet => say(tablet, press))
+}
+
+fn Morning.read_view(edit self, event: PeerEvent, view: json.Node) -> List<Step> {
+  step = view.at("step")
+  warning = view.at("warning")
+  expect 0 <= step.at("index").int() < step_count
+  showing = Showing {
+    name: step.at("name").text(),
+    picture: step.at("picture").text(),
+    warning: warning.at("text").as_text(),
+  }
+
+  // A device that was out of range may read an old step on its way to the current one. But a
+  // connection's first view, and any view with a warning, is right when it arrives.
+  if showing.warning is not none or not @screens.has(event.peer) {
+    expect showing == @model.showing(event.at_ms)
+  }
+
+  @screens[event.peer] = showing
+  if showing.warning is none { return [] }
+  [say(event.peer, "seen {view.at("revision").int()} {warning.at("index").int()}")]
+}
+
+fn Morning.hear(edit self, event: PeerEvent, edit received: List<u8>) -> List<Step> {
+  match event.kind {
+    :timer => @take_turn(event.at_ms)
+    :reset => {
+      expect devices.has(event.peer)  // A tablet confirms every warning, so it's never reset.
+      @connect(event.peer)
+    }
+    :bytes => {
+      var answers = List<Step>()
+      while test_peers.read_line(edit received) is some(line) {
+        view = line.strip_prefix("view ") else continue
+        answers.append(@read_view(event, json.parse(view).root()) catch e { panic("{e}") })
+      }
+
+      answers
+    }
+    :opened | :ended | :refused => []
+  }
+}
+
+// ## The test
+
+fn is_index_in_schedule() -> Bool {
+  state.read(room => 0 <= (room.plan?.index else 0) < step_count)
+}
+
+fn serve() {
+  run(net.listen("127.0.0.1", port), Access.from_env()) catch e { panic("{e}") }
+}
+
+test "devices that come and go show the current step, and never an old warning" (seed: u32) {
+  sim.set_max_delay(0ms)
+  fake_net.Network.set_faults(fake_net.no_faults)
+  var morning = Morning { rng: random.new(seed) }
+  clock = test_peers.Client {
+    name: "clock",
+    steps: List.filled(turn_count, Step { after_ms: turn_ms, action: :wake }),
+  }
+
+  with saved_state.Store = state.database.open_in("data") {
+    outcome = always(
+      is_index_in_schedule,
+      () => with_peers(
+        Duration.from_ms((turn_count + 1) * turn_ms),
+        [],
+        [clock],
+        (event, received) => morning.hear(event, edit received),
+        serve,
+      ),
+    )
+    expect outcome.unfinished_steps.is_empty() and morning.turns == turn_count
+    expect state.read(room => room.plan?.index) == morning.model.index
+  }
+}
