@@ -1,0 +1,95 @@
+// Runs the built server on real sockets, with the largest schedule and as many clients as it takes.
+// Tests of behavior, races and failures are in src/.
+import exec
+import net
+import settings
+import streams
+import tasks
+
+const staff_token = "staff-token-0123456789"
+const student_token = "student-token-0123456789"
+
+type Client { socket: net.Conn, lines: streams.LineReader }
+
+fn Client.new(port: net.Port, sign_in: Str) -> Client {
+  socket = net.connect("127.0.0.1", port)
+  socket.add("{sign_in}\n")
+  Client { socket, lines: streams.LineReader.new(1 << 16) }
+}
+
+fn Client.next_line(edit self) -> Text {
+  if not tasks.limit_waits(10s, () => @socket.next_line(edit @lines)) { panic("it closed") }
+  @lines.line().utf8_lossy()
+}
+
+fn Client.expect_line(edit self, start: Str) {
+  line = @next_line()
+  if not line.starts_with(start) { panic("expected {start}, but got {line}") }
+}
+
+// No warning comes due during this run.
+fn largest_schedule() -> Text {
+  label = "n".repeat(200)
+  picture = "p".repeat(1_000)
+  warnings =
+    List.filled_by(10, i => "\{\"seconds_before\":{10 - i},\"text\":\"{label}\"}").join(",")
+  step =
+    "\{\"name\":\"{label}\",\"picture\":\"{picture}\",\"seconds\":86400,\"warnings\":[{warnings}]}"
+  "\{\"steps\":[{List.filled(200, step).join(",")}],\"index\":198}"
+}
+
+fn start_server(port: net.Port) -> exec.Child {
+  program = Env.get("PROGRAM") else panic("PROGRAM isn't set")
+  command = exec.any_program(program, ["--listen", "127.0.0.1:{port}", "--data", "data"])
+  options = exec.Start {
+    output: :pipe,
+    error: :inherit,
+    env: [
+      exec.Variable { name: "STAFF_TOKENS", value: "lee:{staff_token}" },
+      exec.Variable { name: "STUDENT_TOKENS", value: "sam:{student_token}" },
+    ],
+  }
+
+  :started(server) = exec.start(command, options) else panic("the server didn't start")
+  if Exec.stream(server, :output)?.next() is none { panic("the server didn't start") }
+  server
+}
+
+fn stop_server(server: exec.Child) {
+  if exec.stop(server, :term, 10s) is not :exited(0) { panic("the server didn't stop cleanly") }
+}
+
+fn main() {
+  port = settings.port("PORT") else panic("PORT isn't set")
+  server = start_server(port)
+  var tablets = List<Client>(), devices = List<Client>()
+  for _ in 0..5 { tablets.push(Client(port, "staff {staff_token}")) }
+  for edit tablet in tablets { tablet.expect_line(`view {"revision":0}`) }
+  tablets[0].socket.add("load 0 {largest_schedule()}\n")
+  tablets[0].expect_line("ok 1")
+
+  for _ in 0..495 { devices.push(Client(port, "student {student_token}")) }
+  first_view = `view {"revision":1,"step":{"index":198,"count":200,`
+  for edit tablet in tablets { tablet.expect_line(first_view) }
+  for edit device in devices { device.expect_line(first_view) }
+  var one_too_many = Client(port, "student {student_token}")
+  one_too_many.expect_line("bye full")
+
+  // Each tablet gets a reply and a view, in either order.
+  _ = tasks.sleep(1.1s)
+  for tablet in tablets { tablet.socket.add("advance 1\n") }
+  var lines = List<Text>()
+  for edit tablet in tablets { lines.extend([tablet.next_line(), tablet.next_line()]) }
+  if lines.count(line => line == "ok 2") != 1 or lines.count(line => line == "refused stale") != 4 {
+    panic("five presses didn't count as one")
+  }
+
+  last_view = `view {"revision":2,"step":{"index":199,"count":200,`
+  for edit device in devices { device.expect_line(last_view) }
+
+  stop_server(server)
+  restarted = start_server(port)
+  var returning = Client(port, "student {student_token}")
+  returning.expect_line(last_view)
+  stop_server(restarted)
+}
