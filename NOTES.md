@@ -18,3 +18,6 @@
 ## Other rules
 - While a change is being saved, the server answers nobody. A slow disk delays what devices show, and never makes it wrong.
 - A step's time keeps running while the server is down or its machine is asleep, and setting the date back doesn't rewind it. If the date is set back while the server is down, the step resumes from no earlier than the end of its last expired warning (which is saved within a second), and its remaining warnings come late.
+- Loading a schedule begins its step afresh, with all of that step's warnings, even if the class was already on it.
+- A press in the first second after the server starts is refused as too soon.
+- The class stays on the last step until staff load another schedule. Nothing resets it overnight.
