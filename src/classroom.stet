@@ -41,7 +41,7 @@ pub fn Classroom.record_progress(edit self, elapsed: Duration) { @progress = ela
 pub fn Classroom.load(edit self, seen_revision: Int, take plan: Plan, now: Moment) fails Refusal {
   claim succeeds == (seen_revision == old @revision)
   claim if succeeds {
-    @plan == old plan and @revision == old @revision + 1 and @started_at == now
+    @plan == old plan and @revision == old @revision + 1 and @started_at == now and @progress == 0s
   }
 
   claim if fails { identical(self, old self) }
@@ -60,6 +60,7 @@ pub fn Classroom.advance(edit self, seen_revision: Int, shown_for: Duration, now
   claim if succeeds {
     @revision == old @revision + 1
       and @started_at == now
+      and @progress == 0s
       and old @plan is some(before)
       and @plan is some(after)
       and after.index == before.index + 1

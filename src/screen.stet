@@ -37,6 +37,8 @@ pub fn Screen.update(edit self, view: View) -> Update {
     @unconfirmed == WarningId { revision: view.revision, index: due.index }
   }
 
+  claim if result is :send and view.warning is none { @unconfirmed is none }
+
   current = warning_in(view)
   if @unconfirmed is not none and @unconfirmed != current { return :reset }
   if @shown is some(shown) and shown.revision == view.revision and warning_in(shown) == current {
