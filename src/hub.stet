@@ -85,13 +85,9 @@ fn Hub.save_progress(edit self, now: MonotonicTime) {
 
 // When the round that updated the clients at `now` has to be followed by another.
 fn Hub.next_round(self, now: MonotonicTime) -> MonotonicTime {
-  ms = state.read(room => room.ms_until_change(@stopwatch.elapsed(now).ms()))
-  now
-    + if ms is some(until_change) {
-      min(Duration.from_ms(until_change), max_wait)
-    } else {
-      max_wait
-    }
+  elapsed_ms = @stopwatch.elapsed(now).ms()
+  until_change_ms = state.read(room => room.ms_until_change(elapsed_ms)) else return now + max_wait
+  now + min(Duration.from_ms(until_change_ms), max_wait)
 }
 
 // ## Receiving
