@@ -153,6 +153,16 @@ test "only staff can send a long line" {
   })
 }
 
+test "a line may take 1 KiB, or 1 MiB for staff, and no more" {
+  with_server(() => {
+    (sign_in, limit) = each(("student {student_token}", 1_024), ("staff {staff_token}", 1_048_576))
+    _ = send("client", "{sign_in}\n")
+    longest = "seen 0 ".pad_end(limit, '0')
+    expect send("client", "{longest}\nping\n") == "pong\n"
+    expect last_words("client", "{longest}0\nping\n") == "bye too_long\n"
+  })
+}
+
 test "the server doesn't start if a student's token is also a staff token" {
   with_server(() => {
     send_sigterm()
@@ -471,6 +481,27 @@ test "a client has five seconds to sign in, however it spends them" {
 
     wait(1.5s)
     expect last_words("stranger", "") == ""
+  })
+}
+
+// A scene connects at once, and each line takes 1 ms to arrive.
+test "a client can sign in until just before its five seconds are up" {
+  with_punctual_server(() => {
+    connected_at = checkpoint().at
+    _ = receive("sam")
+    (sent_after_ms, reply) = each((4_998, empty_view), (4_999, ""))
+    wait_until(connected_at + sent_after_ms)
+    expect join_as_student("sam") == reply
+  })
+}
+
+test "a client can be silent for just under 15 seconds" {
+  with_punctual_server(() => {
+    signed_in_at = checkpoint().at
+    _ = join_as_student("sam")
+    (silence_ms, reply) = each((14_999, "pong\n"), (15_001, ""))
+    wait_until(signed_in_at + silence_ms)
+    expect send("sam", "ping\n") == reply
   })
 }
 

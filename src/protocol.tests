@@ -20,3 +20,57 @@ test "warnings have to be inside their step, in order, and at different times" {
 }
 
 expect parse_plan(plan_with(`"warning":[]`)) fails json.Error { .. }
+
+// ## A schedule's limits, as README.md gives them
+
+fn is_accepted(plan_json: Str) -> Bool {
+  _ = parse_plan(plan_json) catch _ { return false }
+  true
+}
+
+fn plan_of(step_count: Size, index: Int) -> Text {
+  steps = List.filled(step_count, `{"name":"Art","picture":"art.png"}`)
+  "\{\"steps\":[{steps.join(",")}],\"index\":{index}}"
+}
+
+// A schedule that has a name, a picture and a warning's text, with `original` replaced.
+fn plan_replacing(original: Str, replacement: Str) -> Text {
+  warnings_at([30]).replace(original, replacement)
+}
+
+test "a schedule has 1 to 200 steps" {
+  expect is_accepted(plan_of(each(1, 200), 0))
+  expect not is_accepted(plan_of(each(0, 201), 0))
+}
+
+test "a schedule can begin at any of its steps, and nowhere else" {
+  step_count = each(1, 200)
+  expect parse_plan(plan_of(step_count, step_count - 1)).index == step_count - 1
+  expect not is_accepted(plan_of(step_count, each(-1, step_count)))
+}
+
+test "a name or a text takes 1 to 200 bytes, and a picture 1 to 1,000" {
+  (original, limit) = each(("Art", 200), ("Soon", 200), ("art.png", 1_000))
+  expect is_accepted(plan_replacing(original, "x".repeat(each(1, limit))))
+  expect not is_accepted(plan_replacing(original, "x".repeat(each(0, limit + 1))))
+}
+
+test "those limits count bytes, however a character is written" {
+  full = each("é", `\u00e9`).repeat(100)
+  expect is_accepted(plan_replacing("Art", full))
+  expect not is_accepted(plan_replacing("Art", full + "x"))
+}
+
+test "a step is planned to last up to a day" {
+  expect is_accepted(plan_with("\"seconds\":{each(0, 86_400)}"))
+  expect not is_accepted(plan_with("\"seconds\":{each(-1, 86_401)}"))
+}
+
+test "a step has up to 10 warnings" {
+  expect is_accepted(warnings_at(List.filled_by(each(0, 10), i => 60 - i)))
+  expect not is_accepted(warnings_at(List.filled_by(11, i => 60 - i)))
+}
+
+test "a step with no planned length has no warnings" {
+  expect not is_accepted(plan_with(`"warnings":[{"seconds_before":1,"text":"Soon"}]`))
+}
