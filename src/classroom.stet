@@ -133,6 +133,12 @@ pub fn Classroom.view(self, elapsed_ms: Int) -> View {
 
 // How long until the view changes by itself, if it ever will.
 pub fn Classroom.ms_until_change(self, elapsed_ms: Int) -> Int? {
+  claim if @plan is some(plan) {
+    plan.steps[plan.index].changes_next_in(elapsed_ms, result)
+  } else {
+    result is none
+  }
+
   plan = try @plan
   plan.steps[plan.index].ms_until_change(elapsed_ms)
 }

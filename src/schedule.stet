@@ -89,8 +89,29 @@ pub proof fn expired_warning_never_returns(step: Step, shown_ms: Int, gone_ms: I
   }
 }
 
+spec fn Step.shows_the_same(self, first_ms: Int, second_ms: Int) -> Bool {
+  every index in 0..@warnings.size {
+    @is_showing(index, first_ms) == @is_showing(index, second_ms)
+  }
+}
+
+// Whether a server that sleeps for `wait_ms`, or for good if that's none, misses no warning's start
+// or end, and doesn't wake for nothing.
+pub spec fn Step.changes_next_in(self, elapsed_ms: Int, wait_ms: Int?) -> Bool {
+  match wait_ms {
+    some(ms) => ms > 0
+      and not @shows_the_same(elapsed_ms, elapsed_ms + ms)
+      and every later_ms in elapsed_ms..elapsed_ms + ms { @shows_the_same(elapsed_ms, later_ms) }
+    none => every later_ms: Int {
+      if later_ms >= elapsed_ms { @shows_the_same(elapsed_ms, later_ms) }
+    }
+  }
+}
+
 // How long until a warning appears or expires, if one ever will.
 pub fn Step.ms_until_change(self, elapsed_ms: Int) -> Int? {
+  claim @changes_next_in(elapsed_ms, result)
+
   if @warning_at(elapsed_ms) is some(due) { return due.ms_left }
   next = try @warnings.first_where(warning => @due_ms(warning) > elapsed_ms)
   @due_ms(next) - elapsed_ms
