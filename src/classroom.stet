@@ -35,7 +35,11 @@ fn Classroom.begin_step(edit self, now: Moment) {
   @progress = 0s
 }
 
-pub fn Classroom.record_progress(edit self, elapsed: Duration) { @progress = elapsed }
+pub fn Classroom.record_progress(edit self, elapsed: Duration) {
+  claim identical(self, Classroom { ..old self, progress: max(old @progress, elapsed) })
+
+  if elapsed > @progress { @progress = elapsed }
+}
 
 // Replaces the schedule, and begins the step that the plan names.
 pub fn Classroom.load(edit self, seen_revision: Int, take plan: Plan, now: Moment) fails Refusal {

@@ -4,7 +4,8 @@ import fake_net
 import sim
 import tasks
 import server/scenarios {
-  checkpoint, close, move_clock, power_loss, send_sigterm, set_disk_fault, start, wait, write_bytes,
+  checkpoint, close, kill, move_clock, power_loss, send_sigterm, set_disk_fault, start, wait,
+  write_bytes,
 }
 
 with scenarios
@@ -321,6 +322,24 @@ test "whatever fails, a step that was shown is kept, and a repeated press moves 
     wait(1s)
     _ = press("aide", 1)
     expect join_as_student("kit") == view(2, snack)
+  })
+}
+
+test "a step that's shown after a failed save and a crash survives a power failure" {
+  with_server(() => {
+    begin_day(morning)
+    wait(1s)
+    set_disk_fault(:error)
+    expect send("teacher", "advance 1\n") == "unconfirmed\n"
+    kill()
+    set_disk_fault(:ok)
+    start([])
+    shown = join_as_student("sam")
+    expect shown == view(1, circle) or shown == view(2, snack)  // The press was unconfirmed.
+
+    power_loss()
+    start([])
+    expect join_as_student("kit") == shown
   })
 }
 

@@ -9,12 +9,29 @@ pub type State { classroom: Classroom = Classroom.new() }
 pub State is store.Tables
 
 pub State is saved_state.Stored {
-  // This runs after every change, and nothing is saved if a rule is broken.
+  // This runs after every change, and nothing is saved if a rule is broken. A command or a warning
+  // names its step by the revision, so a revision has to mean one step for good.
   fn rules(before: State, after: State, edit tx: saved_state.Tx) {
-    tx.guard_rule(
-      "the revision never goes back",
-      after.classroom.revision >= before.classroom.revision,
+    (was, room) = (before.classroom, after.classroom)
+    is_same_revision = room.revision == was.revision
+
+    kept_order = tx.keeps_rule(
+      "the revision stays the same or goes up by one",
+      is_same_revision or (room.revision > was.revision and room.revision - 1 == was.revision),
     )
+    proved require kept_order
+
+    kept_step = tx.keeps_rule(
+      "the schedule, the step and its start change only with the revision",
+      not is_same_revision or (room.plan == was.plan and room.started_at == was.started_at),
+    )
+    proved require kept_step
+
+    kept_progress = tx.keeps_rule(
+      "a step's progress starts at zero and never goes back",
+      if is_same_revision { room.progress >= was.progress } else { room.progress == 0s },
+    )
+    proved require kept_progress
   }
 }
 

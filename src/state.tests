@@ -1,0 +1,50 @@
+// A rule that allows too much is proved too, so each one is shown changes that it has to refuse.
+import server/saved_state { fake_tx, run_rules }
+import ./protocol
+
+const nine_o_clock = Moment.epoch() + 9h
+
+// A room that has had `load_count` loads of a schedule whose two steps are both called `name`.
+fn room_with(
+  load_count: Int = 1,
+  name: Str = "Art",
+  index: Int = 1,
+  started_at: Moment = nine_o_clock,
+  progress: Duration = 0s,
+) -> Classroom {
+  step = "\{\"name\":\"{name}\",\"picture\":\"art.png\"}"
+  plan = protocol.parse_plan("\{\"steps\":[{step},{step}],\"index\":{index}}")
+  var room = Classroom.new()
+  for revision in 0..load_count { room.load(revision, plan, started_at) }
+  room.record_progress(progress)
+  room
+}
+
+fn broken_rule(was: Classroom, room: Classroom) -> Text? {
+  var tx = fake_tx("", nine_o_clock)
+  run_rules(State { classroom: was }, State { classroom: room }, edit tx)
+  (try tx.broken_rule).text()
+}
+
+test "a save may record progress, or begin any step of any schedule" {
+  was = room_with(progress: 5s)
+  room = each(was, room_with(progress: 6s), room_with(2, "Gym", 0, nine_o_clock - 1h))
+  expect broken_rule(was, room) is none
+}
+
+test "a save can't take the revision back, or skip one" {
+  expect broken_rule(room_with(2), room_with(each(0, 1, 4)))
+    == "the revision stays the same or goes up by one"
+}
+
+test "a save can't change the schedule, the step or its start under the same revision" {
+  room = each(room_with(name: "Gym"), room_with(index: 0), room_with(started_at: nine_o_clock + 1s))
+  expect broken_rule(room_with(), room)
+    == "the schedule, the step and its start change only with the revision"
+}
+
+test "a save can't rewind a step's progress, or carry it into the next step" {
+  room = each(room_with(progress: 4s), room_with(2, progress: 5s))
+  expect broken_rule(room_with(progress: 5s), room)
+    == "a step's progress starts at zero and never goes back"
+}
