@@ -18,7 +18,7 @@ pub type Classroom {
   pub readonly revision: Int = 0,
   pub readonly plan: Plan? = none,  // There's none until staff load the first schedule.
   pub readonly started_at: Moment = Moment.epoch(),  // when the current step began
-  // How much of the step is known to have passed, in case the date is set back across a restart.
+  // The step's time when a warning last appeared or expired, which is saved before devices hear.
   pub readonly progress: Duration = 0s,
 }
 

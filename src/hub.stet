@@ -5,7 +5,7 @@ import error
 import net
 import tasks
 import ./access { Access, Role }
-import ./classroom { Classroom, Refusal }
+import ./classroom { Classroom, Refusal, View }
 import ./protocol { Command, Goodbye, Message }
 import ./screen { Screen, WarningId }
 import ./state
@@ -39,7 +39,7 @@ type Client {
 type Hub {
   access: Access,
   stopwatch: Stopwatch,
-  last_warning: WarningId? = none,  // the one that was due in the last round
+  last_warning: WarningId? = none,  // the one that was due at the step's latest save
   connections: Conns<ClientId> = Conns<ClientId>.new(limits),
   clients: Map<ClientId, Client> = Map(),
   last_id: ClientId = 0,
@@ -47,40 +47,50 @@ type Hub {
 
 // Serves clients until the task is canceled.
 pub fn run(listener: net.Conn, access: Access) {
-  var hub = Hub { access, stopwatch: start_stopwatch() }
+  stopwatch = state.read(room => Stopwatch.resume(room, Clock.monotonic()))
+  var hub = Hub { access, stopwatch }
   while not tasks.is_canceled() {
     hub.update_stopwatch()
     now = Clock.monotonic()
     hub.drop_silent_clients(now)
-    hub.update_clients(now)
+    view = state.read(room => hub.stopwatch.view(room, now))
+    warning = screen.warning_in(view)
+    if replace(edit hub.last_warning, warning) != warning {
+      hub.save_progress(view, now)
+      continue  // Time has passed, so the view may be out of date.
+    }
+
+    hub.stopwatch.mark_shown(now)
+    hub.update_clients(view)
     tasks.limit_waits(
       hub.next_round(now) - Clock.monotonic(),
       () => hub.connections.wait_and_accept([listener.id()]),
     )
-    hub.save_progress(now)
     while hub.connections.next() is some(event) { hub.handle(take event) }
   }
 }
 
 // ## Time
 
-fn start_stopwatch() -> Stopwatch { state.read(room => Stopwatch(room, Clock.monotonic())) }
-
 // Starts the stopwatch again if another step has begun. Call this before reading it.
 fn Hub.update_stopwatch(edit self) {
-  if @stopwatch.revision != state.read(room => room.revision) { @stopwatch = start_stopwatch() }
+  if @stopwatch.revision != state.read(room => room.revision) {
+    @stopwatch = state.read(room => Stopwatch(room, Clock.monotonic()))
+    @last_warning = screen.warning_in(state.read(room => room.view(0)))
+  }
+
   @stopwatch.catch_up(Clock.monotonic(), Clock.now())
 }
 
-// Saves the step's time whenever a warning has expired, so that no restart can bring it back. This
-// comes after the round's wait, so that the disk doesn't hold up the next warning.
-fn Hub.save_progress(edit self, now: MonotonicTime) {
-  elapsed = @stopwatch.elapsed(now)
-  current = screen.warning_in(state.read(room => room.view(elapsed.ms())))
-  previous = replace(edit @last_warning, current) else return
-  if previous != current and previous.revision == @stopwatch.revision {
-    _ = save((room, _) => room.record_progress(elapsed))  // The class goes on if this fails.
+// Saves the step's time when a warning appears or expires, and before devices hear of that, so that
+// no restart can show it again. The resets come first, since they mustn't wait for the disk.
+fn Hub.save_progress(edit self, view: View, now: MonotonicTime) {
+  for id in @clients.filter_map((id, it) => if it.screen.needs_reset(view) { id } else { none }) {
+    @drop(id)
   }
+
+  elapsed = @stopwatch.elapsed(now)
+  _ = save((room, _) => room.record_progress(elapsed))  // The class goes on if this fails.
 }
 
 // When the round that updated the clients at `now` has to be followed by another.
@@ -182,8 +192,7 @@ fn save(apply: pure fn(edit Classroom, Moment) fails Refusal uses nothing) -> Me
 
 // Sends the current view to each client that has signed in and doesn't have it. Nothing is
 // written until the loop waits, so this has to come between the last change and that wait.
-fn Hub.update_clients(edit self, now: MonotonicTime) {
-  view = state.read(room => room.view(@stopwatch.elapsed(now).ms()))
+fn Hub.update_clients(edit self, view: View) {
   for id in @clients.keys() {
     edit client = @clients.get(id) else continue
     if client.role is none { continue }

@@ -352,6 +352,9 @@ const timed_morning = morning.replace(
     + `{"seconds_before":6,"text":"Snack soon"},{"seconds_before":3,"text":"Tidy up"}]`,
 )
 
+// How long the simulated disk takes to save that a warning is about to be shown.
+const save_ms = 2
+
 fn warning_view(index: Int, text: Str, ms_left: Int) -> Text {
   view(1, "{circle},\"warning\":\{\"index\":{index},\"text\":\"{text}\",\"ms_left\":{ms_left}}")
 }
@@ -380,10 +383,10 @@ test "a connected device is sent each warning when it's due, and then a view wit
     started_at = begin_timed_day()
     expect join_as_student("sam") == view(1, circle)
     wait_until(started_at + 2_000)
-    expect receive("sam") == warning_view(0, "Snack soon", 3_000)
+    expect receive("sam") == warning_view(0, "Snack soon", 3_000 - save_ms)
     _ = send("sam", "seen 1 0\n")
     wait_until(started_at + 5_000)
-    expect receive("sam") == warning_view(1, "Tidy up", 3_000)
+    expect receive("sam") == warning_view(1, "Tidy up", 3_000 - save_ms)
     _ = send("sam", "seen 1 1\n")
     wait_until(started_at + 8_000)
     expect receive("sam") == view(1, circle)
@@ -460,13 +463,87 @@ test "setting the date back doesn't bring a warning back" {
 
 test "restarting with the date set back doesn't bring a warning back" {
   with_punctual_server(() => {
-    wait_until(begin_timed_day() + 9_100)  // An expiry is saved within a second.
+    wait_until(begin_timed_day() + each(8_001, 9_100))
     power_loss()
     move_clock(each(-3s, -6s, -1h))
     start([])
     expect join_as_student("sam") == view(1, circle)
     wait(9s)
     expect receive("sam") == ""
+  })
+}
+
+test "a warning that expired while the server was down isn't shown again, whatever the date says" {
+  with_punctual_server(() => {
+    started_at = begin_timed_day()
+    wait_until(started_at + 7_000)
+    expect join_as_student("sam") == warning_view(1, "Tidy up", 1_000)
+    power_loss()
+    wait(10s)
+    move_clock(each(-10s, -12s, -14s, -1h))
+    start([])
+    expect join_as_student("kit") == view(1, circle)
+    wait(9s)
+    expect receive("kit") == ""
+  })
+}
+
+test "a restart ends the warning that was showing, and the next one comes on time" {
+  with_punctual_server(() => {
+    started_at = begin_timed_day()
+    wait_until(started_at + 3_000)
+    kill()
+    start([])
+    expect join_as_student("sam") == view(1, circle)
+    wait_until(started_at + 5_000)
+    expect receive("sam") == warning_view(1, "Tidy up", 3_000 - save_ms)
+  })
+}
+
+test "a warning waits for a slow disk, and isn't sent if it's over by then" {
+  with_punctual_server(() => {
+    started_at = begin_timed_day()
+    _ = join_as_student("sam")
+    set_disk_fault(:slow(3.5s))
+    wait_until(started_at + 13_000)
+    expect receive("sam") == ""
+    expect send("sam", "ping\n") == "pong\n"
+  })
+}
+
+test "a step has to be shown for a second before a press counts, even if its warning held it up" {
+  with_punctual_server(() => {
+    _ = join_as_staff("teacher")
+    set_disk_fault(:slow(3s))
+    schedule = timed_morning.replace(`"seconds":8`, `"seconds":60`).replace(":6,", ":59,")
+    expect write_bytes("teacher", "load 0 {schedule}\n", 10s).contains("Snack soon")
+    expect press("teacher", 1) == "refused too_soon"
+  })
+}
+
+test "a slow disk doesn't hold up the reset that discards an expired warning" {
+  with_punctual_server(() => {
+    started_at = begin_timed_day()
+    wait_until(started_at + 3_000)
+    expect join_as_student("sam") == warning_view(0, "Snack soon", 2_000)
+    set_disk_fault(:slow(2s))
+    wait_until(started_at + 5_000)
+    expect last_words("sam", "") == ""
+  })
+}
+
+test "a warning is still shown if the disk is full, and its expiry is saved once there's room" {
+  with_punctual_server(() => {
+    started_at = begin_timed_day()
+    set_disk_fault(:full)
+    wait_until(started_at + 6_000)
+    expect join_as_student("sam") == warning_view(1, "Tidy up", 2_000)
+    set_disk_fault(:ok)
+    wait_until(started_at + 8_100)
+    power_loss()
+    move_clock(-2s)
+    start([])
+    expect join_as_student("kit") == view(1, circle)
   })
 }
 

@@ -21,6 +21,15 @@ pub fn warning_in(view: View) -> WarningId? {
   WarningId { revision: view.revision, index: (try view.warning).index }
 }
 
+// Whether a warning that's over may still be on its way to the device.
+pub fn Screen.needs_reset(self, view: View) -> Bool {
+  claim result
+    == (@unconfirmed is some(sent)
+      and (sent.revision != view.revision or view.warning?.index != sent.index))
+
+  @unconfirmed is not none and @unconfirmed != warning_in(view)
+}
+
 // Decides how to bring the device up to date, and records that as done.
 pub fn Screen.update(edit self, view: View) -> Update {
   spec is_over = old @unconfirmed is some(sent)
@@ -39,8 +48,8 @@ pub fn Screen.update(edit self, view: View) -> Update {
 
   claim if result is :send and view.warning is none { @unconfirmed is none }
 
+  if @needs_reset(view) { return :reset }
   current = warning_in(view)
-  if @unconfirmed is not none and @unconfirmed != current { return :reset }
   if @shown is some(shown) and shown.revision == view.revision and warning_in(shown) == current {
     return :up_to_date
   }

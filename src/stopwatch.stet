@@ -1,38 +1,60 @@
 // Times the current step. Neither clock would do alone, since each could bring back a warning that
 // has expired: the date can be set back, and the steady clock stops while the machine is asleep and
 // starts again with the server. So this goes by whichever has counted more.
-import ./classroom { Classroom }
+import ./classroom { Classroom, View }
 
 pub type Stopwatch {
   pub readonly revision: Int,  // which step it's timing
   started_at: Moment,
-  shown_at: MonotonicTime,
-  missed: Duration,  // the part of the step that the steady clock didn't count
+  counted_from: MonotonicTime,
+  missed: Duration,                 // the part of the step that the steady clock didn't count
+  shown_at: MonotonicTime? = none,  // when this run of the server first sent the step to devices
+  interrupted: Size? = none,        // the warning that was showing when the server last stopped
 }
 
+// For a step that has just begun.
 pub fn Stopwatch.new(room: Classroom, now: MonotonicTime) -> Stopwatch {
   // It times the room's step, from the progress that was saved.
   claim result.revision == room.revision and result.started_at == room.started_at
   claim result.elapsed(now) == room.progress
-  claim every later: MonotonicTime { result.shown_for(later) == later - now }
+  claim result.counted_from == now and result.shown_at is none and result.interrupted is none
 
   Stopwatch {
     revision: room.revision,
     started_at: room.started_at,
-    shown_at: now,
+    counted_from: now,
     missed: room.progress,
   }
 }
 
+// For the step that a server finds when it starts. Nothing says for sure how long it was down, so a
+// warning that was showing may have expired since, whatever the date says.
+pub fn Stopwatch.resume(room: Classroom, now: MonotonicTime) -> Stopwatch {
+  claim identical(Stopwatch { ..result, interrupted: none }, Stopwatch(room, now))
+  claim result.interrupted == room.view(room.progress.ms()).warning?.index
+
+  Stopwatch { ..Stopwatch(room, now), interrupted: room.view(room.progress.ms()).warning?.index }
+}
+
 // How long this run of the server has been showing the step.
-pub fn Stopwatch.shown_for(self, now: MonotonicTime) -> Duration { now - @shown_at }
+pub fn Stopwatch.shown_for(self, now: MonotonicTime) -> Duration {
+  claim result == if @shown_at is some(first) { now - first } else { 0s }
+
+  now - (@shown_at else now)
+}
+
+pub fn Stopwatch.mark_shown(edit self, now: MonotonicTime) {
+  claim identical(self, Stopwatch { ..old self, shown_at: old @shown_at else now })
+
+  if @shown_at is none { @shown_at = now }
+}
 
 // The time since the step began.
-pub fn Stopwatch.elapsed(self, now: MonotonicTime) -> Duration { @shown_for(now) + @missed }
+pub fn Stopwatch.elapsed(self, now: MonotonicTime) -> Duration { (now - @counted_from) + @missed }
 
 // Left alone, a stopwatch neither stands still nor runs fast.
 pub proof fn keeps_pace(watch: Stopwatch, now: MonotonicTime, later: MonotonicTime) {
-  require watch.shown_for(now) >= 0s, watch.elapsed(now) >= 0s, now <= later
+  require watch.counted_from <= now <= later, watch.missed >= 0s
 
   claim watch.elapsed(later) == watch.elapsed(now) + (later - now)
 }
@@ -44,12 +66,45 @@ pub fn Stopwatch.catch_up(edit self, now: MonotonicTime, date: Moment) {
   }
 
   // It jumps only if the date is ahead of it, and then exactly to the date.
-  claim if @shown_for(now) >= 0s {
+  claim if now >= @counted_from {
     @elapsed(now) == max((old self).elapsed(now), date - @started_at)
   }
 
   // No change of date lets a second press count sooner, or changes which step is being timed.
   claim identical(self, Stopwatch { ..old self, missed: @missed })
 
-  @missed = max(@missed, (date - @started_at) - @shown_for(now))
+  @missed = max(@missed, (date - @started_at) - (now - @counted_from))
+}
+
+// What devices should show now.
+pub fn Stopwatch.view(self, room: Classroom, now: MonotonicTime) -> View {
+  spec due = room.view(@elapsed(now).ms())
+
+  claim result.revision == due.revision and result.step == due.step
+  claim if due.warning?.index == @interrupted {
+    result.warning is none
+  } else {
+    result.warning == due.warning
+  }
+
+  view = room.view(@elapsed(now).ms())
+  if view.warning?.index == @interrupted { View { ..view, warning: none } } else { view }
+}
+
+// Once the step's time has been saved with a warning showing, no later run of the server shows that
+// warning, whatever the date says. This is here for its claim, and nothing calls it.
+pub fn restart_replays_nothing(
+  saved: Classroom,
+  warned_at: Duration,
+  restarted_at: MonotonicTime,
+  now: MonotonicTime,
+  date: Moment,
+) -> Bool {
+  require warned_at <= saved.progress, restarted_at <= now
+  claim result
+
+  shown = saved.view(warned_at.ms()).warning else return true
+  var watch = Stopwatch.resume(saved, restarted_at)
+  watch.catch_up(now, date)
+  watch.view(saved, now).warning?.index != shown.index
 }
