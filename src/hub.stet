@@ -113,6 +113,8 @@ fn Hub.handle(edit self, take event: conns.Event<ClientId>) {
 }
 
 fn Hub.accept(edit self, take socket: net.Conn) {
+  // If the server is killed, the operating system would otherwise go on delivering its warnings.
+  Net.reset_on_close(socket)
   @last_id += 1
   client = Client { socket: socket.id(), deadline: Clock.monotonic() + sign_in_timeout }
   if not @connections.add(@last_id, take socket) { return }

@@ -1,31 +1,8 @@
 // Runs the built server on real sockets, with the largest schedule and as many clients as it takes.
 // Tests of behavior, races and failures are in src/.
-import exec
-import net
 import settings
-import streams
 import tasks
-
-const staff_token = "staff-token-0123456789"
-const student_token = "student-token-0123456789"
-
-type Client { socket: net.Conn, lines: streams.LineReader }
-
-fn Client.new(port: net.Port, sign_in: Str) -> Client {
-  socket = net.connect("127.0.0.1", port)
-  socket.add("{sign_in}\n")
-  Client { socket, lines: streams.LineReader.new(1 << 16) }
-}
-
-fn Client.next_line(edit self) -> Text {
-  if not tasks.limit_waits(10s, () => @socket.next_line(edit @lines)) { panic("it closed") }
-  @lines.line().utf8_lossy()
-}
-
-fn Client.expect_line(edit self, start: Str) {
-  line = @next_line()
-  if not line.starts_with(start) { panic("expected {start}, but got {line}") }
-}
+import ./harness { Client, staff_token, start_server, stop_server, student_token }
 
 // No warning comes due during this run.
 fn largest_schedule() -> Text {
@@ -36,27 +13,6 @@ fn largest_schedule() -> Text {
   step =
     "\{\"name\":\"{label}\",\"picture\":\"{picture}\",\"seconds\":86400,\"warnings\":[{warnings}]}"
   "\{\"steps\":[{List.filled(200, step).join(",")}],\"index\":198}"
-}
-
-fn start_server(port: net.Port) -> exec.Child {
-  program = Env.get("PROGRAM") else panic("PROGRAM isn't set")
-  command = exec.any_program(program, ["--listen", "127.0.0.1:{port}", "--data", "data"])
-  options = exec.Start {
-    output: :pipe,
-    error: :inherit,
-    env: [
-      exec.Variable { name: "STAFF_TOKENS", value: "lee:{staff_token}" },
-      exec.Variable { name: "STUDENT_TOKENS", value: "sam:{student_token}" },
-    ],
-  }
-
-  :started(server) = exec.start(command, options) else panic("the server didn't start")
-  if Exec.stream(server, :output)?.next() is none { panic("the server didn't start") }
-  server
-}
-
-fn stop_server(server: exec.Child) {
-  if exec.stop(server, :term, 10s) is not :exited(0) { panic("the server didn't stop cleanly") }
 }
 
 fn main() {
