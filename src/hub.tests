@@ -1,5 +1,6 @@
-// A school morning with scripted devices that drop off and come back. Every line that they hear is
-// checked against a plain model of the spec.
+// A school morning with scripted devices that drop off and come back, while staff advance and load
+// schedules and the date changes. Every view that they hear is checked against a plain model.
+import clock { FakeClock }
 import fake_net
 import json
 import random
@@ -13,6 +14,7 @@ const staff_token = "staff-token-0123456789"
 const student_token = "student-token-0123456789"
 
 with fake_net,
+  Clock = FakeClock.new(),
   Fs, Disk, FileInfo, FileControl = FakeDisk.new(),
   Env = FakeEnv {
     vars: Map.of_pairs([
@@ -28,35 +30,74 @@ const devices: List<Text> = ["sam", "kit", "ana"]
 // action, so there's one right answer at every check.
 const turn_ms = 350
 const turn_count = 40
-const step_count = 4
 
-// Each step is planned to last 4 seconds, and has warnings 3 seconds and 1 second before that.
-fn schedule() -> Text {
+// Each step is planned to last 4 seconds. Its first warning is due `soon_ms` into it, and its
+// second a second before the end.
+table Timetable | step_count: Size | soon_ms: Int {
+  usual         | 4                | 1_000
+  rainy         | 2                | 0
+}
+
+fn Timetable.json(self, index: Int) -> Text {
   step = `{"name":"step #","picture":"#.png","seconds":4,"warnings":[`
-    + `{"seconds_before":3,"text":"soon #"},{"seconds_before":1,"text":"now #"}]}`
-  `{"steps":[` + List.filled_by(step_count, i => step.replace("#", "{i}")).join(",") + "]}"
+    + "\{\"seconds_before\":{4 - @soon_ms / 1_000},\"text\":\"soon #\"},"
+    + `{"seconds_before":1,"text":"now #"}]}`
+  steps = List.filled_by(@step_count, i => step.replace("#", "{@name} {i}"))
+  "\{\"steps\":[{steps.join(",")}],\"index\":{index}}"
 }
 
 // ## The model
 
-data Showing { name: Text, picture: Text, warning: Text? }
+data Showing { revision: Int, index: Int, count: Int, name: Text, picture: Text, warning: Text? }
 
-type Model { index: Int = 0, started_ms: Int = 0 }
+// Times count from the start of the morning, by a clock that's always right.
+type Model {
+  revision: Int = 0,
+  timetable: Timetable = :usual,
+  index: Int = 0,
+  started_ms: Int = 0,  // This is moved earlier if the date says that more of the step has passed.
+  shown_ms: Int = 0,
+  started_by_date_ms: Int = 0,  // This moves whenever the date does.
+}
 
-fn Model.press(edit self, now_ms: Int) {
-  if now_ms - @started_ms >= 1_000 and @index < step_count - 1 {
-    self = Model { index: @index + 1, started_ms: now_ms }
+fn Model.begin(edit self, timetable: Timetable, index: Int, now_ms: Int) {
+  self = Model {
+    revision: @revision + 1,
+    timetable,
+    index,
+    started_ms: now_ms,
+    shown_ms: now_ms,
+    started_by_date_ms: now_ms,
   }
 }
 
+fn Model.press(edit self, now_ms: Int) {
+  if now_ms - @shown_ms >= 1_000 and @index < @timetable.step_count - 1 {
+    @begin(@timetable, @index + 1, now_ms)
+  }
+}
+
+fn Model.move_date(edit self, by_ms: Int) {
+  @started_by_date_ms -= by_ms
+  @started_ms = min(@started_ms, @started_by_date_ms)
+}
+
 fn Model.showing(self, now_ms: Int) -> Showing {
+  step = "{@timetable.name} {@index}"
   warning: Text? = match now_ms - @started_ms {
-    1_000..=2_999 => "soon {@index}"
-    3_000..=3_999 => "now {@index}"
+    3_000..=3_999 => "now {step}"
+    elapsed_ms if @timetable.soon_ms <= elapsed_ms < 3_000 => "soon {step}"
     else => none
   }
 
-  Showing { name: "step {@index}", picture: "{@index}.png", warning }
+  Showing {
+    revision: @revision,
+    index: @index,
+    count: @timetable.step_count,
+    name: "step {step}",
+    picture: "{step}.png",
+    warning,
+  }
 }
 
 // ## The people and their devices
@@ -107,29 +148,54 @@ fn Morning.take_turn(edit self, now_ms: Int) -> List<Step> {
   }
 
   @turns += 1
-  if @turns == 1 {
-    @model.started_ms = now_ms
-    return @connect("teacher") + [say("teacher", "load 0 {schedule()}")]
-  }
-
+  if @turns == 1 { return @connect("teacher") + @load(:usual, 0, now_ms) }
   if @turns == 2 { return @connect("aide") }
-  if @rng.below(8) > 0 { return @move_device(devices[@rng.below(devices.size)]) }
+  match @rng.below(24) {
+    0..=2 => @press(now_ms)
+    3 => {
+      timetable = Timetable.all[@rng.below(Timetable.all.size)]
+      @load(timetable, @rng.below(timetable.step_count), now_ms)
+    }
+    4 | 5 => @move_date()
+    else => @move_device(devices[@rng.below(devices.size)])
+  }
+}
 
-  // One tablet presses advance, or both do.
-  press = "advance {@model.index + 1}"
+// One tablet presses advance, or both do.
+fn Morning.press(edit self, now_ms: Int) -> List<Step> {
+  line = "advance {@model.revision}"
   @model.press(now_ms)
-  tablets[@rng.below(2)..].map(tablet => say(tablet, press))
+  tablets[@rng.below(2)..].map(tablet => say(tablet, line))
+}
+
+fn Morning.load(edit self, timetable: Timetable, index: Int, now_ms: Int) -> List<Step> {
+  line = "load {@model.revision} {timetable.json(index)}"
+  @model.begin(timetable, index, now_ms)
+  [say("teacher", line)]
+}
+
+// The date is set back or put right, or it jumps a little, as it does after the machine sleeps. The
+// ping has the server notice at once, where it would otherwise take up to a second.
+fn Morning.move_date(edit self) -> List<Step> {
+  by_ms = [-3_600_000, 3_600_000, turn_ms, 4 * turn_ms][@rng.below(4)]
+  Clock.ms += by_ms
+  @model.move_date(by_ms)
+  [say("teacher", "ping")]
 }
 
 fn Morning.read_view(edit self, event: PeerEvent, view: json.Node) -> List<Step> {
   step = view.at("step")
   warning = view.at("warning")
-  expect 0 <= step.at("index").int() < step_count
   showing = Showing {
+    revision: view.at("revision").int(),
+    index: step.at("index").int(),
+    count: step.at("count").int(),
     name: step.at("name").text(),
     picture: step.at("picture").text(),
     warning: warning.at("text").as_text(),
   }
+
+  expect 0 <= showing.index < showing.count
 
   // A device that was out of range may read an old step on its way to the current one. But a
   // connection's first view, and any view with a warning, is right when it arrives.
@@ -139,7 +205,7 @@ fn Morning.read_view(edit self, event: PeerEvent, view: json.Node) -> List<Step>
 
   @screens[event.peer] = showing
   if showing.warning is none { return [] }
-  [say(event.peer, "seen {view.at("revision").int()} {warning.at("index").int()}")]
+  [say(event.peer, "seen {showing.revision} {warning.at("index").int()}")]
 }
 
 fn Morning.hear(edit self, event: PeerEvent, edit received: List<u8>) -> List<Step> {
@@ -165,7 +231,7 @@ fn Morning.hear(edit self, event: PeerEvent, edit received: List<u8>) -> List<St
 // ## The test
 
 fn is_index_in_schedule() -> Bool {
-  state.read(room => 0 <= (room.plan?.index else 0) < step_count)
+  state.read(room => 0 <= (room.plan?.index else 0) < (room.plan?.steps.size else 1))
 }
 
 fn serve() {
