@@ -1,11 +1,13 @@
 // A school morning with scripted devices that drop off and come back, while staff advance and load
-// schedules and the date changes. Every view that they hear is checked against a plain model.
+// schedules, the date changes and the power fails. Every view that they hear is checked against a
+// plain model.
 import clock { FakeClock }
 import fake_net
 import json
 import random
 import sim
 import system { FakeDisk, FakeEnv }
+import tasks
 import test_peers { PeerEvent, Step, with_peers }
 import server/saved_state
 
@@ -29,7 +31,7 @@ const devices: List<Text> = ["sam", "kit", "ana"]
 // Someone acts this often. No warning then appears or expires within a few milliseconds of an
 // action, so there's one right answer at every check.
 const turn_ms = 350
-const turn_count = 40
+const max_turns = 40  // in one run of the server, which is too few for anyone to need to ping
 
 // Each step is planned to last 4 seconds. Its first warning is due `soon_ms` into it, and its
 // second a second before the end.
@@ -57,7 +59,9 @@ type Model {
   index: Int = 0,
   started_ms: Int = 0,  // This is moved earlier if the date says that more of the step has passed.
   shown_ms: Int = 0,
-  started_by_date_ms: Int = 0,  // This moves whenever the date does.
+  started_by_date_ms: Int = 0,   // This moves whenever the date does.
+  resume_from_ms: Int = 0,       // the step's time when a warning last appeared or expired
+  interrupted: List<Text> = [],  // the warnings that were showing when the power failed
 }
 
 fn Model.begin(edit self, timetable: Timetable, index: Int, now_ms: Int) {
@@ -77,9 +81,26 @@ fn Model.press(edit self, now_ms: Int) {
   }
 }
 
-fn Model.move_date(edit self, by_ms: Int) {
+// Notes what appeared or expired in the turn that has just passed.
+fn Model.finish_turn(edit self, now_ms: Int) {
+  for at_ms in now_ms - turn_ms + 50..=now_ms by 50 {
+    if @showing(at_ms) != @showing(at_ms - 1) { @resume_from_ms = at_ms - @started_ms }
+  }
+}
+
+fn Model.move_date(edit self, by_ms: Int, now_ms: Int) {
+  before = @showing(now_ms)
   @started_by_date_ms -= by_ms
   @started_ms = min(@started_ms, @started_by_date_ms)
+  if @showing(now_ms) != before { @resume_from_ms = now_ms - @started_ms }
+}
+
+fn Model.restart(edit self, stopped_ms: Int, date_moved_ms: Int, now_ms: Int) {
+  if @showing(stopped_ms).warning is some(warning) { @interrupted.push(warning) }
+  @started_by_date_ms -= date_moved_ms
+  @started_ms = min(now_ms - @resume_from_ms, @started_by_date_ms)
+  @shown_ms = now_ms
+  if @showing(now_ms).warning is not none { @resume_from_ms = now_ms - @started_ms }
 }
 
 fn Model.showing(self, now_ms: Int) -> Showing {
@@ -96,7 +117,7 @@ fn Model.showing(self, now_ms: Int) -> Showing {
     count: @timetable.step_count,
     name: "step {step}",
     picture: "{step}.png",
-    warning,
+    warning: if warning is some(text) and @interrupted.has(text) { none } else { warning },
   }
 }
 
@@ -108,7 +129,10 @@ type Link = online | offline | out_of_range
 type Morning {
   rng: random.Rng,
   model: Model = Model {},
-  turns: Int = 0,
+  run: Int = 0,  // how often the server has restarted
+  run_started_ms: Int = 0,
+  turns: Int = 0,                                // in this run
+  runs_heard_in: Map<(Int, Text), Int> = Map(),  // for each warning, by its revision and text
   links: Map<Text, Link> = Map(),
   screens: Map<Text, Showing> = Map(),  // Connecting clears one.
 }
@@ -141,22 +165,27 @@ fn Morning.move_device(edit self, device: Str) -> List<Step> {
   }
 }
 
-// Checks every screen that's online, and then has someone act.
-fn Morning.take_turn(edit self, now_ms: Int) -> List<Step> {
+// Checks every screen that's online, and then has someone act, unless the power is about to fail.
+fn Morning.take_turn(edit self, now_ms: Int, turn_count: Int) -> List<Step> {
+  @model.finish_turn(now_ms)
   for peer, link in @links {
     if link is :online { expect @screens.get(peer) == @model.showing(now_ms) }
   }
 
   @turns += 1
-  if @turns == 1 { return @connect("teacher") + @load(:usual, 0, now_ms) }
-  if @turns == 2 { return @connect("aide") }
+  if @turns == turn_count { return [act("clock", :kill)] }
+  if @model.revision == 0 { return @connect("teacher") + @load(:usual, 0, now_ms) }
+  if tablets.first_where(tablet => not @links.has(tablet)) is some(tablet) {
+    return @connect(tablet)
+  }
+
   match @rng.below(24) {
     0..=2 => @press(now_ms)
     3 => {
       timetable = Timetable.all[@rng.below(Timetable.all.size)]
       @load(timetable, @rng.below(timetable.step_count), now_ms)
     }
-    4 | 5 => @move_date()
+    4 | 5 => @move_date(now_ms)
     else => @move_device(devices[@rng.below(devices.size)])
   }
 }
@@ -176,10 +205,10 @@ fn Morning.load(edit self, timetable: Timetable, index: Int, now_ms: Int) -> Lis
 
 // The date is set back or put right, or it jumps a little, as it does after the machine sleeps. The
 // ping has the server notice at once, where it would otherwise take up to a second.
-fn Morning.move_date(edit self) -> List<Step> {
+fn Morning.move_date(edit self, now_ms: Int) -> List<Step> {
   by_ms = [-3_600_000, 3_600_000, turn_ms, 4 * turn_ms][@rng.below(4)]
   Clock.ms += by_ms
-  @model.move_date(by_ms)
+  @model.move_date(by_ms, now_ms)
   [say("teacher", "ping")]
 }
 
@@ -200,17 +229,26 @@ fn Morning.read_view(edit self, event: PeerEvent, view: json.Node) -> List<Step>
   // A device that was out of range may read an old step on its way to the current one. But a
   // connection's first view, and any view with a warning, is right when it arrives.
   if showing.warning is not none or not @screens.has(event.peer) {
-    expect showing == @model.showing(event.at_ms)
+    expect showing == @model.showing(@run_started_ms + event.at_ms)
   }
 
   @screens[event.peer] = showing
-  if showing.warning is none { return [] }
+  text = showing.warning else return []
+
+  // Whatever the model says, no warning is heard both before a restart and after it.
+  expect @runs_heard_in.get_or_insert((showing.revision, text), @run) == @run
   [say(event.peer, "seen {showing.revision} {warning.at("index").int()}")]
 }
 
-fn Morning.hear(edit self, event: PeerEvent, edit received: List<u8>) -> List<Step> {
+fn Morning.hear(
+  edit self,
+  event: PeerEvent,
+  edit received: List<u8>,
+  turn_count: Int,
+) -> List<Step> {
   match event.kind {
-    :timer => @take_turn(event.at_ms)
+    :timer => @take_turn(@run_started_ms + event.at_ms, turn_count)
+    :reset if @turns == turn_count => []  // The server has stopped.
     :reset => {
       expect devices.has(event.peer)  // A tablet confirms every warning, so it's never reset.
       @connect(event.peer)
@@ -238,27 +276,52 @@ fn serve() {
   run(net.listen("127.0.0.1", port), Access.from_env()) catch e { panic("{e}") }
 }
 
-test "devices that come and go show the current step, and never an old warning" (seed: u32) {
-  sim.set_max_delay(0ms)
-  fake_net.Network.set_faults(fake_net.no_faults)
-  var morning = Morning { rng: random.new(seed) }
+// Runs the server until the power fails, after `turn_count` turns.
+fn Morning.run_server(edit self, turn_count: Int) {
   clock = test_peers.Client {
     name: "clock",
     steps: List.filled(turn_count, Step { after_ms: turn_ms, action: :wake }),
   }
 
-  with saved_state.Store = state.database.open_in("data") {
-    outcome = always(
-      is_index_in_schedule,
-      () => with_peers(
-        Duration.from_ms((turn_count + 1) * turn_ms),
-        [],
-        [clock],
-        (event, received) => morning.hear(event, edit received),
-        serve,
-      ),
-    )
-    expect outcome.unfinished_steps.is_empty() and morning.turns == turn_count
-    expect state.read(room => room.plan?.index) == morning.model.index
+  outcome = always(
+    is_index_in_schedule,
+    () => with_peers(
+      Duration.from_ms((turn_count + 1) * turn_ms),
+      [],
+      [clock],
+      (event, received) => @hear(event, edit received, turn_count),
+      serve,
+    ),
+  )
+  expect outcome.unfinished_steps.is_empty() and @turns == turn_count
+  expect state.read(room => room.plan?.index) == @model.index
+}
+
+// The server is down for a few turns, and the date may be set back, by as much as that or by more.
+fn Morning.plan_restart(edit self) {
+  stopped_ms = @run_started_ms + @turns * turn_ms
+  down_ms = (1 + @rng.below(6)) * turn_ms
+  date_moved_ms = [0, -down_ms, -down_ms - 3 * turn_ms, -3_600_000][@rng.below(4)]
+  Clock.ms += date_moved_ms
+  @model.restart(stopped_ms, date_moved_ms, stopped_ms + down_ms)
+  @run += 1
+  @run_started_ms = stopped_ms + down_ms
+  @turns = 0
+  @links.clear()
+}
+
+test "devices that come and go show the current step, and never an old warning" (seed: u32) {
+  sim.set_max_delay(0ms)
+  fake_net.Network.set_faults(fake_net.no_faults)
+  var morning = Morning { rng: random.new(seed) }
+  first_start = Clock.monotonic() + 1s  // This leaves time to open the store.
+  for turn_count in [max_turns, 4 + morning.rng.below(8), max_turns / 2] {
+    with saved_state.Store = state.database.open_in("data") {
+      _ = tasks.sleep(first_start + Duration.from_ms(morning.run_started_ms) - Clock.monotonic())
+      morning.run_server(turn_count)
+    }
+
+    Disk.restart(0)  // Whatever wasn't synced is lost.
+    morning.plan_restart()
   }
 }
