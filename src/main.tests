@@ -240,11 +240,13 @@ test "staff undo a mistaken press by loading the schedule at an earlier step" {
   })
 }
 
-// Presses advance, and returns the reply without the views around it.
-fn press(tablet: Str, revision: Int) -> Text {
-  lines = send(tablet, "advance {revision}\n").lines()
+// Sends a command, and returns the reply without the views around it.
+fn reply_to(tablet: Str, command: Str) -> Text {
+  lines = send(tablet, "{command}\n").lines()
   lines.filter(line => not line.starts_with("view ")).join("\n")
 }
+
+fn press(tablet: Str, revision: Int) -> Text { reply_to(tablet, "advance {revision}") }
 
 // Whether a press gets its reply from a class that takes one press at a time. The class is on the
 // step numbered `current`, of three, and each has been shown for long enough.
@@ -277,6 +279,83 @@ test "simultaneous presses have a sequential explanation, and move one step" {
 
     history = concurrency_check.merge(calls)
     expect concurrency_check.find_violation(1, history, fits_one_at_a_time) is none
+  })
+}
+
+// What a tablet asks for while it shows `revision`: to load the morning at a step, or else to
+// advance.
+data Request { revision: Int, load_at: Int? }
+
+data Place { revision: Int = 1, index: Int = 0 }
+
+fn make_request(tablet: Str, request: Request) -> Text {
+  index = request.load_at else return press(tablet, request.revision)
+  reply_to(tablet, "load {request.revision} {morning.replace("]}", "],\"index\":{index}}")}")
+}
+
+fn fits_place(edit place: Place, call: Call<Request, Text>) -> Bool {
+  if call.request.revision != place.revision { return call.result == "refused stale" }
+  index = call.request.load_at else (place.index + 1)
+  if index == 3 { return call.result == "refused last_step" }
+  place = Place { revision: place.revision + 1, index }
+  call.result == "ok {place.revision}"
+}
+
+test "when loads race presses, just one takes effect, and devices show the winner's step" {
+  with_server(() => {
+    begin_day(morning)
+    plans: List<(Text, Int?)> = [
+      ("aide-1", none),
+      ("teacher", 0),
+      ("aide-2", none),
+      ("therapist", 2),
+    ]
+    for (tablet, _) in plans {
+      if tablet != "teacher" { _ = join_as_staff(tablet) }
+    }
+
+    var calls = List<List<Call<Request, Text>>>(), place = Place {}
+    simulate(only: [], () => {
+      for revision in 1..=3 {
+        wait(1s)
+        round = tasks.map(plans, ((tablet, load_at)) => {
+          timing = Timing { gaps: [0s, 0s, 1ms, 150ms] }
+          concurrency_check.call(
+            Request { revision, load_at },
+            timing,
+            it => make_request(tablet, it),
+          )
+        })
+
+        winners = round.filter(call => call.result == "ok {revision + 1}")
+        expect winners.size == 1 and fits_place(edit place, winners[0])
+        expect join_as_student("sam-{revision}")
+          == view(revision + 1, [circle, snack, recess][place.index])
+        calls.push(round)
+      }
+    })
+
+    history = concurrency_check.merge(calls)
+    expect history.all(call => call.result is not none)
+    expect concurrency_check.find_violation(Place {}, history, fits_place) is none
+  })
+}
+
+test "a press that arrives just after a load doesn't move the new schedule" {
+  with_server(() => {
+    begin_day(morning)
+    wait(1s)
+    expect send("teacher", "load 1 {morning}\nadvance 1\nadvance 2\n")
+      == "ok 2\nrefused stale\nrefused too_soon\n" + view(2, circle)
+  })
+}
+
+test "a load that arrives just after a press doesn't undo it" {
+  with_server(() => {
+    begin_day(morning)
+    wait(1s)
+    expect send("teacher", "advance 1\nload 1 {morning}\n")
+      == "ok 2\nrefused stale\n" + view(2, snack)
   })
 }
 
