@@ -18,11 +18,23 @@ pub fn Access.from_env() -> Access {
   Access { students, staff }
 }
 
-pub fn Access.admits(self, socket: net.Conn, role: Role, token: Str) -> Bool {
+// Only `admit` can make one, so a client can't be given a role any other way.
+pub type Pass { pub readonly role: Role }
+
+pub fn Access.admit(self, socket: net.Conn, role: Role, token: Str) -> Pass? {
+  // A token is checked against its own role's list, and admits the client exactly if it's valid.
+  claim before auth_throttle.verify_token_text(_, checked, tokens) {
+    checked == token and identical(tokens, if role is :staff { @staff } else { @students })
+  }
+
+  claim (result is not none) == (auth_throttle.verify_token_text returned :valid(_))
+  claim if result is some(pass) { pass.role == role }
+
   tokens = match role {
     :student => @students
     :staff => @staff
   }
 
-  auth_throttle.verify_token_text(socket, token, tokens) is :valid(_)
+  :valid(_) = auth_throttle.verify_token_text(socket, token, tokens) else return none
+  Pass { role }
 }

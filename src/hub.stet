@@ -4,7 +4,7 @@ import conns { Conns }
 import error
 import net
 import tasks
-import ./access { Access, Role }
+import ./access { Access, Pass }
 import ./classroom { Classroom, Refusal, View }
 import ./protocol { Command, Goodbye, Message }
 import ./screen { Screen, WarningId }
@@ -30,7 +30,7 @@ type ClientId = Int
 type Client {
   socket: net.ConnId,
   deadline: MonotonicTime,  // when it's dropped, unless it signs in or, after that, sends anything
-  role: Role? = none,       // There's none until it signs in.
+  pass: Pass? = none,       // There's none until it signs in.
   input: List<u8> = [],     // the start of a line that hasn't all arrived
   screen: Screen = Screen.new(),
 }
@@ -47,6 +47,15 @@ type Hub {
 
 // Serves clients until the task is canceled.
 pub fn run(listener: net.Conn, access: Access) {
+  // A view only goes to a client that has signed in, and is the one that was just worked out.
+  claim before Hub.send(hub, id, message) {
+    if message is :view(sent) {
+      hub.clients.get(id)?.pass is not none
+        and last Stopwatch.view returned latest
+        and sent == latest
+    }
+  }
+
   stopwatch = state.read(room => Stopwatch.resume(room, Clock.monotonic()))
   var hub = Hub { access, stopwatch }
   while not tasks.is_canceled() {
@@ -85,6 +94,9 @@ fn Hub.update_stopwatch(edit self) {
 // Saves the step's time when a warning appears or expires, and before devices hear of that, so that
 // no restart can show it again. The resets come first, since they mustn't wait for the disk.
 fn Hub.save_progress(edit self, view: View, now: MonotonicTime) {
+  claim never uses Classroom.load
+  claim never uses Classroom.advance
+
   for id in @clients.filter_map((id, it) => if it.screen.needs_reset(view) { id } else { none }) {
     @drop(id)
   }
@@ -124,7 +136,7 @@ fn Hub.accept(edit self, take socket: net.Conn) {
 
 // When the server is full, this client makes way, so that strangers can't keep the class out.
 fn Hub.oldest_stranger(self) -> ClientId {
-  strangers = @clients.filter_map((id, client) => if client.role is none { id } else { none })
+  strangers = @clients.filter_map((id, client) => if client.pass is none { id } else { none })
   strangers.min() else panic("the newest client hasn't signed in")
 }
 
@@ -133,9 +145,9 @@ fn Hub.receive(edit self, id: ClientId, bytes: [u8]) {
   var unread = bytes
   loop {
     edit client = @clients.get(id) else return
-    if client.role is not none { client.deadline = Clock.monotonic() + silence_timeout }
+    if client.pass is not none { client.deadline = Clock.monotonic() + silence_timeout }
     (part, rest) = unread.cut('\n')
-    if client.input.size + part.size > protocol.max_line_size(client.role) {
+    if client.input.size + part.size > protocol.max_line_size(client.pass?.role) {
       return @dismiss(id, :too_long)
     }
 
@@ -149,13 +161,16 @@ fn Hub.receive(edit self, id: ClientId, bytes: [u8]) {
 }
 
 fn Hub.run_command(edit self, id: ClientId, command: Command) {
+  // Nothing is saved for a client that hasn't signed in as staff.
+  claim before state.change(_) { (old self).clients.get(id)?.pass?.role == :staff }
+
   edit client = @clients.get(id) else return
-  if not command.is_allowed_for(client.role) { return @dismiss(id, :not_allowed) }
+  if not command.is_allowed_for(client.pass?.role) { return @dismiss(id, :not_allowed) }
 
   match command {
     :sign_in(role, token) => {
-      if not @access.admits(client.socket, role, token) { return @dismiss(id, :bad_token) }
-      client.role = role
+      pass = @access.admit(client.socket, role, token) else return @dismiss(id, :bad_token)
+      client.pass = pass
     }
     :load(revision, plan_json) => @send(id, load(revision, plan_json))
     :advance(revision) => @send(id, @advance(revision))
@@ -177,6 +192,10 @@ fn Hub.advance(edit self, revision: Int) -> Message {
 
 // Returns the reply to a change. The loop waits for the disk, so changes are made one at a time.
 fn save(apply: pure fn(edit Classroom, Moment) fails Refusal uses nothing) -> Message {
+  // `ok` is only said of a change that's on disk.
+  claim if result is :ok(revision) { state.change returned revision }
+  claim result is :ok(_) | :refused(_) | :unconfirmed
+
   revision = state.change(apply) catch e {
     match e {
       Refusal(refusal) => return :refused(refusal)
@@ -197,7 +216,7 @@ fn save(apply: pure fn(edit Classroom, Moment) fails Refusal uses nothing) -> Me
 fn Hub.update_clients(edit self, view: View) {
   for id in @clients.keys() {
     edit client = @clients.get(id) else continue
-    if client.role is none { continue }
+    if client.pass is none { continue }
     match client.screen.update(view) {
       :up_to_date => {}
       :send => @send(id, :view(view))

@@ -3,6 +3,7 @@
 // Keeps a classroom's devices showing the current step of its picture schedule. README.md describes
 // the protocol. STAFF_TOKENS and STUDENT_TOKENS list who may connect.
 import cli
+import conns
 import net
 import sockets
 import system
@@ -10,6 +11,11 @@ import server/saved_state
 import ./access { Access }
 import ./hub
 import ./state { database }
+
+// The hub's claims about what's saved and sent can't be got around.
+claim never uses saved_state.Database.change except [state.change]
+claim never uses state.change except [hub.Hub.run_command, hub.Hub.save_progress]
+claim never uses conns.Conns.send except [hub.Hub.send]
 
 const shutdown_timeout = 5s
 
