@@ -4,8 +4,8 @@ import fake_net
 import sim
 import tasks
 import server/scenarios {
-  checkpoint, close, kill, move_clock, power_loss, send_sigterm, set_disk_fault, start, wait,
-  write_bytes,
+  checkpoint, close, count_writes_containing, kill, move_clock, power_loss, send_sigterm,
+  set_disk_fault, start, wait, write_bytes,
 }
 
 with scenarios
@@ -142,6 +142,47 @@ test "only staff can load or advance a schedule" {
     _ = join_as_student("sam")
     expect last_words("sam", command) == "bye not_allowed\n"
     expect join_as_student("kit") == empty_view
+  })
+}
+
+test "a student can't become staff by signing in again, or by a command after a bad token" {
+  with_server(() => {
+    _ = join_as_student("sam")
+    commands = "staff {staff_token}\nload 0 {morning}\n"
+    expect last_words("sam", commands) == "bye not_allowed\n"
+    expect last_words("stranger", "staff guess\n{commands}") == "bye bad_token\n"
+    expect join_as_student("kit") == empty_view
+  })
+}
+
+test "what a stranger hears doesn't depend on the schedule, or on how close a guess is" {
+  with_server(() => {
+    if each(true, false) { begin_day(morning) }
+    (line, goodbye) = each(
+      ("advance 0", "not_allowed"),
+      ("advance 1", "not_allowed"),
+      ("load 1 {morning}", "not_allowed"),
+      ("seen 1 0", "not_allowed"),
+      ("ping", "not_allowed"),
+      ("staff {staff_token[..staff_token.size - 1]}", "bad_token"),
+      ("staff {staff_token}0", "bad_token"),
+      ("staff lee", "bad_token"),
+    )
+    expect last_words("stranger", "{line}\n") == "bye {goodbye}\n"
+  })
+}
+
+test "no token is logged or saved, even one that's sent by mistake" {
+  with_server(() => {
+    since = checkpoint()
+    begin_day(morning)
+    _ = join_as_student("sam")
+    _ = last_words("sam", "student {student_token}\n")
+    _ = last_words("kit", "staff {student_token}\n")
+    _ = last_words("aide", "{each("student", "staf")} {staff_token}\n")
+    for token in [staff_token, student_token] {
+      expect since.places_reached(token).is_empty() and count_writes_containing(token) == 0
+    }
   })
 }
 
