@@ -608,6 +608,21 @@ test "a warning that expired while the server was down isn't shown again, whatev
   })
 }
 
+test "a device hears a warning once, whether the power fails before, during or after its save" {
+  with_punctual_server(() => {
+    started_at = begin_timed_day()
+    _ = join_as_student("sam")
+    set_disk_fault(:slow(1s), optional: true)
+    wait_until(started_at + each(1_500, 2_200, 4_200))
+    heard = receive("sam")
+    power_loss()
+    set_disk_fault(:ok)
+    move_clock(Duration.from_ms(started_at + 2_500 - checkpoint().at))
+    start([])
+    expect (heard + join_as_student("kit")).count("Snack soon") == 1
+  })
+}
+
 test "a restart ends the warning that was showing, and the next one comes on time" {
   with_punctual_server(() => {
     started_at = begin_timed_day()
@@ -674,6 +689,31 @@ test "warnings that passed while the machine was asleep aren't shown" {
     move_clock(1h)
     wait_until(started_at + 9_000)
     expect receive("sam") == ""
+  })
+}
+
+test "a warning that expired while the machine was asleep is taken down within a second" {
+  with_punctual_server(() => {
+    started_at = begin_timed_day()
+    wait_until(started_at + 2_100)
+    expect join_as_student("sam") == warning_view(0, "Snack soon", 2_900)
+    _ = send("sam", "seen 1 0\n")
+    move_clock(1h)
+    wait(800ms)
+    expect receive("sam") == view(1, circle)
+  })
+}
+
+test "a step that begins with a warning takes just one save" {
+  with_punctual_server(() => {
+    _ = join_as_staff("teacher")
+    schedule = timed_morning.replace(":6,", ":8,")
+    expect send("teacher", "load 0 {schedule}\n")
+      == "ok 1\n" + warning_view(0, "Snack soon", 5_000 - save_ms)
+
+    power_loss()
+    start([])
+    expect join_as_student("sam") == view(1, circle)
   })
 }
 
