@@ -4,7 +4,7 @@
 - **When is a warning due, if staff move the schedule by hand?** A step may have a planned length, and each of its warnings is due a given time before that runs out. Only staff end a step, even when it runs late.
 - **When has a warning expired?** After 30 seconds, or sooner if the next warning is due, the planned length runs out or the step ends. A device that connects before then gets it for the time that's left.
 - **Does a warning carry on after the server restarts?** Not one that was already showing. The server can't be sure how long it was down, and losing the rest of a warning is safer than replaying one. The step's later warnings still come.
-- **Is a warning shown if the disk won't save that it was?** Yes, since a student needs it. This is the one way that the server can break rule 2: if neither its start nor its end was saved, and the server then restarts with the date set back, it can show again.
+- **Is a warning shown if the disk won't save that it was?** Yes, since a student needs it. But if the server then restarts with the date set back, it can break rule 2. README.md lists the limits of that rule and of rule 3.
 - **What is "the same moment"?** Presses made while looking at the same step count once, however late they arrive. So do presses less than a second apart, since a tablet can update while a finger is on its way down.
 - **Where do schedules and pictures come from?** Staff load a schedule from a tablet, and the whole room follows it. A picture is a name or an address that devices know how to show. The server holds no images.
 
@@ -19,7 +19,7 @@
 
 ## Other rules
 - While a change, or the start or end of a warning, is being saved, the server answers nobody. A slow disk delays what devices show, and never makes it wrong.
-- A step's time keeps running while the server is down or its machine is asleep, and setting the date back doesn't rewind it. If the date has been set back since the step began, time spent down or asleep isn't fully counted, and the remaining warnings come late. A restart resumes from no earlier than when a warning last appeared or expired.
+- A step's time keeps running while the server is down or its machine is asleep, and setting the date back doesn't rewind it. If the date has been set back since the step began, or in the minute before, time spent down or asleep isn't fully counted, and the remaining warnings come late. A restart resumes from no earlier than when a warning last appeared or expired.
 - Loading a schedule begins its step afresh, with all of that step's warnings, even if the class was already on it.
 - A press in the first second after the server starts is refused as too soon.
 - The class stays on the last step until staff load another schedule. Nothing resets it overnight.

@@ -51,16 +51,36 @@ If several views arrive together, a device should show only the last. It should 
 **The server closes a connection** after `bye bad_token`, `bye not_allowed`, `bye bad_line`, `bye too_long` (1 KiB, or 1 MiB for staff) or `bye full` (500 clients, where one that hasn't signed in goes first). It resets a connection that's silent for 15 seconds, stops reading, or hasn't confirmed a warning by the time it's over. That discards the warning, which TCP would otherwise deliver late.
 
 ## What's proved
-These are about the functions that make each decision.
+**About the functions that make each decision:**
 - A view shows the current step's name and picture, and its index is within the schedule.
-- A view has a warning exactly when one of the current step's is due and hasn't expired. Once a warning is gone, no later time in that step brings it back, and a change of date can't rewind the step's time while the server runs.
+- A view has a warning exactly when one of the current step's is due and hasn't expired, except that a restarted server leaves out the one that was showing. Once a warning is gone, no later time in that step brings it back.
+- If the step's time was saved while a warning showed, or after that, no later run of the server shows it, whatever the date says.
+- A step's time starts from what was saved and keeps pace with the steady clock. It jumps only when the date says that more has passed, and then by exactly that much. No change of date rewinds it while the server runs.
+- The time until a view next changes is exact, so waiting that long misses no warning's start or end.
 - A press moves exactly one step if it names the current revision, there's a next step and the current one has been showing for a second. Otherwise it changes nothing. Two presses on the same revision never move two steps.
 - The decision to reset a connection over a warning is made exactly when that warning is unconfirmed and over.
-- `load` and `advance` are allowed only for a client that signed in as staff.
 
-A schedule's sizes and its starting index are checked as it's read, and every save checks that the revision doesn't go back.
+**About every save,** where they're also checked as the server runs:
+- The revision stays the same or goes up by one.
+- While it stays the same, so do the schedule, the step and the time that the step began.
+- A step's saved time starts at zero and never goes back.
+
+**About the event loop:**
+- A command saves nothing unless its client has signed in as staff, and the loop never loads or advances by itself. Signing in takes a token that the library finds in that role's list.
+- A view is only sent to a client that has signed in, and it's the latest one that the loop worked out.
+- A change is only answered with `ok` once the store has saved it.
+
+The proofs take the word of Stet's libraries for the store, the sockets and comparing tokens. A schedule's sizes and its starting index are checked as it's read.
 
 ## What's only tested
-The event loop that feeds those functions and acts on their answers is only tested. That includes checking tokens, parsing and writing lines, timing, that a reset keeps a warning from arriving, simultaneous presses from several tablets, and surviving crashes and bad disks. Simulated devices that drop off and reconnect are checked against a plain model, and the built server is run with the largest schedule and 500 clients.
+- **The rest of the event loop:** that it accepts a valid command, gives the functions above the right state and times, wakes when it should, saves before it sends a warning, and reaches every device. Simulated mornings are checked against a plain model, with devices that drop off, new schedules, changes of date and power failures.
+- **Races** among presses and loads from several tablets.
+- **That what's saved survives** crashes and bad disks, so that a restart never goes back a step.
+- **That a reset keeps a warning from arriving.** On real sockets, a warning that's stuck in the server's operating system is discarded when it expires, its step ends, or the server is stopped or killed.
+- **Reading tokens and lines, and writing replies,** with the limits on a schedule's sizes, a line's length and a client's silence tried on both sides of each edge. The built server is run with the largest schedule and 500 clients.
+- **That a stranger's replies don't depend on the schedule,** and that no token is logged or saved.
 
-The server can't recall a warning that has already reached a device.
+## Where a warning can still be late
+- The server can't recall one that has already left its machine. And while it waits for the disk, it can't reset a connection.
+- If the disk fails to save that a warning was shown, and the server restarts with the date set back before another save succeeds, that warning can show again after it has expired.
+- Only the date can say how long the machine was down or asleep. If the date has been set back too, a warning that was missed in that time comes late, and one that was showing when the machine fell asleep carries on when it wakes.
