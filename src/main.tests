@@ -667,6 +667,27 @@ test "a slow disk doesn't hold up the reset that discards an expired warning" {
   })
 }
 
+test "a warning that's still on its way isn't left to expire during a slow press or load" {
+  with_punctual_server(() => {
+    started_at = begin_timed_day()
+    wait_until(started_at + 3_000)
+    expect join_as_student("sam") == warning_view(0, "Snack soon", 2_000)
+    set_disk_fault(:slow(6s))
+    _ = send("teacher", each("advance 1\n", "load 1 {morning}\n"))
+    wait_until(started_at + 5_000)
+    expect last_words("sam", "") == ""
+  })
+}
+
+test "a press or a load that's refused doesn't disconnect a device that has yet to confirm" {
+  with_punctual_server(() => {
+    wait_until(begin_timed_day() + 3_000)
+    expect join_as_student("sam") == warning_view(0, "Snack soon", 2_000)
+    expect reply_to("teacher", each("advance 0", "load 0 {morning}")) == "refused stale"
+    expect send("sam", "ping\n") == "pong\n"
+  })
+}
+
 test "a warning is still shown if the disk is full, and its expiry is saved once there's room" {
   with_punctual_server(() => {
     started_at = begin_timed_day()
