@@ -102,7 +102,7 @@ fn Hub.save_progress(edit self, view: View, now: MonotonicTime) {
   }
 
   elapsed = @stopwatch.elapsed(now)
-  _ = save((room, _) => room.record_progress(elapsed))  // The class goes on if this fails.
+  _ = @save((room, _) => room.record_progress(elapsed))  // The class goes on if this fails.
 }
 
 // When the round that updated the clients at `now` has to be followed by another.
@@ -172,26 +172,32 @@ fn Hub.run_command(edit self, id: ClientId, command: Command) {
       pass = @access.admit(client.socket, role, token) else return @dismiss(id, :bad_token)
       client.pass = pass
     }
-    :load(revision, plan_json) => @send(id, load(revision, plan_json))
+    :load(revision, plan_json) => @send(id, @load(revision, plan_json))
     :advance(revision) => @send(id, @advance(revision))
     :seen(warning) => client.screen.confirm(warning)
     :ping => @send(id, :pong)
   }
 }
 
-fn load(revision: Int, plan_json: Str) -> Message {
+fn Hub.load(edit self, revision: Int, plan_json: Str) -> Message {
   plan = protocol.parse_plan(plan_json) catch e { return :invalid("{e}") }
-  save((room, now) => room.load(revision, plan, now))
+  @save((room, now) => room.load(revision, plan, now))
 }
 
 fn Hub.advance(edit self, revision: Int) -> Message {
   @update_stopwatch()
   shown_for = @stopwatch.shown_for(Clock.monotonic())
-  save((room, now) => room.advance(revision, shown_for, now))
+  @save((room, now) => room.advance(revision, shown_for, now))
 }
 
 // Returns the reply to a change. The loop waits for the disk, so changes are made one at a time.
-fn save(apply: pure fn(edit Classroom, Moment) fails Refusal uses nothing) -> Message {
+fn Hub.save(
+  edit self,
+  apply: pure fn(edit Classroom, Moment) fails Refusal uses nothing,
+) -> Message {
+  // Nobody can be reset during that wait, so a warning that was on its way could arrive late.
+  proved require @clients.all((_, client) => client.screen.unconfirmed is none)
+
   // `ok` is only said of a change that's on disk.
   claim if result is :ok(revision) { state.change returned revision }
   claim result is :ok(_) | :refused(_) | :unconfirmed

@@ -15,6 +15,7 @@ import ./state { database }
 // The hub's claims about what's saved and sent can't be got around.
 claim never uses saved_state.Database.change except [state.change]
 claim never uses state.change except [hub.Hub.run_command, hub.Hub.save_progress]
+claim never uses state.change except [hub.Hub.save]
 claim never uses conns.Conns.send except [hub.Hub.send]
 
 const shutdown_timeout = 5s
