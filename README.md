@@ -48,7 +48,7 @@ If several views arrive together, a device should show only the last. It should 
 | `invalid "REASON"` | The schedule has a mistake. |
 | `unconfirmed` | The save failed, though it may yet take effect. Send the command again. |
 
-**The server closes a connection** after `bye bad_token`, `bye not_allowed`, `bye bad_line`, `bye too_long` (1 KiB, or 1 MiB for staff) or `bye full` (500 clients, where one that hasn't signed in goes first). It resets a connection that's silent for 15 seconds, stops reading, or hasn't confirmed a warning by the time it's over. That discards the warning, which TCP would otherwise deliver late.
+**The server closes a connection** after `bye bad_token`, `bye not_allowed`, `bye bad_line`, `bye too_long` (1 KiB, or 1 MiB for staff) or `bye full` (500 clients, where one that hasn't signed in goes first). It resets a connection that's silent for 15 seconds, stops reading, or hasn't confirmed a warning by the time it expires or staff end its step. That discards the warning, which TCP would otherwise deliver late.
 
 ## What's proved
 **About the functions that make each decision:**
@@ -68,6 +68,7 @@ If several views arrive together, a device should show only the last. It should 
 **About the event loop:**
 - A command saves nothing unless its client has signed in as staff, and the loop never loads or advances by itself. Signing in takes a token that the library finds in that role's list.
 - A view is only sent to a client that has signed in, and it's the latest one that the loop worked out.
+- No save begins while a client in the room has an unconfirmed warning, so waiting for the disk can't delay a reset.
 - A change is only answered with `ok` once the store has saved it.
 
 The proofs take the word of Stet's libraries for the store, the sockets and comparing tokens. A schedule's sizes and its starting index are checked as it's read.
@@ -81,6 +82,6 @@ The proofs take the word of Stet's libraries for the store, the sockets and comp
 - **That a stranger's replies don't depend on the schedule,** and that no token is logged or saved.
 
 ## Where a warning can still be late
-- The server can't recall one that has already left its machine. And while it waits for the disk, it can't reset a connection.
+- The server can't recall one that has already left its machine.
 - If the disk fails to save that a warning was shown, and the server restarts with the date set back before another save succeeds, that warning can show again after it has expired.
 - Only the date can say how long the machine was down or asleep. If the date has been set back too, a warning that was missed in that time comes late, and one that was showing when the machine fell asleep carries on when it wakes.

@@ -8,7 +8,7 @@ import ./access { Access, Pass }
 import ./classroom { Classroom, Refusal, View }
 import ./protocol { Command, Goodbye, Message }
 import ./screen { Screen, WarningId }
-import ./state
+import ./state { Change }
 import ./stopwatch { Stopwatch }
 
 const sign_in_timeout = 5s
@@ -65,7 +65,7 @@ pub fn run(listener: net.Conn, access: Access) {
     view = state.read(room => hub.stopwatch.view(room, now))
     warning = screen.warning_in(view)
     if replace(edit hub.last_warning, warning) != warning {
-      hub.save_progress(view, now)
+      hub.save_progress(now)
       continue  // Time has passed, so the view may be out of date.
     }
 
@@ -92,15 +92,12 @@ fn Hub.update_stopwatch(edit self) {
 }
 
 // Saves the step's time when a warning appears or expires, and before devices hear of that, so that
-// no restart can show it again. The resets come first, since they mustn't wait for the disk.
-fn Hub.save_progress(edit self, view: View, now: MonotonicTime) {
+// no restart can show it again.
+fn Hub.save_progress(edit self, now: MonotonicTime) {
   claim never uses Classroom.load
   claim never uses Classroom.advance
 
-  for id in @clients.filter_map((id, it) => if it.screen.needs_reset(view) { id } else { none }) {
-    @drop(id)
-  }
-
+  @drop_unconfirmed_clients()  // Any warning that they were sent is over.
   elapsed = @stopwatch.elapsed(now)
   _ = @save((room, _) => room.record_progress(elapsed))  // The class goes on if this fails.
 }
@@ -181,20 +178,29 @@ fn Hub.run_command(edit self, id: ClientId, command: Command) {
 
 fn Hub.load(edit self, revision: Int, plan_json: Str) -> Message {
   plan = protocol.parse_plan(plan_json) catch e { return :invalid("{e}") }
-  @save((room, now) => room.load(revision, plan, now))
+  @begin_step((room, now) => room.load(revision, plan, now))
 }
 
 fn Hub.advance(edit self, revision: Int) -> Message {
   @update_stopwatch()
   shown_for = @stopwatch.shown_for(Clock.monotonic())
-  @save((room, now) => room.advance(revision, shown_for, now))
+  @begin_step((room, now) => room.advance(revision, shown_for, now))
+}
+
+// Ends the current step, and its warning with it, unless `apply` refuses.
+fn Hub.begin_step(edit self, apply: Change) -> Message {
+  claim result is :ok(_) | :refused(_) | :unconfirmed
+
+  // Try it on a copy first, so that nobody is reset over a command that's refused.
+  var draft = state.read(room => room)
+  apply(edit draft, Clock.now()) catch refusal { return :refused(refusal) }
+
+  @drop_unconfirmed_clients()
+  @save(apply)
 }
 
 // Returns the reply to a change. The loop waits for the disk, so changes are made one at a time.
-fn Hub.save(
-  edit self,
-  apply: pure fn(edit Classroom, Moment) fails Refusal uses nothing,
-) -> Message {
+fn Hub.save(edit self, apply: Change) -> Message {
   // Nobody can be reset during that wait, so a warning that was on its way could arrive late.
   proved require @clients.all((_, client) => client.screen.unconfirmed is none)
 
@@ -241,6 +247,17 @@ fn Hub.send(edit self, id: ClientId, message: Message) {
 fn Hub.drop_silent_clients(edit self, now: MonotonicTime) {
   silent = @clients.filter_map((id, client) => if client.deadline <= now { id } else { none })
   for id in silent { @drop(id) }
+}
+
+// Discards every warning that may still be on its way to a device.
+fn Hub.drop_unconfirmed_clients(edit self) {
+  claim @clients.all((_, client) => client.screen.unconfirmed is none)
+
+  for id, client in @clients {
+    if client.screen.unconfirmed is not none { @connections.abort(id) }
+  }
+
+  @clients.retain((_, client) => client.screen.unconfirmed is none)
 }
 
 fn Hub.dismiss(edit self, id: ClientId, reason: Goodbye) {

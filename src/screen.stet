@@ -22,7 +22,7 @@ pub fn warning_in(view: View) -> WarningId? {
 }
 
 // Whether a warning that's over may still be on its way to the device.
-pub fn Screen.needs_reset(self, view: View) -> Bool {
+fn Screen.needs_reset(self, view: View) -> Bool {
   claim result
     == (@unconfirmed is some(sent)
       and (sent.revision != view.revision or view.warning?.index != sent.index))

@@ -39,8 +39,10 @@ pub const database = saved_state.Database<State>.new()
 
 pub fn read<T: Owned>(look: fn(Classroom) -> T) -> T { look(database.state().classroom) }
 
+pub type Change = pure fn(edit Classroom, Moment) fails Refusal uses nothing
+
 // Applies a change at the current date, waits until it's on disk, and returns the new revision.
-pub fn change(apply: pure fn(edit Classroom, Moment) fails Refusal uses nothing) -> Int {
+pub fn change(apply: Change) -> Int {
   database.change(rules.no_caller(), (state, tx) => {
     apply(edit state.classroom, tx.now)
     state.classroom.revision
