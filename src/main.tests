@@ -656,6 +656,17 @@ test "a step has to be shown for a second before a press counts, even if its war
   })
 }
 
+test "a press in a step's first second doesn't count, even if a slow save holds it up" {
+  with_punctual_server(() => {
+    set_disk_fault(:slow(1.5s))
+    started_at = begin_timed_day()  // The step is shown after 1.5 s, and its warning is due at 2.
+    wait_until(started_at + 2_100)
+    _ = press("teacher", 1)
+    wait_until(started_at + 9_000)
+    expect join_as_student("sam") == view(1, circle)
+  })
+}
+
 test "a slow disk doesn't hold up the reset that discards an expired warning" {
   with_punctual_server(() => {
     started_at = begin_timed_day()
@@ -779,6 +790,19 @@ test "a client can be silent for just under 15 seconds" {
     (silence_ms, reply) = each((14_999, "pong\n"), (15_001, ""))
     wait_until(signed_in_at + silence_ms)
     expect send("sam", "ping\n") == reply
+  })
+}
+
+test "a device that signs in during a slow save isn't dropped for being late" {
+  with_punctual_server(() => {
+    begin_day(morning)
+    wait(1s)
+    _ = receive("sam")
+    set_disk_fault(:slow(6s))
+    _ = press("teacher", 1)
+    _ = join_as_student("sam")
+    wait(6s)
+    expect receive("sam") == view(2, snack)
   })
 }
 
