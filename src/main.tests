@@ -667,6 +667,25 @@ test "a press in a step's first second doesn't count, even if a slow save holds 
   })
 }
 
+// A scene hears a view 100 ms after it arrives, and a press takes 1 ms to get back.
+type PressDelayMs = Int where 0 <= it <= 890
+type ShortSyncMs = Int where 0 <= it <= 2_500
+
+test "however slow the disk is, a press within a second of a step's first view does nothing" (
+  sync_ms: ShortSyncMs,
+  delay_ms: PressDelayMs,
+) {
+  with_punctual_server(() => {
+    _ = join_as_staff("teacher")
+    set_disk_fault(:slow(Duration.from_ms(sync_ms)))
+    expect write_bytes("teacher", "load 0 {timed_morning}\n", 10s).contains("Circle")
+    wait(Duration.from_ms(delay_ms))
+    _ = press("teacher", 1)
+    wait(12s)
+    expect join_as_student("sam") == view(1, circle)
+  })
+}
+
 test "a slow disk doesn't hold up the reset that discards an expired warning" {
   with_punctual_server(() => {
     started_at = begin_timed_day()
@@ -803,6 +822,40 @@ test "a device that signs in during a slow save isn't dropped for being late" {
     _ = join_as_student("sam")
     wait(6s)
     expect receive("sam") == view(2, snack)
+  })
+}
+
+type SyncMs = Int where 0 <= it <= 40_000
+
+// The server saves a press, a load, or the start of a warning that lasts for 30 seconds.
+type SaveCause = press | load | warning
+
+test "however slow a save is, only a client's own silence gets it dropped" (
+  sync_ms: SyncMs,
+  cause: SaveCause,
+) {
+  with_punctual_server(() => {
+    begin_day(timed_morning.replace(`"seconds":8`, `"seconds":600`).replace(":6,", ":598,"))
+    wait(1s)
+    for name in ["sam", "kit"] { _ = join_as_student(name) }
+    _ = receive("ana")
+    set_disk_fault(:slow(Duration.from_ms(sync_ms)), optional: true)
+    match cause {
+      :press => _ = press("teacher", 1)
+      :load => _ = reply_to("teacher", "load 1 {morning}")
+      :warning => wait(500ms)
+    }
+
+    set_disk_fault(:ok)
+    _ = join_as_student("ana")
+    for _ in 0..sync_ms / 4_000 + 5 {
+      wait(4s)
+      for name in ["teacher", "sam", "ana"] {
+        expect not write_bytes(name, "seen 1 0\nping\n", 200ms).is_closed()
+      }
+    }
+
+    expect write_bytes("kit", "", 1s).is_closed()
   })
 }
 
