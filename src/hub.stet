@@ -43,6 +43,7 @@ type Hub {
   connections: Conns<ClientId> = Conns<ClientId>.new(limits),
   clients: Map<ClientId, Client> = Map(),
   last_id: ClientId = 0,
+  time_saving: Duration = 0s,
 }
 
 // Serves clients until the task is canceled.
@@ -61,7 +62,7 @@ pub fn run(listener: net.Conn, access: Access) {
   while not tasks.is_canceled() {
     hub.update_stopwatch()
     now = Clock.monotonic()
-    hub.drop_silent_clients(now)
+    hub.drop_silent_clients()
     view = state.read(room => hub.stopwatch.view(room, now))
     warning = screen.warning_in(view)
     if replace(edit hub.last_warning, warning) != warning {
@@ -69,7 +70,7 @@ pub fn run(listener: net.Conn, access: Access) {
       continue  // Time has passed, so the view may be out of date.
     }
 
-    hub.stopwatch.mark_shown(now)
+    hub.stopwatch.mark_shown(hub.listening_time())
     hub.update_clients(view)
     tasks.limit_waits(
       hub.next_round(now) - Clock.monotonic(),
@@ -80,6 +81,10 @@ pub fn run(listener: net.Conn, access: Access) {
 }
 
 // ## Time
+
+// Clients are timed by this clock, which stops during a save. The loop reads nothing then, so it
+// can't tell how soon after the save began a ping or a press arrived.
+fn Hub.listening_time(self) -> MonotonicTime { Clock.monotonic() - @time_saving }
 
 // Starts the stopwatch again if another step has begun. Call this before reading it.
 fn Hub.update_stopwatch(edit self) {
@@ -125,7 +130,7 @@ fn Hub.accept(edit self, take socket: net.Conn) {
   // If the server is killed, the operating system would otherwise go on delivering its warnings.
   Net.reset_on_close(socket)
   @last_id += 1
-  client = Client { socket: socket.id(), deadline: Clock.monotonic() + sign_in_timeout }
+  client = Client { socket: socket.id(), deadline: @listening_time() + sign_in_timeout }
   if not @connections.add(@last_id, take socket) { return }
   @clients[@last_id] = client
   if @clients.size > max_clients { @dismiss(@oldest_stranger(), :full) }
@@ -139,10 +144,11 @@ fn Hub.oldest_stranger(self) -> ClientId {
 
 // Runs each line that these bytes complete, unless an earlier one ends the connection.
 fn Hub.receive(edit self, id: ClientId, bytes: [u8]) {
+  now = @listening_time()
   var unread = bytes
   loop {
     edit client = @clients.get(id) else return
-    if client.pass is not none { client.deadline = Clock.monotonic() + silence_timeout }
+    if client.pass is not none { client.deadline = now + silence_timeout }
     (part, rest) = unread.cut('\n')
     if client.input.size + part.size > protocol.max_line_size(client.pass?.role) {
       return @dismiss(id, :too_long)
@@ -183,7 +189,7 @@ fn Hub.load(edit self, revision: Int, plan_json: Str) -> Message {
 
 fn Hub.advance(edit self, revision: Int) -> Message {
   @update_stopwatch()
-  shown_for = @stopwatch.shown_for(Clock.monotonic())
+  shown_for = @stopwatch.shown_for(@listening_time())
   @begin_step((room, now) => room.advance(revision, shown_for, now))
 }
 
@@ -208,17 +214,19 @@ fn Hub.save(edit self, apply: Change) -> Message {
   claim if result is :ok(revision) { state.change returned revision }
   claim result is :ok(_) | :refused(_) | :unconfirmed
 
-  revision = state.change(apply) catch e {
+  began_at = Clock.monotonic()
+  reply = Message.ok(state.change(apply)) catch e {
     match e {
-      Refusal(refusal) => return :refused(refusal)
+      Refusal(refusal) => :refused(refusal)
       error.Error(failure) => {
         Log.line("can't save a change: {failure}")
-        return :unconfirmed
+        :unconfirmed
       }
     }
   }
 
-  :ok(revision)
+  @time_saving += Clock.monotonic() - began_at
+  reply
 }
 
 // ## Sending
@@ -244,7 +252,8 @@ fn Hub.send(edit self, id: ClientId, message: Message) {
 // ## Ending a connection
 
 // A device that loses the network doesn't close its connection.
-fn Hub.drop_silent_clients(edit self, now: MonotonicTime) {
+fn Hub.drop_silent_clients(edit self) {
+  now = @listening_time()
   silent = @clients.filter_map((id, client) => if client.deadline <= now { id } else { none })
   for id in silent { @drop(id) }
 }

@@ -662,7 +662,7 @@ test "a press in a step's first second doesn't count, even if a slow save holds 
     started_at = begin_timed_day()  // The step is shown after 1.5 s, and its warning is due at 2.
     wait_until(started_at + 2_100)
     _ = press("teacher", 1)
-    wait_until(started_at + 9_000)
+    wait_until(started_at + 10_000)
     expect join_as_student("sam") == view(1, circle)
   })
 }
