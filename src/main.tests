@@ -608,6 +608,20 @@ test "a warning that expired while the server was down isn't shown again, whatev
   })
 }
 
+test "time spent down is counted in a step that began just after the date was set back" {
+  with_punctual_server(() => {
+    begin_day(morning)
+    move_clock(-50s)
+    _ = send("teacher", "load 1 {timed_morning}\n")
+    kill()
+    wait(9s)
+    start([])
+    expect join_as_student("sam") == view(2, circle)
+    wait(3s)
+    expect receive("sam") == ""
+  })
+}
+
 test "a device hears a warning once, whether the power fails before, during or after its save" {
   with_punctual_server(() => {
     started_at = begin_timed_day()
