@@ -1,6 +1,7 @@
 // These tests run the real main on a simulated network, disk and clock.
 import concurrency_check { Call, Timing }
 import fake_net
+import json
 import sim
 import tasks
 import server/scenarios {
@@ -619,6 +620,38 @@ test "time spent down is counted in a step that began just after the date was se
     expect join_as_student("sam") == view(2, circle)
     wait(3s)
     expect receive("sam") == ""
+  })
+}
+
+type DateMoveSeconds = Int where -120 <= it <= 120
+type AwaySeconds = Int where 0 <= it <= 9
+
+// What `timed_morning` should warn of, this far into its first step.
+table warning_after(seconds: Int) -> Str? {
+  2..=4 => "Snack soon"
+  5..=7 => "Tidy up"
+  else  => none
+}
+
+// The warning that a device is shown if it connects now.
+fn warning_on_joining(connection: Str) -> Text? {
+  line = join_as_student(connection)
+  json.parse(line.trim_prefix("view ")).root().at("warning").at("text").as_text()
+}
+
+test "whatever the date did before a step began, a restart finds the step's true time" (
+  move: DateMoveSeconds,
+  down: AwaySeconds,
+) {
+  with_punctual_server(() => {
+    begin_day(morning)
+    move_clock(Duration.from_seconds(move))
+    started_at = checkpoint().at
+    _ = send("teacher", "load 1 {timed_morning}\n")
+    kill()
+    wait_until(started_at + down * 1_000 + 200)
+    start([])
+    expect warning_on_joining("sam") == warning_after(down)
   })
 }
 
