@@ -43,8 +43,9 @@ pub type Change = pure fn(edit Classroom, Moment) fails Refusal uses nothing
 
 // Applies a change at the current date, waits until it's on disk, and returns the new revision.
 pub fn change(apply: Change) -> Int {
-  database.change(rules.no_caller(), (state, tx) => {
-    apply(edit state.classroom, tx.now)
+  database.change(rules.no_caller(), (state, _) => {
+    // The stopwatch compares this with Clock.now(), which tx.now can be up to a minute ahead of.
+    apply(edit state.classroom, Clock.now())
     state.classroom.revision
   })
 }
