@@ -4,12 +4,13 @@ import fake_net
 import json
 import sim
 import tasks
+import unix { FakeProcess, Process }
 import server/scenarios {
   checkpoint, close, count_writes_containing, kill, move_clock, power_loss, send_sigterm,
   set_disk_fault, start, wait, write_bytes,
 }
 
-with scenarios
+with scenarios, Process = FakeProcess.new()
 
 const staff_token = "staff-token-0123456789"
 const student_token = "student-token-0123456789"
@@ -777,6 +778,23 @@ test "a warning is still shown if the disk is full, and its expiry is saved once
     move_clock(-2s)
     start([])
     expect join_as_student("kit") == view(1, circle)
+  })
+}
+
+// The date moves on while a machine sleeps, and the steady clock doesn't.
+fn put_machine_to_sleep(time: Duration) {
+  Process.time_asleep += time
+  move_clock(time)
+}
+
+test "a warning that expired while the machine was asleep is gone, even if the date was set back" {
+  with_punctual_server(() => {
+    wait_until(begin_timed_day() + 3_000)
+    expect join_as_student("sam") == warning_view(0, "Snack soon", 2_000)
+    close("sam")
+    move_clock(-1h)
+    put_machine_to_sleep(10m)
+    expect join_as_student("sam") == view(1, circle)
   })
 }
 
