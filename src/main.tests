@@ -798,6 +798,36 @@ test "a warning that expired while the machine was asleep is gone, even if the d
   })
 }
 
+type SetBackSeconds = Int where 0 <= it <= 7_200
+type SpellSeconds = Int where 0 <= it <= 3
+
+type Happening = awake(SpellSeconds) | asleep(SpellSeconds) | date_set_back(SetBackSeconds)
+
+test "a step's time is all that has passed, awake or asleep, however the date is set back" (
+  happenings: [Happening; 5],
+) {
+  with_punctual_server(() => {
+    _ = begin_timed_day()
+    var seconds = 0
+    for index, happening in happenings {
+      match happening {
+        :awake(spell) => {
+          wait(Duration.from_seconds(spell))
+          seconds += spell
+        }
+        :asleep(spell) => {
+          put_machine_to_sleep(Duration.from_seconds(spell))
+          seconds += spell
+        }
+        :date_set_back(by) => move_clock(Duration.from_seconds(-by))
+      }
+
+      // All of these looks take less than a second together.
+      expect warning_on_joining("sam-{index}") == warning_after(seconds)
+    }
+  })
+}
+
 test "warnings that passed while the machine was asleep aren't shown" {
   with_punctual_server(() => {
     started_at = begin_timed_day()
