@@ -84,4 +84,4 @@ The proofs take the word of Stet's libraries for the store, the sockets and comp
 ## Where a warning can still be late
 - The server can't recall one that has already left its machine.
 - If the disk fails to save that a warning was shown, and the server restarts with the date set back before another save succeeds, that warning can show again after it has expired.
-- Only the date can say how long the machine was down or asleep. If the date has been set back too, a warning that was missed in that time comes late, and one that was showing when the machine fell asleep carries on when it wakes.
+- Only the date can say how long the server was down. If it has been set back since the step began, a restart loses time, and the warnings that hadn't yet been shown come late.

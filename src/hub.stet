@@ -4,18 +4,19 @@ import conns { Conns }
 import error
 import net
 import tasks
+import unix { Process }
 import ./access { Access, Pass }
 import ./classroom { Classroom, Refusal, View }
 import ./protocol { Command, Goodbye, Message }
 import ./screen { Screen, WarningId }
 import ./state { Change }
-import ./stopwatch { Stopwatch }
+import ./stopwatch { Stopwatch, Uptime }
 
 const sign_in_timeout = 5s
 const silence_timeout = 15s  // Clients ping every 5 seconds.
 const max_clients = 500
 
-// The loop runs at least this often, to notice a silent client or a date that has jumped.
+// The loop runs at least this often, to notice a silent client, a sleep or a date that has jumped.
 const max_wait = 1s
 
 const limits = conns.Limits {
@@ -57,11 +58,11 @@ pub fn run(listener: net.Conn, access: Access) {
     }
   }
 
-  stopwatch = state.read(room => Stopwatch.resume(room, Clock.monotonic()))
+  stopwatch = state.read(room => Stopwatch.resume(room, uptime()))
   var hub = Hub { access, stopwatch }
   while not tasks.is_canceled() {
     hub.update_stopwatch()
-    now = Clock.monotonic()
+    now = uptime()
     hub.drop_silent_clients()
     view = state.read(room => hub.stopwatch.view(room, now))
     warning = screen.warning_in(view)
@@ -72,15 +73,18 @@ pub fn run(listener: net.Conn, access: Access) {
 
     hub.stopwatch.mark_shown(hub.listening_time())
     hub.update_clients(view)
-    tasks.limit_waits(
-      hub.next_round(now) - Clock.monotonic(),
-      () => hub.connections.wait_and_accept([listener.id()]),
-    )
+    tasks.limit_waits(hub.next_round(now) - uptime(), () => hub.connections.wait_and_accept([
+      listener.id(),
+    ]))
     while hub.connections.next() is some(event) { hub.handle(take event) }
   }
 }
 
 // ## Time
+
+fn uptime() -> Uptime {
+  Duration.from_ms(Process.read_clock(:since_boot) / 1_000_000)
+}
 
 // Clients are timed by this clock, which stops during a save. The loop reads nothing then, so it
 // can't tell how soon after the save began a ping or a press arrived.
@@ -89,16 +93,16 @@ fn Hub.listening_time(self) -> MonotonicTime { Clock.monotonic() - @time_saving 
 // Starts the stopwatch again if another step has begun. Call this before reading it.
 fn Hub.update_stopwatch(edit self) {
   if @stopwatch.revision != state.read(room => room.revision) {
-    @stopwatch = state.read(room => Stopwatch(room, Clock.monotonic()))
+    @stopwatch = state.read(room => Stopwatch(room, uptime()))
     @last_warning = screen.warning_in(state.read(room => room.view(0)))
   }
 
-  @stopwatch.catch_up(Clock.monotonic(), Clock.now())
+  @stopwatch.catch_up(uptime(), Clock.now())
 }
 
 // Saves the step's time when a warning appears or expires, and before devices hear of that, so that
 // no restart can show it again.
-fn Hub.save_progress(edit self, now: MonotonicTime) {
+fn Hub.save_progress(edit self, now: Uptime) {
   claim never uses Classroom.load
   claim never uses Classroom.advance
 
@@ -108,7 +112,7 @@ fn Hub.save_progress(edit self, now: MonotonicTime) {
 }
 
 // When the round that updated the clients at `now` has to be followed by another.
-fn Hub.next_round(self, now: MonotonicTime) -> MonotonicTime {
+fn Hub.next_round(self, now: Uptime) -> Uptime {
   elapsed_ms = @stopwatch.elapsed(now).ms()
   until_change_ms = state.read(room => room.ms_until_change(elapsed_ms)) else return now + max_wait
   now + min(Duration.from_ms(until_change_ms), max_wait)

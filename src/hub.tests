@@ -9,6 +9,7 @@ import sim
 import system { FakeDisk, FakeEnv }
 import tasks
 import test_peers { PeerEvent, Step, with_peers }
+import unix { FakeProcess }
 import server/saved_state
 
 const port = 8090
@@ -17,6 +18,7 @@ const student_token = "student-token-0123456789"
 
 with fake_net,
   Clock = FakeClock.new(),
+  Process = FakeProcess.new(),
   Fs, Disk, FileInfo, FileControl = FakeDisk.new(),
   Env = FakeEnv {
     vars: Map.of_pairs([

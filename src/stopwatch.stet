@@ -1,19 +1,23 @@
 // Times the current step. Neither clock would do alone, since each could bring back a warning that
-// has expired: the date can be set back, and the steady clock stops while the machine is asleep and
-// starts again with the server. So this goes by whichever has counted more.
+// has expired: the date can be set back, and the steady clock starts again with the machine. So
+// this goes by whichever has counted more.
 import ./classroom { Classroom, View }
+
+// A reading of the steady clock: the time since the machine started, including any that it spent
+// asleep, which a MonotonicTime leaves out.
+pub type Uptime = Duration
 
 pub type Stopwatch {
   pub readonly revision: Int,  // which step it's timing
   started_at: Moment,
-  counted_from: MonotonicTime,
+  counted_from: Uptime,
   missed: Duration,                 // the part of the step that the steady clock didn't count
   shown_at: MonotonicTime? = none,  // when this run of the server first sent the step to devices
   interrupted: Size? = none,        // the warning that was showing when the server last stopped
 }
 
 // For a step that has just begun.
-pub fn Stopwatch.new(room: Classroom, now: MonotonicTime) -> Stopwatch {
+pub fn Stopwatch.new(room: Classroom, now: Uptime) -> Stopwatch {
   // It times the room's step, from the progress that was saved.
   claim result.revision == room.revision and result.started_at == room.started_at
   claim result.elapsed(now) == room.progress
@@ -29,7 +33,7 @@ pub fn Stopwatch.new(room: Classroom, now: MonotonicTime) -> Stopwatch {
 
 // For the step that a server finds when it starts. Nothing says for sure how long it was down, so a
 // warning that was showing may have expired since, whatever the date says.
-pub fn Stopwatch.resume(room: Classroom, now: MonotonicTime) -> Stopwatch {
+pub fn Stopwatch.resume(room: Classroom, now: Uptime) -> Stopwatch {
   claim identical(Stopwatch { ..result, interrupted: none }, Stopwatch(room, now))
   claim result.interrupted == room.view(room.progress.ms()).warning?.index
 
@@ -50,18 +54,18 @@ pub fn Stopwatch.mark_shown(edit self, now: MonotonicTime) {
 }
 
 // The time since the step began.
-pub fn Stopwatch.elapsed(self, now: MonotonicTime) -> Duration { (now - @counted_from) + @missed }
+pub fn Stopwatch.elapsed(self, now: Uptime) -> Duration { (now - @counted_from) + @missed }
 
 // Left alone, a stopwatch neither stands still nor runs fast.
-pub proof fn keeps_pace(watch: Stopwatch, now: MonotonicTime, later: MonotonicTime) {
+pub proof fn keeps_pace(watch: Stopwatch, now: Uptime, later: Uptime) {
   require watch.counted_from <= now <= later, watch.missed >= 0s
 
   claim watch.elapsed(later) == watch.elapsed(now) + (later - now)
 }
 
-pub fn Stopwatch.catch_up(edit self, now: MonotonicTime, date: Moment) {
+pub fn Stopwatch.catch_up(edit self, now: Uptime, date: Moment) {
   // Whatever the date does, the step's time never goes back.
-  claim every later: MonotonicTime {
+  claim every later: Uptime {
     if later >= now { @elapsed(later) >= (old self).elapsed(now) }
   }
 
@@ -77,7 +81,7 @@ pub fn Stopwatch.catch_up(edit self, now: MonotonicTime, date: Moment) {
 }
 
 // What devices should show now.
-pub fn Stopwatch.view(self, room: Classroom, now: MonotonicTime) -> View {
+pub fn Stopwatch.view(self, room: Classroom, now: Uptime) -> View {
   spec due = room.view(@elapsed(now).ms())
 
   claim result.revision == due.revision and result.step == due.step
@@ -96,8 +100,8 @@ pub fn Stopwatch.view(self, room: Classroom, now: MonotonicTime) -> View {
 pub fn restart_replays_nothing(
   saved: Classroom,
   warned_at: Duration,
-  restarted_at: MonotonicTime,
-  now: MonotonicTime,
+  restarted_at: Uptime,
+  now: Uptime,
   date: Moment,
 ) -> Bool {
   require warned_at <= saved.progress, restarted_at <= now
