@@ -977,3 +977,10 @@ test "strangers can't keep the class out" {
     expect goodbyes == ["bye full\n"]
   })
 }
+
+test "strangers who won't hang up can't keep the class waiting" {
+  with_punctual_server(() => {
+    _ = tasks.map_index(700, i => write_bytes("stranger-{i}", "", 1ms))
+    expect join_as_student("sam") == empty_view
+  })
+}
