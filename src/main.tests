@@ -984,3 +984,14 @@ test "strangers who won't hang up can't keep the class waiting" {
     expect join_as_student("sam") == empty_view
   })
 }
+
+test "whatever a crowd is sent away for, a device that comes after it is served at once" {
+  set_time_limit(120s)
+  with_punctual_server(() => {
+    _ = join_as_staff("teacher")
+    line = each("s", "hello\n", "ping\n", "staff guess\n", " ".repeat(1_025))
+    _ = tasks.map_index(700, i => write_bytes("stranger-{i}", line, 1ms))
+    expect join_as_student("sam") == empty_view
+    expect send("teacher", "ping\n") == "pong\n"
+  })
+}
