@@ -15,14 +15,15 @@ import ./stopwatch { Stopwatch, Uptime }
 const sign_in_timeout = 5s
 const silence_timeout = 15s  // Clients ping every 5 seconds.
 const max_clients = 500
+const max_closing = 50  // connections that are given time to hear a goodbye
 
 // The loop runs at least this often, to notice a silent client, a sleep or a date that has jumped.
 const max_wait = 1s
 
 const limits = conns.Limits {
-  max_unsent_bytes: 64 << 10,          // A client that falls further behind than this is dropped.
-  max_connections: max_clients + 100,  // The rest are for connections that are closing.
-  idle_timeout: forever,               // Its timer would count what we send as a sign of life.
+  max_unsent_bytes: 64 << 10,  // A client that falls further behind than this is dropped.
+  max_connections: max_clients + max_closing + 10,  // There's always room to accept more.
+  idle_timeout: forever,  // Its timer would count what we send as a sign of life.
   write_timeout: 30s,
 }
 
@@ -43,6 +44,7 @@ type Hub {
   last_warning: WarningId? = none,  // the one that was due at the step's latest save
   connections: Conns<ClientId> = Conns<ClientId>.new(limits),
   clients: Map<ClientId, Client> = Map(),
+  closing: Deque<ClientId> = Deque(),  // the latest to be closed, which may have ended since
   last_id: ClientId = 0,
   time_saving: Duration = 0s,
 }
@@ -282,7 +284,13 @@ fn Hub.dismiss(edit self, id: ClientId, reason: Goodbye) {
 // which nothing would then stop from arriving late.
 fn Hub.close(edit self, id: ClientId) {
   client = @clients.swap_remove(id) else return
-  if client.screen.unconfirmed is none { @connections.close(id) } else { @connections.abort(id) }
+  if client.screen.unconfirmed is not none { return @connections.abort(id) }
+
+  @connections.close(id)
+  @closing.push_back(id)
+  if @closing.size > max_closing and @closing.pop_front() is some(oldest) {
+    @connections.abort(oldest)
+  }
 }
 
 // Resets a connection, which discards what's waiting for it, here and in the operating system.
