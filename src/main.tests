@@ -995,3 +995,10 @@ test "whatever a crowd is sent away for, a device that comes after it is served 
     expect send("teacher", "ping\n") == "pong\n"
   })
 }
+
+test "a student's device that opens 500 connections can't lock the teacher out" {
+  with_server(() => {
+    _ = tasks.map_index(500, i => join_as_student("sam-{i}"))
+    expect join_as_staff("teacher") == empty_view
+  })
+}
