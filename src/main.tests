@@ -14,6 +14,7 @@ with scenarios, Process = FakeProcess.new()
 
 const staff_token = "staff-token-0123456789"
 const student_token = "student-token-0123456789"
+const classmate_token = "classmate-token-0123456789"
 
 const morning = `{"steps":[`
   + `{"name":"Circle","picture":"circle.png"},`
@@ -38,7 +39,7 @@ fn with_server(scenario: fn()) {
       "--data",
       "data",
       "STAFF_TOKENS=lee:{staff_token}",
-      "STUDENT_TOKENS=sam:{student_token}",
+      "STUDENT_TOKENS=sam:{student_token},kit:{classmate_token}",
     ],
     scenario,
   )
@@ -1000,5 +1001,31 @@ test "a student's device that opens 500 connections can't lock the teacher out" 
   with_server(() => {
     _ = tasks.map_index(500, i => join_as_student("sam-{i}"))
     expect join_as_staff("teacher") == empty_view
+  })
+}
+
+const sign_ins: List<Text> = [
+  "staff {staff_token}\n",
+  "student {student_token}\n",
+  "student {classmate_token}\n",
+]
+
+test "whoever fills the room, it's only their own connections that are turned away" {
+  set_time_limit(120s)
+  with_server(() => {
+    greedy = sign_ins[each(0..sign_ins.size)]
+    others = sign_ins.filter(it => it != greedy)
+    for i, sign_in in others { expect send("early-{i}", sign_in) == empty_view }
+    replies = tasks.map_index(498, i => send("greedy-{i}", greedy))
+    expect replies.all(it => it == empty_view)
+    expect last_words("greedy-again", greedy) == "bye full\n"
+
+    for i, sign_in in others { expect send("late-{i}", sign_in) == empty_view }
+    for i in 0..others.size {
+      expect send("early-{i}", "ping\n") == "pong\n" and send("late-{i}", "ping\n") == "pong\n"
+    }
+
+    goodbyes = tasks.map_index(498, i => receive("greedy-{i}")).filter(it => it != "")
+    expect goodbyes == ["bye full\n", "bye full\n"]
   })
 }
