@@ -48,7 +48,9 @@ If several views arrive together, a device should show only the last. It should 
 | `invalid "REASON"` | The schedule has a mistake. |
 | `unconfirmed` | The save failed, though it may yet take effect. Send the command again. |
 
-**The server closes a connection** after `bye bad_token`, `bye not_allowed`, `bye bad_line`, `bye too_long` (1 KiB, or 1 MiB for staff) or `bye full` (500 clients, where one that hasn't signed in goes first). It resets a connection that's silent for 15 seconds, stops reading, or hasn't confirmed a warning by the time it expires or staff end its step. That discards the warning, which TCP would otherwise deliver late.
+**The server closes a connection** after `bye bad_token`, `bye not_allowed`, `bye bad_line`, `bye too_long` (1 KiB, or 1 MiB for staff) or `bye full`. There's room for 500 clients. If more sign in, the name with the most connections loses its newest, so give each device a name and a token of its own. Another 100 can always be waiting to sign in, and past that the oldest makes way.
+
+**It resets a connection** that's silent for 15 seconds, stops reading, or hasn't confirmed a warning by the time it expires or staff end its step. That discards the warning, which TCP would otherwise deliver late. A reset also takes the place of a `bye` if a warning is unconfirmed, or if a crowd is being sent away.
 
 ## What's proved
 **About the functions that make each decision:**

@@ -19,7 +19,7 @@ pub fn Access.from_env() -> Access {
 }
 
 // Only `admit` can make one, so a client can't be given a role any other way.
-pub type Pass { pub readonly role: Role }
+pub type Pass { pub readonly role: Role, pub readonly name: Text }
 
 pub fn Access.admit(self, socket: net.Conn, role: Role, token: Str) -> Pass? {
   // A token is checked against its own role's list, and admits the client exactly if it's valid.
@@ -35,6 +35,6 @@ pub fn Access.admit(self, socket: net.Conn, role: Role, token: Str) -> Pass? {
     :staff => @staff
   }
 
-  :valid(_) = auth_throttle.verify_token_text(socket, token, tokens) else return none
-  Pass { role }
+  :valid(name) = auth_throttle.verify_token_text(socket, token, tokens) else return none
+  Pass { role, name }
 }

@@ -5,7 +5,7 @@ import error
 import net
 import tasks
 import unix { Process }
-import ./access { Access, Pass }
+import ./access { Access, Pass, Role }
 import ./classroom { Classroom, Refusal, View }
 import ./protocol { Command, Goodbye, Message }
 import ./screen { Screen, WarningId }
@@ -15,14 +15,16 @@ import ./stopwatch { Stopwatch, Uptime }
 const sign_in_timeout = 5s
 const silence_timeout = 15s  // Clients ping every 5 seconds.
 const max_clients = 500
-const max_closing = 50  // connections that are given time to hear a goodbye
+const doorway_size = 100  // clients that can wait to sign in, even when the room is full
+const max_closing = 50    // connections that are given time to hear a goodbye
 
 // The loop runs at least this often, to notice a silent client, a sleep or a date that has jumped.
 const max_wait = 1s
 
 const limits = conns.Limits {
   max_unsent_bytes: 64 << 10,  // A client that falls further behind than this is dropped.
-  max_connections: max_clients + max_closing + 10,  // There's always room to accept more.
+  // There's always room to accept more.
+  max_connections: max_clients + doorway_size + max_closing + 10,
   idle_timeout: forever,  // Its timer would count what we send as a sign of life.
   write_timeout: 30s,
 }
@@ -139,13 +141,28 @@ fn Hub.accept(edit self, take socket: net.Conn) {
   client = Client { socket: socket.id(), deadline: @listening_time() + sign_in_timeout }
   if not @connections.add(@last_id, take socket) { return }
   @clients[@last_id] = client
-  if @clients.size > max_clients { @dismiss(@oldest_stranger(), :full) }
+
+  // The oldest stranger makes way, so that strangers can't keep the class out.
+  strangers = @clients.filter_map((id, it) => if it.pass is none { id } else { none })
+  if @clients.size > max_clients and strangers.size > doorway_size {
+    @dismiss(strangers.min() else panic("there are strangers"), :full)
+  }
 }
 
-// When the server is full, this client makes way, so that strangers can't keep the class out.
-fn Hub.oldest_stranger(self) -> ClientId {
-  strangers = @clients.filter_map((id, client) => if client.pass is none { id } else { none })
-  strangers.min() else panic("the newest client hasn't signed in")
+// If too many have signed in, whoever has the most connections loses their newest. So one device
+// can't keep the others out.
+fn Hub.make_room(edit self) {
+  if @clients.count((_, client) => client.pass is not none) <= max_clients { return }
+
+  var ids_by_owner = Map<(Role, Text), List<ClientId>>()
+  for id, client in @clients {
+    pass = client.pass else continue
+    ids_by_owner.get_or_insert((pass.role, pass.name), []).push(id)
+  }
+
+  (_, newest) = ids_by_owner.filter_map((_, ids) => (ids.size, try ids.max())).max()
+    else panic("some have signed in")
+  @dismiss(newest, :full)
 }
 
 // Runs each line that these bytes complete, unless an earlier one ends the connection.
@@ -180,6 +197,7 @@ fn Hub.run_command(edit self, id: ClientId, command: Command) {
     :sign_in(role, token) => {
       pass = @access.admit(client.socket, role, token) else return @dismiss(id, :bad_token)
       client.pass = pass
+      @make_room()
     }
     :load(revision, plan_json) => @send(id, @load(revision, plan_json))
     :advance(revision) => @send(id, @advance(revision))
