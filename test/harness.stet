@@ -25,12 +25,18 @@ pub fn Client.expect_line(edit self, start: Str) {
   if not line.starts_with(start) { panic("expected {start}, but got {line}") }
 }
 
-pub fn start_server(port: net.Port, folder: Str = "data") -> exec.Child {
+pub fn start_server(
+  port: net.Port,
+  folder: Str = "data",
+  log: exec.Stdio = :inherit,
+  limits: List<exec.ResourceLimit> = [],
+) -> exec.Child {
   program = Env.get("PROGRAM") else panic("PROGRAM isn't set")
   command = exec.any_program(program, ["--listen", "127.0.0.1:{port}", "--data", folder])
   options = exec.Start {
     output: :pipe,
-    error: :inherit,
+    error: log,
+    limits,
     env: [
       exec.Variable { name: "STAFF_TOKENS", value: "lee:{staff_token}" },
       exec.Variable { name: "STUDENT_TOKENS", value: "sam:{student_token}" },
