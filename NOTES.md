@@ -21,5 +21,6 @@
 - While a change, or the start or end of a warning, is being saved, the server answers nobody. A slow disk delays what devices show, and never makes it wrong. That time doesn't count toward a client's time to sign in, its silence, or the second that a step has to be shown for.
 - A step's time keeps running while the server is down or its machine is asleep, and setting the date back doesn't rewind it. If the date has been set back since the step began, time spent down isn't fully counted, and the remaining warnings come late. A restart resumes from no earlier than when a warning last appeared or expired.
 - Loading a schedule begins its step afresh, with all of that step's warnings, even if the class was already on it.
+- Log lines that aren't read in time are dropped, so that the class doesn't wait for them.
 - A press in the first second after the server starts is refused as too soon.
 - The class stays on the last step until staff load another schedule. Nothing resets it overnight.

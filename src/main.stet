@@ -5,6 +5,7 @@
 import cli
 import conns
 import net
+import serving
 import sockets
 import system
 import server/saved_state
@@ -38,6 +39,7 @@ fn main() {
   system.private_file_modes()  // so that this machine's other users can't read what it saves
   options = cli.read<Options>("visual-schedule")
   access = Access.from_env()
+  _serving = serving.begin()  // so that a log which nobody reads can't hold the class up
   with saved_state.Store = database.open_in(options.data.path()) {
     _ = sockets.until_signal([:term, :int], shutdown_timeout, () => {
       database.upkeep().run(() => serve(options.listen, access))
