@@ -190,6 +190,11 @@ fn Hub.run_command(edit self, id: ClientId, command: Command) {
   // Nothing is saved for a client that hasn't signed in as staff.
   claim before state.change(_) { (old self).clients.get(id)?.pass?.role == :staff }
 
+  // A client only hears `ok` about a change that's on disk.
+  claim before Hub.send(_, _, message) {
+    if message is :ok(revision) { last state.change returned revision }
+  }
+
   edit client = @clients.get(id) else return
   if not command.is_allowed_for(client.pass?.role) { return @dismiss(id, :not_allowed) }
 
