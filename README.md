@@ -35,7 +35,7 @@ Every message is one line of UTF-8.
 
 If several views arrive together, a device should show only the last. It should take a warning down after `ms_left` or when its connection ends, and reconnect if a ping goes unanswered.
 
-**A revision** goes up by one whenever a step begins. A tablet sends the one that was on its screen at the press, so it's safe to send the same command again after a lost reply.
+**A revision** goes up by one whenever a step begins. A tablet sends the one that was on its screen at the press, so it's safe to send the same command again after a lost reply. It should ignore a press in the first second after its step changes. The server refuses those too, but can only go by when they arrive.
 
 **A schedule** is JSON, as in the example above. It has 1 to 200 `steps`, and an optional `index` of the step to begin, from 0. To undo a mistaken press, load it again with the earlier index. A step has a `name` and a `picture`, and may have a planned length in `seconds` (up to a day) and up to 10 `warnings`, earliest first. A name or a text may take 200 bytes, and a picture 1,000.
 
@@ -60,7 +60,7 @@ If several views arrive together, a device should show only the last. It should 
 - A step's time starts from what was saved and keeps pace with the steady clock. It jumps only when the date says that more has passed, and then by exactly that much. No change of date rewinds it while the server runs.
 - The time until a view next changes is exact, so waiting that long misses no warning's start or end.
 - A press moves exactly one step if it names the current revision, there's a next step and the current one has been showing for a second. Otherwise it changes nothing. Two presses on the same revision never move two steps.
-- The decision to reset a connection over a warning is made exactly when that warning is unconfirmed and over.
+- When a device is brought up to date, the decision is to reset it exactly if it has an unconfirmed warning that's over.
 
 **About every save,** where they're also checked as the server runs:
 - The revision stays the same or goes up by one.
@@ -70,13 +70,15 @@ If several views arrive together, a device should show only the last. It should 
 **About the event loop:**
 - A command saves nothing unless its client has signed in as staff, and the loop never loads or advances by itself. Signing in takes a token that the library finds in that role's list.
 - A view is only sent to a client that has signed in, and it's the latest one that the loop worked out.
-- No save begins while a client in the room has an unconfirmed warning, so waiting for the disk can't delay a reset.
+- Before any save begins, every client with an unconfirmed warning has been taken out of the room. That its connection is reset then, and that the others stay, is only tested.
 - A change is only answered with `ok` once the store has saved it.
 
 The proofs take the word of Stet's libraries for the store, the sockets and comparing tokens. A schedule's sizes and its starting index are checked as it's read.
 
 ## What's only tested
 - **The rest of the event loop:** that it accepts a valid command, gives the functions above the right state and times, wakes when it should, saves before it sends a warning, and reaches every device. Simulated mornings are checked against a plain model, with devices that drop off, new schedules, changes of date and power failures.
+- **That a step's time counts sleep and time spent down,** and that a slow save neither gets a client dropped nor lets an early press count.
+- **That the class can't be kept out** by a crowd of strangers, by one name's connections, or by a log that nobody reads.
 - **Races** among presses and loads from several tablets.
 - **That what's saved survives** crashes and bad disks, so that a restart never goes back a step.
 - **That a reset keeps a warning from arriving.** On real sockets, a warning that's stuck in the server's operating system is discarded when it expires, its step ends, or the server is stopped or killed.

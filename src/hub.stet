@@ -22,9 +22,8 @@ const max_closing = 50    // connections that are given time to hear a goodbye
 const max_wait = 1s
 
 const limits = conns.Limits {
+  max_connections: max_clients + doorway_size + max_closing + 10,  // so it can always accept more
   max_unsent_bytes: 64 << 10,  // A client that falls further behind than this is dropped.
-  // There's always room to accept more.
-  max_connections: max_clients + doorway_size + max_closing + 10,
   idle_timeout: forever,  // Its timer would count what we send as a sign of life.
   write_timeout: 30s,
 }
@@ -48,7 +47,7 @@ type Hub {
   clients: Map<ClientId, Client> = Map(),
   closing: Deque<ClientId> = Deque(),  // the latest to be closed, which may have ended since
   last_id: ClientId = 0,
-  time_saving: Duration = 0s,
+  time_saving: Duration = 0s,  // in all, since the server started
 }
 
 // Serves clients until the task is canceled.
@@ -77,9 +76,8 @@ pub fn run(listener: net.Conn, access: Access) {
 
     hub.stopwatch.mark_shown(hub.listening_time())
     hub.update_clients(view)
-    tasks.limit_waits(hub.next_round(now) - uptime(), () => hub.connections.wait_and_accept([
-      listener.id(),
-    ]))
+    timeout = hub.next_round(now) - uptime()
+    tasks.limit_waits(timeout, () => hub.connections.wait_and_accept([listener.id()]))
     while hub.connections.next() is some(event) { hub.handle(take event) }
   }
 }

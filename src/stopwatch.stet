@@ -40,7 +40,7 @@ pub fn Stopwatch.resume(room: Classroom, now: Uptime) -> Stopwatch {
   Stopwatch { ..Stopwatch(room, now), interrupted: room.view(room.progress.ms()).warning?.index }
 }
 
-// How long this run of the server has been showing the step.
+// How long this run of the server has been showing the step, by the clock that times clients.
 pub fn Stopwatch.shown_for(self, now: MonotonicTime) -> Duration {
   claim result == if @shown_at is some(first) { now - first } else { 0s }
 
