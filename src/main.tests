@@ -921,6 +921,16 @@ test "a device that signs in during a slow save isn't dropped for being late" {
   })
 }
 
+// These connections ping every 4 seconds, confirm the first warning, and have to stay open.
+fn keep_pinging(connections: [Str], ping_count: Int) {
+  for _ in 0..ping_count {
+    wait(4s)
+    for name in connections {
+      expect not write_bytes(name, "seen 1 0\nping\n", 200ms).is_closed()
+    }
+  }
+}
+
 type SyncMs = Int where 0 <= it <= 40_000
 
 // The server saves a press, a load, or the start of a warning that lasts for 30 seconds.
@@ -943,14 +953,11 @@ test "however slow a save is, only a client's own silence gets it dropped" (
     }
 
     set_disk_fault(:ok)
-    _ = join_as_student("ana")
-    for _ in 0..sync_ms / 4_000 + 5 {
-      wait(4s)
-      for name in ["teacher", "sam", "ana"] {
-        expect not write_bytes(name, "seen 1 0\nping\n", 200ms).is_closed()
-      }
-    }
-
+    (first_reply, _) = tasks.all(
+      () => write_bytes("ana", "student {student_token}\n", 1m),
+      () => keep_pinging(["teacher", "sam"], sync_ms / 4_000 + 5),
+    )
+    expect first_reply.bytes().starts_with("view ")
     expect write_bytes("kit", "", 1s).is_closed()
   })
 }
