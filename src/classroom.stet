@@ -2,6 +2,7 @@
 // clock.
 import json { Json }
 import server/store
+import ./countdown { Countdown, Timer }
 import ./schedule { DueWarning, Label, Picture, Step, Steps }
 
 // A press this soon after a step appears was meant for the step before: the tablet updated while a
@@ -26,6 +27,12 @@ pub Plan is Json
 pub Classroom is store.Row
 
 pub fn Classroom.new() -> Classroom { Classroom {} }
+
+// The current step's countdown, if it has an end.
+pub fn Classroom.countdown(self) -> Countdown? {
+  plan = try @plan
+  plan.steps[plan.index].planned_countdown()
+}
 
 pub type Refusal = stale | no_schedule | last_step | too_soon
 
@@ -103,7 +110,12 @@ pub fn double_press_skips_nothing(
 pub data StepView { index: Size, count: Size, name: Label, picture: Picture }
 
 // All that a device shows. Each view replaces the one before, so there's no history to replay.
-pub data View { revision: Int, step: StepView? = none, warning: DueWarning? = none }
+pub data View {
+  revision: Int,
+  step: StepView? = none,
+  warning: DueWarning? = none,
+  timer: Timer? = none,
+}
 
 pub View is Json
 
@@ -120,29 +132,32 @@ pub fn Classroom.view(self, elapsed_ms: Int) -> View {
   }
 
   // The only warning in a view is the one that's due in the current step.
-  claim if @plan is some(plan) {
-    result.warning == plan.steps[plan.index].warning_at(elapsed_ms)
+  claim if @plan is some(plan) and @countdown() is some(countdown) {
+    result.warning == plan.steps[plan.index].warning_at(countdown, elapsed_ms)
   } else {
     result.warning is none
   }
 
   Plan { steps, index } = @plan else return View { revision: @revision }
   step = steps[index]
+  shown = StepView { index, count: steps.size, name: step.name, picture: step.picture }
+  countdown = @countdown() else return View { revision: @revision, step: shown }
   View {
     revision: @revision,
-    step: StepView { index, count: steps.size, name: step.name, picture: step.picture },
-    warning: step.warning_at(elapsed_ms),
+    step: shown,
+    warning: step.warning_at(countdown, elapsed_ms),
+    timer: countdown.timer(elapsed_ms),
   }
 }
 
-// How long until the view changes by itself, if it ever will.
+// How long until a warning appears or expires, if one ever will.
 pub fn Classroom.ms_until_change(self, elapsed_ms: Int) -> Int? {
-  claim if @plan is some(plan) {
-    plan.steps[plan.index].changes_next_in(elapsed_ms, result)
+  claim if @plan is some(plan) and @countdown() is some(countdown) {
+    plan.steps[plan.index].changes_next_in(countdown, elapsed_ms, result)
   } else {
     result is none
   }
 
   plan = try @plan
-  plan.steps[plan.index].ms_until_change(elapsed_ms)
+  plan.steps[plan.index].ms_until_change(try @countdown(), elapsed_ms)
 }

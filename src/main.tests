@@ -478,8 +478,26 @@ const timed_morning = morning.replace(
 // How long the simulated disk takes to save that a warning is about to be shown.
 const save_ms = 2
 
+// How long a server has been running when it hears the first device after a restart.
+const first_join_ms = 59
+
+fn timer(ms_left: Int, paused: Bool = false) -> Text {
+  "\"timer\":\{\"ms_left\":{ms_left},\"paused\":{paused}}"
+}
+
+fn warning(index: Int, text: Str, ms_left: Int) -> Text {
+  "\"warning\":\{\"index\":{index},\"text\":\"{text}\",\"ms_left\":{ms_left}}"
+}
+
+// Circle with no warning, and this much of its time left.
+fn circle_view(ms_left: Int, revision: Int = 1) -> Text {
+  view(revision, "{circle},{timer(ms_left)}")
+}
+
+// The first warning expires 3 seconds before Circle's end, and the second at its end.
 fn warning_view(index: Int, text: Str, ms_left: Int) -> Text {
-  view(1, "{circle},\"warning\":\{\"index\":{index},\"text\":\"{text}\",\"ms_left\":{ms_left}}")
+  step_ms_left = if index == 0 { ms_left + 3_000 } else { ms_left }
+  view(1, "{circle},{warning(index, text, ms_left)},{timer(step_ms_left)}")
 }
 
 // For a test that expects exact times, so that no task resumes late and the network takes no time.
@@ -504,7 +522,8 @@ fn wait_until(at_ms: Int) { wait(Duration.from_ms(at_ms - checkpoint().at)) }
 test "a connected device is sent each warning when it's due, and then a view without one" {
   with_punctual_server(() => {
     started_at = begin_timed_day()
-    expect join_as_student("sam") == view(1, circle)
+    wait_until(started_at + 500)
+    expect join_as_student("sam") == circle_view(7_500)
     wait_until(started_at + 2_000)
     expect receive("sam") == warning_view(0, "Snack soon", 3_000 - save_ms)
     _ = send("sam", "seen 1 0\n")
@@ -512,7 +531,7 @@ test "a connected device is sent each warning when it's due, and then a view wit
     expect receive("sam") == warning_view(1, "Tidy up", 3_000 - save_ms)
     _ = send("sam", "seen 1 1\n")
     wait_until(started_at + 8_000)
-    expect receive("sam") == view(1, circle)
+    expect receive("sam") == circle_view(0)
   })
 }
 
@@ -522,7 +541,7 @@ test "a device that connects late gets only what's left of the warning that's du
     wait_until(started_at + 7_000)
     expect join_as_student("sam") == warning_view(1, "Tidy up", 1_000)
     wait_until(started_at + 8_000)
-    expect join_as_student("kit") == view(1, circle)
+    expect join_as_student("kit") == circle_view(0)
   })
 }
 
@@ -580,17 +599,22 @@ test "setting the date back doesn't bring a warning back" {
   with_punctual_server(() => {
     wait_until(begin_timed_day() + 9_000)
     move_clock(-6s)
-    expect join_as_student("sam") == view(1, circle)
+    expect join_as_student("sam") == circle_view(0)
   })
 }
 
 test "restarting with the date set back doesn't bring a warning back" {
   with_punctual_server(() => {
-    wait_until(begin_timed_day() + each(8_001, 9_100))
+    started_at = begin_timed_day()
+
+    // The power fails just before the last warning's expiry has been saved, or well after.
+    (stopped_ms, saved_ms) = each((8_001, 5_000), (9_100, 8_000))
+    wait_until(started_at + stopped_ms)
     power_loss()
     move_clock(each(-3s, -6s, -1h))
     start([])
-    expect join_as_student("sam") == view(1, circle)
+    elapsed_ms = max(saved_ms + first_join_ms, checkpoint().at - started_at)
+    expect join_as_student("sam") == circle_view(max(8_000 - elapsed_ms, 0))
     wait(9s)
     expect receive("sam") == ""
   })
@@ -605,7 +629,10 @@ test "a warning that expired while the server was down isn't shown again, whatev
     wait(10s)
     move_clock(each(-10s, -12s, -14s, -1h))
     start([])
-    expect join_as_student("kit") == view(1, circle)
+
+    // The time resumes from the warning's start, unless the date says that more has passed.
+    elapsed_ms = max(5_000 + first_join_ms, checkpoint().at - started_at)
+    expect join_as_student("kit") == circle_view(8_000 - elapsed_ms)
     wait(9s)
     expect receive("kit") == ""
   })
@@ -619,7 +646,7 @@ test "time spent down is counted in a step that began just after the date was se
     kill()
     wait(9s)
     start([])
-    expect join_as_student("sam") == view(2, circle)
+    expect join_as_student("sam") == circle_view(0, revision: 2)
     wait(3s)
     expect receive("sam") == ""
   })
@@ -678,7 +705,8 @@ test "a restart ends the warning that was showing, and the next one comes on tim
     wait_until(started_at + 3_000)
     kill()
     start([])
-    expect join_as_student("sam") == view(1, circle)
+    wait_until(started_at + 4_000)
+    expect join_as_student("sam") == circle_view(4_000)
     wait_until(started_at + 5_000)
     expect receive("sam") == warning_view(1, "Tidy up", 3_000 - save_ms)
   })
@@ -712,7 +740,7 @@ test "a press in a step's first second doesn't count, even if a slow save holds 
     wait_until(started_at + 2_100)
     _ = press("teacher", 1)
     wait_until(started_at + 10_000)
-    expect join_as_student("sam") == view(1, circle)
+    expect join_as_student("sam") == circle_view(0)
   })
 }
 
@@ -731,7 +759,7 @@ test "however slow the disk is, a press within a second of a step's first view d
     wait(Duration.from_ms(delay_ms))
     _ = press("teacher", 1)
     wait(12s)
-    expect join_as_student("sam") == view(1, circle)
+    expect join_as_student("sam") == circle_view(0)
   })
 }
 
@@ -778,7 +806,7 @@ test "a warning is still shown if the disk is full, and its expiry is saved once
     power_loss()
     move_clock(-2s)
     start([])
-    expect join_as_student("kit") == view(1, circle)
+    expect join_as_student("kit") == circle_view(0)
   })
 }
 
@@ -795,7 +823,7 @@ test "a warning that expired while the machine was asleep is gone, even if the d
     close("sam")
     move_clock(-1h)
     put_machine_to_sleep(10m)
-    expect join_as_student("sam") == view(1, circle)
+    expect join_as_student("sam") == circle_view(0)
   })
 }
 
@@ -847,7 +875,7 @@ test "a warning that expired while the machine was asleep is taken down within a
     _ = send("sam", "seen 1 0\n")
     move_clock(1h)
     wait(800ms)
-    expect receive("sam") == view(1, circle)
+    expect receive("sam") == circle_view(0)
   })
 }
 
@@ -855,12 +883,28 @@ test "a step that begins with a warning takes just one save" {
   with_punctual_server(() => {
     _ = join_as_staff("teacher")
     schedule = timed_morning.replace(":6,", ":8,")
+    started_at = checkpoint().at
     expect send("teacher", "load 0 {schedule}\n")
       == "ok 1\n" + warning_view(0, "Snack soon", 5_000 - save_ms)
 
     power_loss()
     start([])
-    expect join_as_student("sam") == view(1, circle)
+    wait_until(started_at + 500)
+    expect join_as_student("sam") == circle_view(7_500)
+  })
+}
+
+test "a step's timer is right as it's sent, stops at zero, and causes no view by itself" {
+  with_punctual_server(() => {
+    _ = join_as_staff("teacher")
+    started_at = checkpoint().at
+    schedule = morning.replace(`"circle.png"`, `"circle.png","seconds":5`)
+    expect send("teacher", "load 0 {schedule}\n") == "ok 1\n" + circle_view(5_000 - save_ms)
+    wait_until(started_at + 4_999)
+    expect join_as_student("sam") == circle_view(1)
+    wait_until(started_at + 7_000)
+    expect join_as_student("kit") == circle_view(0)
+    expect receive("teacher") == "" and receive("sam") == ""
   })
 }
 

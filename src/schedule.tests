@@ -4,7 +4,7 @@ fn step_with(seconds: Seconds, seconds_before: [Seconds]) -> Step {
 }
 
 fn Step.describe(self, elapsed_ms: Int) -> Text {
-  due = @warning_at(elapsed_ms) else return "none"
+  due = @warning_at(@planned_countdown() else panic("it has no end"), elapsed_ms) else return "none"
   "{due.text}, for {due.ms_left} ms"
 }
 
@@ -25,7 +25,8 @@ test "a warning is cut short by the next one, and by the step's planned end" {
 
 test "the next change is the next time that a warning appears or expires" {
   step = step_with(600, [120, 10])
-  changes = [0, 480_000, 510_000, 590_000, 600_000].map(ms => step.ms_until_change(ms))
+  countdown = Countdown { from_ms: 600_000 }
+  changes = [0, 480_000, 510_000, 590_000, 600_000].map(ms => step.ms_until_change(countdown, ms))
   expect changes == [480_000, 30_000, 80_000, 10_000, none]
-  expect step_with(0, []).ms_until_change(0) is none
+  expect step_with(0, []).ms_until_change(countdown, 0) is none
 }

@@ -84,7 +84,7 @@ pub fn Stopwatch.catch_up(edit self, now: Uptime, date: Moment) {
 pub fn Stopwatch.view(self, room: Classroom, now: Uptime) -> View {
   spec due = room.view(@elapsed(now).ms())
 
-  claim result.revision == due.revision and result.step == due.step
+  claim result.revision == due.revision and result.step == due.step and result.timer == due.timer
   claim if due.warning?.index == @interrupted {
     result.warning is none
   } else {
