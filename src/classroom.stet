@@ -2,11 +2,11 @@
 // clock.
 import json { Json }
 import server/store
-import ./countdown { Countdown, Timer }
+import ./countdown { Adjustment, Countdown, Timer }
 import ./schedule { DueWarning, Label, Picture, Step, Steps }
 
-// A press this soon after a step appears was meant for the step before: the tablet updated while a
-// finger was on its way down.
+// A press this soon after a change appears was meant for what came before: the tablet updated while
+// a finger was on its way down.
 const settling_time = 1s
 
 // A schedule, and which of its steps the class is on.
@@ -14,13 +14,17 @@ pub data Plan { steps: Steps, index: Size = 0 }
   where index < steps.size, "index has to be one of the steps, counting from 0"
 
 pub type Classroom {
-  // This goes up by one whenever a step begins. A command names the revision that its sender was
-  // looking at, so one that was overtaken, or sent twice, does nothing.
+  // This goes up by one whenever a step begins or staff change its time. A command names the
+  // revision that its sender was looking at, so one that was overtaken, or sent twice, does
+  // nothing.
   pub readonly revision: Int = 0,
   pub readonly plan: Plan? = none,  // There's none until staff load the first schedule.
-  pub readonly started_at: Moment = Moment.epoch(),  // when the current step began
-  // The step's time when a warning last appeared or expired, which is saved before devices hear.
+  pub readonly started_at: Moment = Moment.epoch(),  // when the current revision began
+  // The revision's time when a warning last appeared or expired, which is saved before devices
+  // hear.
   pub readonly progress: Duration = 0s,
+  // This began with the revision. It's none until staff change the current step's time.
+  pub readonly adjusted: Countdown? = none,
 }
 
 pub Plan is Json
@@ -31,15 +35,16 @@ pub fn Classroom.new() -> Classroom { Classroom {} }
 // The current step's countdown, if it has an end.
 pub fn Classroom.countdown(self) -> Countdown? {
   plan = try @plan
-  plan.steps[plan.index].planned_countdown()
+  @adjusted else plan.steps[plan.index].planned_countdown()
 }
 
 pub type Refusal = stale | no_schedule | last_step | too_soon
 
-fn Classroom.begin_step(edit self, now: Moment) {
+fn Classroom.begin_revision(edit self, adjusted: Countdown?, now: Moment) {
   @revision += 1
   @started_at = now
   @progress = 0s
+  @adjusted = adjusted
 }
 
 pub fn Classroom.record_progress(edit self, elapsed: Duration) {
@@ -52,14 +57,18 @@ pub fn Classroom.record_progress(edit self, elapsed: Duration) {
 pub fn Classroom.load(edit self, seen_revision: Int, take plan: Plan, now: Moment) fails Refusal {
   claim succeeds == (seen_revision == old @revision)
   claim if succeeds {
-    @plan == old plan and @revision == old @revision + 1 and @started_at == now and @progress == 0s
+    @plan == old plan
+      and @revision == old @revision + 1
+      and @started_at == now
+      and @progress == 0s
+      and @adjusted is none
   }
 
   claim if fails { identical(self, old self) }
 
   if seen_revision != @revision { fail Refusal.stale }
   @plan = plan
-  @begin_step(now)
+  @begin_revision(adjusted: none, now: now)
 }
 
 // Moves to the next step. `shown_for` is how long devices have been shown the current one.
@@ -72,6 +81,7 @@ pub fn Classroom.advance(edit self, seen_revision: Int, shown_for: Duration, now
     @revision == old @revision + 1
       and @started_at == now
       and @progress == 0s
+      and @adjusted is none
       and old @plan is some(before)
       and @plan is some(after)
       and after.index == before.index + 1
@@ -85,7 +95,7 @@ pub fn Classroom.advance(edit self, seen_revision: Int, shown_for: Duration, now
   if plan.index + 1 == plan.steps.size { fail Refusal.last_step }
   if shown_for < settling_time { fail Refusal.too_soon }
   plan.index += 1
-  @begin_step(now)
+  @begin_revision(adjusted: none, now: now)
 }
 
 // No activity is skipped because two people pressed advance on the same step, however far apart
@@ -105,6 +115,26 @@ pub fn double_press_skips_nothing(
   (room.plan?.index else 0) <= before + 1
 }
 
+// ## Changing the step's time
+
+// `shown_for` is how long devices have been shown the current revision.
+pub fn Classroom.adjust(
+  edit self,
+  seen_revision: Int,
+  adjustment: Adjustment,
+  shown_for: Duration,
+  now: Moment,
+) fails Refusal {
+  if seen_revision != @revision { fail Refusal.stale }
+  if @plan is none { fail Refusal.no_schedule }
+  adjusted = match adjustment {
+    :end_in(seconds) => Countdown { from_ms: seconds * 1_000 }
+  }
+
+  if shown_for < settling_time { fail Refusal.too_soon }
+  @begin_revision(adjusted, now)
+}
+
 // ## What devices show
 
 pub data StepView { index: Size, count: Size, name: Label, picture: Picture }
@@ -119,7 +149,7 @@ pub data View {
 
 pub View is Json
 
-// `elapsed_ms` is the time since the current step began.
+// `elapsed_ms` is the time since the current revision began.
 pub fn Classroom.view(self, elapsed_ms: Int) -> View {
   claim result.revision == @revision
   claim (result.step is none) == (@plan is none)

@@ -1,8 +1,12 @@
-// The time that a step has left. An `elapsed_ms` counts from when its countdown began.
+// The time that a step has left, and how staff change it. An `elapsed_ms` counts from when its
+// countdown began.
 
-const max_ms_left = 24 * 60 * 60 * 1_000
+pub const max_seconds_left = 24 * 60 * 60
 
-pub type MsLeft = Int where 0 <= it <= max_ms_left
+pub type MsLeft = Int where 0 <= it <= max_seconds_left * 1_000
+pub type GivenSeconds = Int where 1 <= it <= max_seconds_left
+
+pub type Adjustment = end_in(GivenSeconds)
 
 pub data Countdown { from_ms: MsLeft }
 
@@ -17,3 +21,8 @@ pub fn Countdown.timer(self, elapsed_ms: Int) -> Timer {
 
 // How long after it began the countdown reaches this many seconds.
 pub fn Countdown.reaches_ms(self, seconds: Int) -> Int { @from_ms - seconds * 1_000 }
+
+// Whether a warning for this many seconds before the end is given, when its time comes.
+pub fn Countdown.gives_warning(self, seconds_before: Int) -> Bool {
+  @reaches_ms(seconds_before) >= 0
+}

@@ -7,6 +7,7 @@ import tasks
 import unix { Process }
 import ./access { Access, Pass, Role }
 import ./classroom { Classroom, Refusal, View }
+import ./countdown { Adjustment }
 import ./protocol { Command, Goodbye, Message }
 import ./screen { Screen, WarningId }
 import ./state { Change }
@@ -42,7 +43,7 @@ type Client {
 type Hub {
   access: Access,
   stopwatch: Stopwatch,
-  last_warning: WarningId? = none,  // the one that was due at the step's latest save
+  last_warning: WarningId? = none,  // the one that was due at the revision's latest save
   connections: Conns<ClientId> = Conns<ClientId>.new(limits),
   clients: Map<ClientId, Client> = Map(),
   closing: Deque<ClientId> = Deque(),  // the latest to be closed, which may have ended since
@@ -92,21 +93,22 @@ fn uptime() -> Uptime {
 // can't tell how soon after the save began a ping or a press arrived.
 fn Hub.listening_time(self) -> MonotonicTime { Clock.monotonic() - @time_saving }
 
-// Starts the stopwatch again if another step has begun. Call this before reading it.
+// Starts the stopwatch again if another revision has begun. Call this before reading it.
 fn Hub.update_stopwatch(edit self) {
   if @stopwatch.revision != state.read(room => room.revision) {
-    @stopwatch = state.read(room => Stopwatch(room, uptime()))
+    @stopwatch = state.read(room => @stopwatch.next(room, uptime()))
     @last_warning = screen.warning_in(state.read(room => room.view(0)))
   }
 
   @stopwatch.catch_up(uptime(), Clock.now())
 }
 
-// Saves the step's time when a warning appears or expires, and before devices hear of that, so that
-// no restart can show it again.
+// Saves the revision's time when a warning appears or expires, and before devices hear of that, so
+// that no restart can show it again.
 fn Hub.save_progress(edit self, now: Uptime) {
   claim never uses Classroom.load
   claim never uses Classroom.advance
+  claim never uses Classroom.adjust
 
   @drop_unconfirmed_clients()  // Any warning that they were sent is over.
   elapsed = @stopwatch.elapsed(now)
@@ -204,6 +206,9 @@ fn Hub.run_command(edit self, id: ClientId, command: Command) {
     }
     :load(revision, plan_json) => @send(id, @load(revision, plan_json))
     :advance(revision) => @send(id, @advance(revision))
+    :adjust(revision, some(adjustment)) => @send(id, @adjust(revision, adjustment))
+    :adjust(_, none) =>
+      @send(id, :invalid("seconds has to be from 1 to {countdown.max_seconds_left}"))
     :seen(warning) => client.screen.confirm(warning)
     :ping => @send(id, :pong)
   }
@@ -211,17 +216,23 @@ fn Hub.run_command(edit self, id: ClientId, command: Command) {
 
 fn Hub.load(edit self, revision: Int, plan_json: Str) -> Message {
   plan = protocol.parse_plan(plan_json) catch e { return :invalid("{e}") }
-  @begin_step((room, now) => room.load(revision, plan, now))
+  @begin_revision((room, now) => room.load(revision, plan, now))
 }
 
 fn Hub.advance(edit self, revision: Int) -> Message {
   @update_stopwatch()
-  shown_for = @stopwatch.shown_for(@listening_time())
-  @begin_step((room, now) => room.advance(revision, shown_for, now))
+  shown_for = @stopwatch.step_shown_for(@listening_time())
+  @begin_revision((room, now) => room.advance(revision, shown_for, now))
 }
 
-// Ends the current step, and its warning with it, unless `apply` refuses.
-fn Hub.begin_step(edit self, apply: Change) -> Message {
+fn Hub.adjust(edit self, revision: Int, adjustment: Adjustment) -> Message {
+  @update_stopwatch()
+  shown_for = @stopwatch.shown_for(@listening_time())
+  @begin_revision((room, now) => room.adjust(revision, adjustment, shown_for, now))
+}
+
+// Ends the current revision, and its warning with it, unless `apply` refuses.
+fn Hub.begin_revision(edit self, apply: Change) -> Message {
   claim result is :ok(_) | :refused(_) | :unconfirmed
 
   // Try it on a copy first, so that nobody is reset over a command that's refused.

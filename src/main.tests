@@ -57,6 +57,12 @@ fn receive(connection: Str) -> Text { send(connection, "") }
 fn join_as_staff(connection: Str) -> Text { send(connection, "staff {staff_token}\n") }
 fn join_as_student(connection: Str) -> Text { send(connection, "student {student_token}\n") }
 
+// For a device whose connection has ended, as it does in a restart.
+fn rejoin_as_student(connection: Str) -> Text {
+  close(connection)
+  join_as_student(connection)
+}
+
 // Connects "teacher", who loads the first schedule.
 fn begin_day(schedule: Str) {
   _ = join_as_staff("teacher")
@@ -138,9 +144,9 @@ test "a client is shown nothing until it gives a token for its role" {
   })
 }
 
-test "only staff can load or advance a schedule" {
+test "only staff can load or advance a schedule, or change a step's time" {
   with_server(() => {
-    command = each("load 0 {morning}\n", "advance 0\n")
+    command = each("load 0 {morning}", "advance 0", "end_in 0 60", "end_in 0 0") + "\n"
     expect last_words("stranger", command) == "bye not_allowed\n"
     _ = join_as_student("sam")
     expect last_words("sam", command) == "bye not_allowed\n"
@@ -165,6 +171,7 @@ test "what a stranger hears doesn't depend on the schedule, or on how close a gu
       ("advance 0", "not_allowed"),
       ("advance 1", "not_allowed"),
       ("load 1 {morning}", "not_allowed"),
+      ("end_in 1 60", "not_allowed"),
       ("seen 1 0", "not_allowed"),
       ("ping", "not_allowed"),
       ("staff {staff_token[..staff_token.size - 1]}", "bad_token"),
@@ -905,6 +912,135 @@ test "a step's timer is right as it's sent, stops at zero, and causes no view by
     wait_until(started_at + 7_000)
     expect join_as_student("kit") == circle_view(0)
     expect receive("teacher") == "" and receive("sam") == ""
+  })
+}
+
+// ## Changing a step's time
+
+const lesson_plan = `{"steps":[{"name":"Circle","picture":"circle.png","seconds":600,"warnings":[`
+  + `{"seconds_before":120,"text":"Two minutes"},{"seconds_before":60,"text":"One minute"}]},`
+  + `{"name":"Play","picture":"play.png"},`
+  + `{"name":"Snack","picture":"snack.png","seconds":300}]}`
+
+const play = `"step":{"index":1,"count":3,"name":"Play","picture":"play.png"}`
+
+// Circle as one of its warnings appears, which is just after that has been saved.
+fn warned_view(revision: Int, index: Int) -> Text {
+  (text, ms_left) = if index == 0 { ("Two minutes", 120_000) } else { ("One minute", 60_000) }
+  view(revision, "{circle},{warning(index, text, 30_000 - save_ms)},{timer(ms_left - save_ms)}")
+}
+
+// A class that follows `lesson_plan`, with a device that pings and confirms its warnings. Times
+// count from when the plan was loaded.
+type Lesson { started_at: Int, views: List<Text> = [] }
+
+fn with_lesson(scenario: fn(edit Lesson)) {
+  with_punctual_server(() => {
+    _ = join_as_staff("teacher")
+    _ = join_as_student("sam")
+    var lesson = Lesson { started_at: checkpoint().at }
+    _ = send("teacher", "load 0 {lesson_plan}\n")
+    close("teacher")
+    expect receive("sam") == circle_view(600_000 - save_ms)
+    scenario(edit lesson)
+  })
+}
+
+fn Lesson.listen(edit self) {
+  heard = send("sam", "ping\n")
+  expect heard.contains("pong\n")
+  for line in heard.lines() {
+    shown = json.parse(line.strip_prefix("view ") else continue)
+    @views.push("{line}\n")
+    index = shown.at("warning").at("index").as_int() else continue
+    _ = send("sam", "seen {shown.at("revision").int()} {index}\n")
+  }
+}
+
+fn Lesson.run_until(edit self, time: Duration) {
+  until = @started_at + time.ms()
+  while checkpoint().at + 5_000 < until {
+    wait(4s)
+    @listen()
+  }
+
+  wait_until(until)
+}
+
+// The views that the device has been sent by this time, since the last call.
+fn Lesson.views_by(edit self, time: Duration) -> List<Text> {
+  @run_until(time)
+  @listen()
+  replace(edit @views, [])
+}
+
+// A tablet connects at this time and sends a command. Returns the reply.
+fn Lesson.command(edit self, time: Duration, command: Str) -> Text {
+  @run_until(time)
+  reply = reply_to("tablet", "staff {staff_token}\n{command}")
+  close("tablet")
+  reply
+}
+
+// What a device is shown if it connects at this time.
+fn Lesson.view_on_joining(edit self, time: Duration) -> Text {
+  @run_until(time)
+  first_view = join_as_student("visitor")
+  close("visitor")
+  first_view
+}
+
+test "a step that's ended early gives the warning for its new time at once, and the next in turn" {
+  with_lesson(lesson => {
+    expect lesson.command(100s, "end_in 1 120") == "ok 2"
+    expect lesson.view_on_joining(300s) == circle_view(0, 2)
+    expect lesson.views_by(301s) == [
+      warned_view(2, 0),
+      circle_view(90_000 - save_ms, 2),
+      warned_view(2, 1),
+      circle_view(30_000 - save_ms, 2),
+    ]
+  })
+}
+
+test "a warning for more than the new time left is skipped" {
+  with_lesson(lesson => {
+    expect lesson.command(100s, "end_in 1 110") == "ok 2"
+    expect lesson.view_on_joining(105s) == circle_view(105_000, 2)
+    expect lesson.views_by(151s) == [circle_view(110_000 - save_ms, 2), warned_view(2, 1)]
+  })
+}
+
+test "a change of time waits for its revision's first second, and an advance for its step's" {
+  with_lesson(lesson => {
+    expect lesson.command(0.9s, "end_in 1 300") == "refused too_soon"
+    expect lesson.command(1.002s, "end_in 1 300") == "ok 2"
+    expect lesson.command(2.003s, "end_in 2 200") == "refused too_soon"
+    expect lesson.command(2.2s, "end_in 2 200\nadvance 2\nadvance 3") == "ok 3\nrefused stale\nok 4"
+    expect lesson.command(2.5s, "advance 4\nend_in 4 60") == "refused too_soon\nrefused too_soon"
+    expect lesson.views_by(3s) == [circle_view(300_000 - save_ms, 2), view(4, play)]
+  })
+}
+
+test "a changed time keeps running through a restart, whose first second takes no press" {
+  with_lesson(lesson => {
+    expect lesson.command(10s, "end_in 1 120") == "ok 2"
+    power_loss()
+    wait(10s)
+    start([])
+    _ = rejoin_as_student("sam")
+    expect lesson.command(20.8s, each("advance 2", "end_in 2 60")) == "refused too_soon"
+    expect lesson.view_on_joining(25s) == circle_view(105_000, 2)
+    expect lesson.views_by(71s) == [warned_view(2, 1)]
+  })
+}
+
+test "a change of time needs a schedule, the current revision and seconds that are in range" {
+  with_server(() => {
+    _ = join_as_staff("teacher")
+    expect reply_to("teacher", "end_in 1 0") == `invalid "seconds has to be from 1 to 86400"`
+    expect reply_to("teacher", "end_in {each("1", "9".repeat(30))} 60") == "refused stale"
+    expect reply_to("teacher", "end_in 0 60") == "refused no_schedule"
   })
 }
 

@@ -2,6 +2,7 @@
 import json { Json }
 import ./access { Role }
 import ./classroom { Plan, Refusal, View }
+import ./countdown { Adjustment, GivenSeconds }
 import ./screen { WarningId }
 
 // Only staff need room for a schedule.
@@ -14,6 +15,7 @@ pub type Command =
   | sign_in(role: Role, token: Text)
   | load(revision: Int, plan_json: Text)
   | advance(revision: Int)
+  | adjust(revision: Int, adjustment: Adjustment?)  // none if its seconds are out of range
   | seen(WarningId)
   | ping
 
@@ -25,7 +27,7 @@ pub fn Command.is_allowed_for(self, role: Role?) -> Bool {
 
   match self {
     :sign_in(_, _) => role is none
-    :load(_, _) | :advance(_) => role == :staff
+    :load(_, _) | :advance(_) | :adjust(_, _) => role == :staff
     :seen(_) | :ping => role is not none
   }
 }
@@ -41,12 +43,29 @@ pub fn parse(line: [u8]) -> Command? {
       :load(try revision.to_int(), try plan_json)
     }
     "advance" => :advance(try (try rest).to_int())
+    "end_in" => {
+      (revision, seconds) = try parse_revision_and_seconds(try rest)
+      :adjust(revision, seconds.map(it => Adjustment.end_in(it)))
+    }
     "seen" => {
       (revision, index) = (try rest).cut(' ')
       :seen(WarningId { revision: try revision.to_int(), index: try (try index).to_int() })
     }
     "ping" if rest is none => :ping
     else => none
+  }
+}
+
+fn parse_revision_and_seconds(words: Str) -> (Int, GivenSeconds?)? {
+  (revision, seconds) = words.cut(' ')
+  (try parse_whole(revision), GivenSeconds.of(try parse_whole(try seconds)))
+}
+
+// A number that doesn't fit in an Int is still whole, so it isn't a bad line. It's read as the
+// largest Int, which is neither a revision nor a length of time.
+fn parse_whole(word: Str) -> Int? {
+  word.parse_int() catch e {
+    if e is :malformed { none } else { Int.max_value() }
   }
 }
 

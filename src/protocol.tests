@@ -2,6 +2,20 @@ expect parse("advance 7\r") == :advance(7)
 expect parse(each("", "advance", "advance ", "advance x", "advance 1 2", "load 1", "staff")) is none
 expect parse([0xff]) is none
 
+test "a change of time takes 1 to 86,400 seconds, and any other whole number is out of range" {
+  seconds: GivenSeconds = each(1, 86_400)
+  expect parse("end_in 7 {seconds}") == :adjust(7, :end_in(seconds))
+  huge = "9".repeat(30)
+  expect parse("end_in 7 {each("0", "-1", "86401", huge, "-{huge}")}") == :adjust(7, none)
+}
+
+test "a change of time with a missing or extra word, or a number that isn't whole, is a bad line" {
+  words =
+    each("", " ", " 1", " 1 ", " 1 60 1", " 1 60 ", " 1  60", " 1 1.5", " 1 1e2", " x 60", " x 0")
+  expect parse("end_in{words}") is none
+  expect parse("end_in 1 {"9".repeat(30)}x") is none
+}
+
 test "no line makes the parser panic" (line: List<u8>) { _ = parse(line) }
 
 fn plan_with(members: Str) -> Text {

@@ -42,13 +42,13 @@ fn Warning.due_ms(self, countdown: Countdown) -> Int { countdown.reaches_ms(@sec
 // A warning as a device shows it. `index` is its place among the step's warnings.
 pub data DueWarning { index: Size, text: Label, ms_left: Int }
 
-// Whether a warning should be showing: it came due less than 30 seconds ago, no later one has come
-// due, and the step's time hasn't run out.
+// Whether a warning should be showing: this countdown reached it less than 30 seconds ago, no later
+// one has come due, and the step's time hasn't run out.
 pub spec fn Step.is_showing(self, countdown: Countdown, index: Int, elapsed_ms: Int) -> Bool {
   if not 0 <= index < @warnings.size { return false }
   ms_to_go = countdown.from_ms - elapsed_ms
   announced_ms = @warnings[index].seconds_before * 1_000
-  0 < ms_to_go <= announced_ms
+  0 < ms_to_go <= announced_ms <= countdown.from_ms
     and announced_ms - ms_to_go < 30_000
     and every later in index + 1..@warnings.size {
       ms_to_go > @warnings[later].seconds_before * 1_000
@@ -73,6 +73,7 @@ pub fn Step.warning_at(self, countdown: Countdown, elapsed_ms: Int) -> DueWarnin
 
   index = try @warnings.find_last_where(warning => warning.due_ms(countdown) <= elapsed_ms)
   warning = @warnings[index]
+  if not countdown.gives_warning(warning.seconds_before) { return none }
   next_ms = if index + 1 < @warnings.size {
     @warnings[index + 1].due_ms(countdown)
   } else {
@@ -131,6 +132,9 @@ pub fn Step.ms_until_change(self, countdown: Countdown, elapsed_ms: Int) -> Int?
   claim @changes_next_in(countdown, elapsed_ms, result)
 
   if @warning_at(countdown, elapsed_ms) is some(due) { return due.ms_left }
-  next = try @warnings.first_where(warning => warning.due_ms(countdown) > elapsed_ms)
+  next = try @warnings.first_where(warning => {
+    countdown.gives_warning(warning.seconds_before) and warning.due_ms(countdown) > elapsed_ms
+  })
+
   next.due_ms(countdown) - elapsed_ms
 }

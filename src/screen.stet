@@ -5,7 +5,7 @@
 // each warning, and if one is over before it's confirmed, the connection is reset to discard it.
 import ./classroom { View }
 
-// A warning is known by the revision of its step, and its place among that step's warnings.
+// A warning is known by the revision that gave it, and its place among its step's warnings.
 pub data WarningId { revision: Int, index: Int }
 
 pub type Screen {

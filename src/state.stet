@@ -10,7 +10,7 @@ pub State is store.Tables
 
 pub State is saved_state.Stored {
   // This runs after every change, and nothing is saved if a rule is broken. A command or a warning
-  // names its step by the revision, so a revision has to mean one step for good.
+  // names its step by the revision, so a revision has to mean one step and one end for good.
   fn rules(before: State, after: State, edit tx: saved_state.Tx) {
     (was, room) = (before.classroom, after.classroom)
     is_same_revision = room.revision == was.revision
@@ -22,13 +22,22 @@ pub State is saved_state.Stored {
     proved require kept_order
 
     kept_step = tx.keeps_rule(
-      "the schedule, the step and its start change only with the revision",
-      not is_same_revision or (room.plan == was.plan and room.started_at == was.started_at),
+      "the schedule, the step and its timing change only with the revision",
+      not is_same_revision
+        or (room.plan == was.plan
+          and room.started_at == was.started_at
+          and room.adjusted == was.adjusted),
     )
     proved require kept_step
 
+    kept_plan = tx.keeps_rule(
+      "a change of time leaves the schedule and the step alone",
+      room.adjusted is none or room.plan == was.plan,
+    )
+    proved require kept_plan
+
     kept_progress = tx.keeps_rule(
-      "a step's progress starts at zero and never goes back",
+      "a revision's progress starts at zero and never goes back",
       if is_same_revision { room.progress >= was.progress } else { room.progress == 0s },
     )
     proved require kept_progress

@@ -1,5 +1,6 @@
 // A rule that allows too much is proved too, so each one is shown changes that it has to refuse.
 import server/saved_state { fake_tx, run_rules }
+import ./countdown
 import ./protocol
 
 const nine_o_clock = Moment.epoch() + 9h
@@ -17,6 +18,12 @@ fn room_with(
   var room = Classroom.new()
   for revision in 0..load_count { room.load(revision, plan, started_at) }
   room.record_progress(progress)
+  room
+}
+
+fn Classroom.ending_in(take self, seconds: countdown.GivenSeconds) -> Classroom {
+  var room = self
+  room.adjust(room.revision, :end_in(seconds), 1s, nine_o_clock)
   room
 }
 
@@ -40,11 +47,23 @@ test "a save can't take the revision back, or skip one" {
 test "a save can't change the schedule, the step or its start under the same revision" {
   room = each(room_with(name: "Gym"), room_with(index: 0), room_with(started_at: nine_o_clock + 1s))
   expect broken_rule(room_with(), room)
-    == "the schedule, the step and its start change only with the revision"
+    == "the schedule, the step and its timing change only with the revision"
 }
 
 test "a save can't rewind a step's progress, or carry it into the next step" {
   room = each(room_with(progress: 4s), room_with(2, progress: 5s))
   expect broken_rule(room_with(progress: 5s), room)
-    == "a step's progress starts at zero and never goes back"
+    == "a revision's progress starts at zero and never goes back"
+}
+
+test "a save may change the step's time, but only with the revision" {
+  was = room_with().ending_in(60)
+  expect broken_rule(room_with(), was) is none
+  expect broken_rule(was, each(room_with().ending_in(61), room_with(2)))
+    == "the schedule, the step and its timing change only with the revision"
+}
+
+test "a save can't change the time along with the schedule or the step" {
+  room = each(room_with(name: "Gym"), room_with(index: 0)).ending_in(60)
+  expect broken_rule(room_with(), room) == "a change of time leaves the schedule and the step alone"
 }

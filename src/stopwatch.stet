@@ -1,6 +1,6 @@
-// Times the current step. Neither clock would do alone, since each could bring back a warning that
-// has expired: the date can be set back, and the steady clock starts again with the machine. So
-// this goes by whichever has counted more.
+// Times the current revision. Neither clock would do alone, since each could bring back a warning
+// that has expired: the date can be set back, and the steady clock starts again with the machine.
+// So this goes by whichever has counted more.
 import ./classroom { Classroom, View }
 
 // A reading of the steady clock: the time since the machine started, including any that it spent
@@ -8,20 +8,22 @@ import ./classroom { Classroom, View }
 pub type Uptime = Duration
 
 pub type Stopwatch {
-  pub readonly revision: Int,  // which step it's timing
+  pub readonly revision: Int,  // which one it's timing
   started_at: Moment,
   counted_from: Uptime,
-  missed: Duration,                 // the part of the step that the steady clock didn't count
-  shown_at: MonotonicTime? = none,  // when this run of the server first sent the step to devices
-  interrupted: Size? = none,        // the warning that was showing when the server last stopped
+  missed: Duration,  // the part of the revision that the steady clock didn't count
+  shown_at: MonotonicTime? = none,  // when this run of the server first sent it to devices
+  step_shown_at: MonotonicTime? = none,  // the same, for any revision of its step
+  interrupted: Size? = none,  // the warning that was showing when the server last stopped
 }
 
-// For a step that has just begun.
+// For a revision that has just begun.
 pub fn Stopwatch.new(room: Classroom, now: Uptime) -> Stopwatch {
-  // It times the room's step, from the progress that was saved.
+  // It times the room's revision, from the progress that was saved.
   claim result.revision == room.revision and result.started_at == room.started_at
   claim result.elapsed(now) == room.progress
-  claim result.counted_from == now and result.shown_at is none and result.interrupted is none
+  claim result.counted_from == now and result.interrupted is none
+  claim result.shown_at is none and result.step_shown_at is none
 
   Stopwatch {
     revision: room.revision,
@@ -31,8 +33,17 @@ pub fn Stopwatch.new(room: Classroom, now: Uptime) -> Stopwatch {
   }
 }
 
-// For the step that a server finds when it starts. Nothing says for sure how long it was down, so a
-// warning that was showing may have expired since, whatever the date says.
+// For the revision after this one. A change of time doesn't begin a step.
+pub fn Stopwatch.next(self, room: Classroom, now: Uptime) -> Stopwatch {
+  claim identical(Stopwatch { ..result, step_shown_at: none }, Stopwatch(room, now))
+  claim result.step_shown_at == if room.adjusted is none { none } else { @step_shown_at }
+
+  if room.adjusted is none { return Stopwatch(room, now) }
+  Stopwatch { ..Stopwatch(room, now), step_shown_at: @step_shown_at }
+}
+
+// For the revision that a server finds when it starts. Nothing says for sure how long it was down,
+// so a warning that was showing may have expired since, whatever the date says.
 pub fn Stopwatch.resume(room: Classroom, now: Uptime) -> Stopwatch {
   claim identical(Stopwatch { ..result, interrupted: none }, Stopwatch(room, now))
   claim result.interrupted == room.view(room.progress.ms()).warning?.index
@@ -40,20 +51,31 @@ pub fn Stopwatch.resume(room: Classroom, now: Uptime) -> Stopwatch {
   Stopwatch { ..Stopwatch(room, now), interrupted: room.view(room.progress.ms()).warning?.index }
 }
 
-// How long this run of the server has been showing the step, by the clock that times clients.
+// How long this run of the server has been showing the revision, by the clock that times clients.
 pub fn Stopwatch.shown_for(self, now: MonotonicTime) -> Duration {
   claim result == if @shown_at is some(first) { now - first } else { 0s }
 
   now - (@shown_at else now)
 }
 
-pub fn Stopwatch.mark_shown(edit self, now: MonotonicTime) {
-  claim identical(self, Stopwatch { ..old self, shown_at: old @shown_at else now })
+pub fn Stopwatch.step_shown_for(self, now: MonotonicTime) -> Duration {
+  claim result == if @step_shown_at is some(first) { now - first } else { 0s }
 
-  if @shown_at is none { @shown_at = now }
+  now - (@step_shown_at else now)
 }
 
-// The time since the step began.
+pub fn Stopwatch.mark_shown(edit self, now: MonotonicTime) {
+  claim identical(self, Stopwatch {
+    ..old self,
+    shown_at: old @shown_at else now,
+    step_shown_at: old @step_shown_at else now,
+  })
+
+  if @shown_at is none { @shown_at = now }
+  if @step_shown_at is none { @step_shown_at = now }
+}
+
+// The time since the revision began.
 pub fn Stopwatch.elapsed(self, now: Uptime) -> Duration { (now - @counted_from) + @missed }
 
 // Left alone, a stopwatch neither stands still nor runs fast.
@@ -64,7 +86,7 @@ pub proof fn keeps_pace(watch: Stopwatch, now: Uptime, later: Uptime) {
 }
 
 pub fn Stopwatch.catch_up(edit self, now: Uptime, date: Moment) {
-  // Whatever the date does, the step's time never goes back.
+  // Whatever the date does, the revision's time never goes back.
   claim every later: Uptime {
     if later >= now { @elapsed(later) >= (old self).elapsed(now) }
   }
@@ -74,7 +96,7 @@ pub fn Stopwatch.catch_up(edit self, now: Uptime, date: Moment) {
     @elapsed(now) == max((old self).elapsed(now), date - @started_at)
   }
 
-  // No change of date lets a second press count sooner, or changes which step is being timed.
+  // No change of date lets a second press count sooner, or changes which revision is being timed.
   claim identical(self, Stopwatch { ..old self, missed: @missed })
 
   @missed = max(@missed, (date - @started_at) - (now - @counted_from))
