@@ -919,7 +919,7 @@ test "a step's timer is right as it's sent, stops at zero, and causes no view by
 
 const lesson_plan = `{"steps":[{"name":"Circle","picture":"circle.png","seconds":600,"warnings":[`
   + `{"seconds_before":120,"text":"Two minutes"},{"seconds_before":60,"text":"One minute"}]},`
-  + `{"name":"Play","picture":"play.png"},`
+  + `{"name":"Play","picture":"play.png","warnings":[{"seconds_before":60,"text":"Tidy up"}]},`
   + `{"name":"Snack","picture":"snack.png","seconds":300}]}`
 
 const play = `"step":{"index":1,"count":3,"name":"Play","picture":"play.png"}`
@@ -1008,6 +1008,19 @@ test "a warning for more than the new time left is skipped" {
     expect lesson.command(100s, "end_in 1 110") == "ok 2"
     expect lesson.view_on_joining(105s) == circle_view(105_000, 2)
     expect lesson.views_by(151s) == [circle_view(110_000 - save_ms, 2), warned_view(2, 1)]
+  })
+}
+
+// Play as it's given a minute to go.
+fn tidy_up_view(revision: Int) -> Text {
+  view(revision, "{play},{warning(0, "Tidy up", 30_000 - save_ms)},{timer(60_000 - save_ms)}")
+}
+
+test "a step with no planned length gives no warning until staff give it an end" {
+  with_lesson(lesson => {
+    expect lesson.command(2s, "advance 1") == "ok 2"
+    expect lesson.command(100s, "end_in 2 60") == "ok 3"
+    expect lesson.views_by(101s) == [view(2, play), tidy_up_view(3)]
   })
 }
 

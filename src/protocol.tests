@@ -85,6 +85,8 @@ test "a step has up to 10 warnings" {
   expect not is_accepted(warnings_at(List.filled_by(11, i => 60 - i)))
 }
 
-test "a step with no planned length has no warnings" {
-  expect not is_accepted(plan_with(`"warnings":[{"seconds_before":1,"text":"Soon"}]`))
+test "a step with no planned length may have warnings for up to a day before its end" {
+  length = each("", `"seconds":0,`)
+  expect is_accepted(warnings_at([86_400, 1]).replace(`"seconds":60,`, length))
+  expect not is_accepted(warnings_at([each(0, 86_401)]).replace(`"seconds":60,`, length))
 }

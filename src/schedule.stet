@@ -23,10 +23,12 @@ pub data Warning { seconds_before: Seconds, text: Label }
 
 pub type Warnings = List<Warning> where it.size <= max_warnings
 
-// `seconds` is the step's planned length, or 0 if it has none.
+// `seconds` is the step's planned length, or 0 if it has none. Its warnings then wait until staff
+// give it an end.
 pub data Step { name: Label, picture: Picture, seconds: Seconds = 0, warnings: Warnings = [] }
-  where warnings.all(warning => 1 <= warning.seconds_before <= seconds),
-    "each warning's seconds_before has to be from 1 to the step's seconds",
+  where warnings.all(warning => {
+    warning.seconds_before >= 1 and (seconds == 0 or warning.seconds_before <= seconds)
+  }), "each warning's seconds_before has to be from 1 to the step's seconds, if it has any",
     every i in 0..warnings.size {
       every j in 0..i { warnings[j].seconds_before > warnings[i].seconds_before }
     }, "warnings have to be listed earliest first, at different times"
