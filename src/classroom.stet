@@ -2,7 +2,7 @@
 // clock.
 import json { Json }
 import server/store
-import ./countdown { Adjustment, Countdown, Timer }
+import ./countdown { Adjustment, Countdown, MsLeft, Timer }
 import ./schedule { DueWarning, Label, Picture, Step, Steps }
 
 // A press this soon after a change appears was meant for what came before: the tablet updated while
@@ -38,7 +38,7 @@ pub fn Classroom.countdown(self) -> Countdown? {
   @adjusted else plan.steps[plan.index].planned_countdown()
 }
 
-pub type Refusal = stale | no_schedule | last_step | too_soon
+pub type Refusal = stale | no_schedule | last_step | no_timer | over_a_day | too_soon
 
 fn Classroom.begin_revision(edit self, adjusted: Countdown?, now: Moment) {
   @revision += 1
@@ -117,20 +117,32 @@ pub fn double_press_skips_nothing(
 
 // ## Changing the step's time
 
-// `shown_for` is how long devices have been shown the current revision.
+// The countdown that an adjustment leaves the step with.
+fn adjusted_countdown(current: Countdown?, adjustment: Adjustment, elapsed_ms: Int) -> Countdown
+    fails Refusal {
+  match adjustment {
+    :end_in(seconds) => Countdown { from_ms: seconds * 1_000 }
+    :extend(seconds) => {
+      before = current else fail Refusal.no_timer
+      from_ms = MsLeft.of(before.ms_left(elapsed_ms) + seconds * 1_000) else fail Refusal.over_a_day
+      Countdown { from_ms }
+    }
+  }
+}
+
+// `elapsed_ms` is the time since the current revision began, and `shown_for` is how long devices
+// have been shown it.
 pub fn Classroom.adjust(
   edit self,
   seen_revision: Int,
   adjustment: Adjustment,
+  elapsed_ms: Int,
   shown_for: Duration,
   now: Moment,
 ) fails Refusal {
   if seen_revision != @revision { fail Refusal.stale }
   if @plan is none { fail Refusal.no_schedule }
-  adjusted = match adjustment {
-    :end_in(seconds) => Countdown { from_ms: seconds * 1_000 }
-  }
-
+  adjusted = adjusted_countdown(@countdown(), adjustment, elapsed_ms)
   if shown_for < settling_time { fail Refusal.too_soon }
   @begin_revision(adjusted, now)
 }

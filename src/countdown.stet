@@ -6,7 +6,7 @@ pub const max_seconds_left = 24 * 60 * 60
 pub type MsLeft = Int where 0 <= it <= max_seconds_left * 1_000
 pub type GivenSeconds = Int where 1 <= it <= max_seconds_left
 
-pub type Adjustment = end_in(GivenSeconds)
+pub type Adjustment = end_in(GivenSeconds) | extend(GivenSeconds)
 
 pub data Countdown { from_ms: MsLeft }
 

@@ -228,7 +228,10 @@ fn Hub.advance(edit self, revision: Int) -> Message {
 fn Hub.adjust(edit self, revision: Int, adjustment: Adjustment) -> Message {
   @update_stopwatch()
   shown_for = @stopwatch.shown_for(@listening_time())
-  @begin_revision((room, now) => room.adjust(revision, adjustment, shown_for, now))
+
+  // These are read together, so that no time is gained or lost if the store keeps us waiting.
+  (elapsed_ms, now) = (@stopwatch.elapsed(uptime()).ms(), Clock.now())
+  @begin_revision((room, _) => room.adjust(revision, adjustment, elapsed_ms, shown_for, now))
 }
 
 // Ends the current revision, and its warning with it, unless `apply` refuses.

@@ -146,7 +146,7 @@ test "a client is shown nothing until it gives a token for its role" {
 
 test "only staff can load or advance a schedule, or change a step's time" {
   with_server(() => {
-    command = each("load 0 {morning}", "advance 0", "end_in 0 60", "end_in 0 0") + "\n"
+    command = each("load 0 {morning}", "advance 0", "end_in 0 60", "extend 0 0") + "\n"
     expect last_words("stranger", command) == "bye not_allowed\n"
     _ = join_as_student("sam")
     expect last_words("sam", command) == "bye not_allowed\n"
@@ -1021,6 +1021,54 @@ test "a step with no planned length gives no warning until staff give it an end"
     expect lesson.command(2s, "advance 1") == "ok 2"
     expect lesson.command(100s, "end_in 2 60") == "ok 3"
     expect lesson.views_by(101s) == [view(2, play), tidy_up_view(3)]
+  })
+}
+
+test "extending ends the warning that's showing, and gives it anew before the new end" {
+  with_lesson(lesson => {
+    expect lesson.views_by(485s) == [warned_view(1, 0)]
+    expect join_as_student("kit").contains("Two minutes")
+    expect lesson.command(490s, "extend 1 300") == "ok 2"
+    expect last_words("kit", "") == ""  // It hadn't confirmed the warning.
+    expect lesson.views_by(779s) == [circle_view(410_000 - save_ms, 2)]
+    expect lesson.views_by(781s) == [warned_view(2, 0)]
+    expect lesson.views_by(811s) == [circle_view(90_000 - save_ms, 2)]
+  })
+}
+
+test "extending a step whose time has run out counts from zero" {
+  with_lesson(lesson => {
+    expect lesson.command(2s, "end_in 1 1") == "ok 2"
+    expect lesson.command(50s, "extend 2 60") == "ok 3"
+    expect lesson.views_by(51s) == [circle_view(1_000 - save_ms, 2), warned_view(3, 1)]
+  })
+}
+
+test "a step can be extended to a day, and no further" {
+  with_lesson(lesson => {
+    expect lesson.command(0.5s, "extend 1 86400") == "refused over_a_day"
+    expect lesson.command(9.999s, "extend 1 85810") == "refused over_a_day"
+    expect lesson.command(11s, "extend 1 85811") == "ok 2"
+    expect lesson.views_by(12s) == [circle_view(86_400_000 - save_ms, 2)]
+  })
+}
+
+test "two tablets that extend together add the time once, and don't hold up an advance" {
+  with_lesson(lesson => {
+    lesson.run_until(100s)
+    replies = tasks.map(["teacher", "aide"], it => reply_to(it, "staff {staff_token}\nextend 1 60"))
+    expect replies.sorted() == ["ok 2", "refused stale"]
+    expect lesson.command(100.5s, "extend 2 60\nadvance 1\nadvance 2")
+      == "refused too_soon\nrefused stale\nok 3"
+    expect lesson.views_by(101s) == [circle_view(560_000 - save_ms, 2), view(3, play)]
+  })
+}
+
+test "a slow save neither adds time to an extension nor takes any away" {
+  with_lesson(lesson => {
+    set_disk_fault(:slow(3s))
+    _ = lesson.command(10s, "extend 1 60")
+    expect lesson.view_on_joining(14s) == circle_view(646_000, 2)
   })
 }
 

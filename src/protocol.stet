@@ -47,6 +47,10 @@ pub fn parse(line: [u8]) -> Command? {
       (revision, seconds) = try parse_revision_and_seconds(try rest)
       :adjust(revision, seconds.map(it => Adjustment.end_in(it)))
     }
+    "extend" => {
+      (revision, seconds) = try parse_revision_and_seconds(try rest)
+      :adjust(revision, seconds.map(it => Adjustment.extend(it)))
+    }
     "seen" => {
       (revision, index) = (try rest).cut(' ')
       :seen(WarningId { revision: try revision.to_int(), index: try (try index).to_int() })

@@ -5,15 +5,18 @@ expect parse([0xff]) is none
 test "a change of time takes 1 to 86,400 seconds, and any other whole number is out of range" {
   seconds: GivenSeconds = each(1, 86_400)
   expect parse("end_in 7 {seconds}") == :adjust(7, :end_in(seconds))
+  expect parse("extend 7 {seconds}") == :adjust(7, :extend(seconds))
+  command = each("end_in", "extend")
   huge = "9".repeat(30)
-  expect parse("end_in 7 {each("0", "-1", "86401", huge, "-{huge}")}") == :adjust(7, none)
+  expect parse("{command} 7 {each("0", "-1", "86401", huge, "-{huge}")}") == :adjust(7, none)
 }
 
 test "a change of time with a missing or extra word, or a number that isn't whole, is a bad line" {
   words =
     each("", " ", " 1", " 1 ", " 1 60 1", " 1 60 ", " 1  60", " 1 1.5", " 1 1e2", " x 60", " x 0")
-  expect parse("end_in{words}") is none
-  expect parse("end_in 1 {"9".repeat(30)}x") is none
+  command = each("end_in", "extend")
+  expect parse("{command}{words}") is none
+  expect parse("{command} 1 {"9".repeat(30)}x") is none
 }
 
 test "no line makes the parser panic" (line: List<u8>) { _ = parse(line) }

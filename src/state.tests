@@ -23,7 +23,7 @@ fn room_with(
 
 fn Classroom.ending_in(take self, seconds: countdown.GivenSeconds) -> Classroom {
   var room = self
-  room.adjust(room.revision, :end_in(seconds), 1s, nine_o_clock)
+  room.adjust(room.revision, :end_in(seconds), 0, 1s, nine_o_clock)
   room
 }
 
