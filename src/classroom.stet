@@ -38,7 +38,15 @@ pub fn Classroom.countdown(self) -> Countdown? {
   @adjusted else plan.steps[plan.index].planned_countdown()
 }
 
-pub type Refusal = stale | no_schedule | last_step | no_timer | over_a_day | too_soon
+pub type Refusal =
+  | stale
+  | no_schedule
+  | last_step
+  | no_timer
+  | already_paused
+  | not_paused
+  | over_a_day
+  | too_soon
 
 fn Classroom.begin_revision(edit self, adjusted: Countdown?, now: Moment) {
   @revision += 1
@@ -125,7 +133,17 @@ fn adjusted_countdown(current: Countdown?, adjustment: Adjustment, elapsed_ms: I
     :extend(seconds) => {
       before = current else fail Refusal.no_timer
       from_ms = MsLeft.of(before.ms_left(elapsed_ms) + seconds * 1_000) else fail Refusal.over_a_day
-      Countdown { from_ms }
+      Countdown { from_ms, is_paused: before.is_paused }
+    }
+    :pause => {
+      before = current else fail Refusal.no_timer
+      if before.is_paused { fail Refusal.already_paused }
+      Countdown { from_ms: before.ms_left(elapsed_ms), is_paused: true, is_continued: true }
+    }
+    :resume => {
+      before = current else fail Refusal.no_timer
+      if not before.is_paused { fail Refusal.not_paused }
+      Countdown { ..before, is_paused: false }
     }
   }
 }

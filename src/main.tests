@@ -146,7 +146,14 @@ test "a client is shown nothing until it gives a token for its role" {
 
 test "only staff can load or advance a schedule, or change a step's time" {
   with_server(() => {
-    command = each("load 0 {morning}", "advance 0", "end_in 0 60", "extend 0 0") + "\n"
+    command = each(
+      "load 0 {morning}",
+      "advance 0",
+      "end_in 0 60",
+      "extend 0 0",
+      "pause 0",
+      "resume 0",
+    ) + "\n"
     expect last_words("stranger", command) == "bye not_allowed\n"
     _ = join_as_student("sam")
     expect last_words("sam", command) == "bye not_allowed\n"
@@ -781,23 +788,23 @@ test "a slow disk doesn't hold up the reset that discards an expired warning" {
   })
 }
 
-test "a warning that's still on its way isn't left to expire during a slow press or load" {
+test "a warning that's still on its way isn't left to expire while a command is saved slowly" {
   with_punctual_server(() => {
     started_at = begin_timed_day()
     wait_until(started_at + 3_000)
     expect join_as_student("sam") == warning_view(0, "Snack soon", 2_000)
     set_disk_fault(:slow(6s))
-    _ = send("teacher", each("advance 1\n", "load 1 {morning}\n"))
+    _ = send("teacher", each("advance 1\n", "load 1 {morning}\n", "pause 1\n"))
     wait_until(started_at + 5_000)
     expect last_words("sam", "") == ""
   })
 }
 
-test "a press or a load that's refused doesn't disconnect a device that has yet to confirm" {
+test "a command that's refused doesn't disconnect a device that has yet to confirm" {
   with_punctual_server(() => {
     wait_until(begin_timed_day() + 3_000)
     expect join_as_student("sam") == warning_view(0, "Snack soon", 2_000)
-    expect reply_to("teacher", each("advance 0", "load 0 {morning}")) == "refused stale"
+    expect reply_to("teacher", each("advance 0", "load 0 {morning}", "pause 0")) == "refused stale"
     expect send("sam", "ping\n") == "pong\n"
   })
 }
@@ -1072,6 +1079,86 @@ test "a slow save neither adds time to an extension nor takes any away" {
   })
 }
 
+fn paused_view(ms_left: Int, revision: Int) -> Text {
+  view(revision, "{circle},{timer(ms_left, paused: true)}")
+}
+
+test "a pause ends its warning for good, and keeps its time through a restart" {
+  with_lesson(lesson => {
+    expect lesson.command(490s, "pause 1") == "ok 2"
+    expect lesson.views_by(491s) == [warned_view(1, 0), paused_view(110_000, 2)]
+    kill()
+    start([])
+    expect rejoin_as_student("sam") == paused_view(110_000, 2)
+    expect lesson.view_on_joining(1_000s) == paused_view(110_000, 2)
+    expect lesson.command(1_001s, "pause 2") == "refused already_paused"
+    expect lesson.command(1_010s, "resume 2") == "ok 3"
+    expect lesson.views_by(1_061s) == [circle_view(110_000 - save_ms, 3), warned_view(3, 1)]
+  })
+}
+
+test "a paused step keeps exactly its time, whatever the date does" {
+  with_lesson(lesson => {
+    expect lesson.command(10.123s, "pause 1") == "ok 2"
+    move_clock(each(-24h, -5s, 5s, 24h))
+    if each(true, false) {
+      power_loss()
+      start([])
+    }
+
+    wait(2s)
+    expect join_as_staff("aide") == paused_view(589_877, 2)
+    expect send("aide", "resume 2\n") == "ok 3\n" + circle_view(589_877 - save_ms, 3)
+  })
+}
+
+test "a step that's extended while paused stays paused, and warns on resuming" {
+  with_lesson(lesson => {
+    _ = lesson.views_by(699s)
+    expect lesson.command(700s, "pause 1") == "ok 2"
+    expect lesson.command(710s, "extend 2 120") == "ok 3"
+    expect lesson.command(720s, "resume 3") == "ok 4"
+    expect lesson.views_by(721s) == [paused_view(0, 2), paused_view(120_000, 3), warned_view(4, 0)]
+  })
+}
+
+test "advancing during a pause begins the next step with its own planned time, if it has any" {
+  with_lesson(lesson => {
+    expect lesson.command(10s, "pause 1") == "ok 2"
+    expect lesson.command(20s, "advance 2") == "ok 3"
+    expect lesson.command(29s, "extend 3 60\npause 3\nresume 3").lines() == ["refused no_timer"; 3]
+    expect lesson.command(30s, "end_in 3 60") == "ok 4"
+    expect lesson.command(40s, "advance 4") == "ok 5"
+    last_step = `"step":{"index":2,"count":3,"name":"Snack","picture":"snack.png"}`
+    expect lesson.views_by(41s) == [
+      paused_view(590_000, 2),
+      view(3, play),
+      tidy_up_view(4),
+      view(5, "{last_step},{timer(300_000 - save_ms)}"),
+    ]
+  })
+}
+
+test "a load or a new end also ends a pause" {
+  with_lesson(lesson => {
+    expect lesson.command(10s, "pause 1") == "ok 2"
+    (command, ms_left) = each(("load 2 {lesson_plan}", 600_000), ("end_in 2 200", 200_000))
+    expect lesson.command(20s, command) == "ok 3"
+    expect lesson.views_by(21s) == [paused_view(590_000, 2), circle_view(ms_left - save_ms, 3)]
+  })
+}
+
+test "a change of time that fails changes nothing" {
+  with_lesson(lesson => {
+    expect lesson.command(8s, each("end_in 1 0", "extend 7 86401")).starts_with("invalid \"")
+    expect lesson.command(8.2s, "extend 1 85900") == "refused over_a_day"
+    expect lesson.command(8.4s, "resume 1") == "refused not_paused"
+    expect lesson.command(8.6s, "end_in 1 soon") == "bye bad_line"
+    expect last_words("sam", "pause 1\n") == "bye not_allowed\n"
+    expect lesson.view_on_joining(10s) == circle_view(590_000)
+  })
+}
+
 test "a change of time waits for its revision's first second, and an advance for its step's" {
   with_lesson(lesson => {
     expect lesson.command(0.9s, "end_in 1 300") == "refused too_soon"
@@ -1101,7 +1188,8 @@ test "a change of time needs a schedule, the current revision and seconds that a
     _ = join_as_staff("teacher")
     expect reply_to("teacher", "end_in 1 0") == `invalid "seconds has to be from 1 to 86400"`
     expect reply_to("teacher", "end_in {each("1", "9".repeat(30))} 60") == "refused stale"
-    expect reply_to("teacher", "end_in 0 60") == "refused no_schedule"
+    command = each("end_in 0 60", "extend 0 60", "pause 0", "resume 0")
+    expect reply_to("teacher", command) == "refused no_schedule"
   })
 }
 

@@ -51,6 +51,8 @@ pub fn parse(line: [u8]) -> Command? {
       (revision, seconds) = try parse_revision_and_seconds(try rest)
       :adjust(revision, seconds.map(it => Adjustment.extend(it)))
     }
+    "pause" => :adjust(try parse_whole(try rest), :pause)
+    "resume" => :adjust(try parse_whole(try rest), :resume)
     "seen" => {
       (revision, index) = (try rest).cut(' ')
       :seen(WarningId { revision: try revision.to_int(), index: try (try index).to_int() })

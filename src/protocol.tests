@@ -19,6 +19,11 @@ test "a change of time with a missing or extra word, or a number that isn't whol
   expect parse("{command} 1 {"9".repeat(30)}x") is none
 }
 
+test "pause and resume take just a revision" {
+  expect parse("pause 7") == :adjust(7, :pause) and parse("resume 7") == :adjust(7, :resume)
+  expect parse(each("pause", "resume") + each("", " ", " 1 ", " 1 60", " 1.0", " x")) is none
+}
+
 test "no line makes the parser panic" (line: List<u8>) { _ = parse(line) }
 
 fn plan_with(members: Str) -> Text {

@@ -44,12 +44,16 @@ fn Warning.due_ms(self, countdown: Countdown) -> Int { countdown.reaches_ms(@sec
 // A warning as a device shows it. `index` is its place among the step's warnings.
 pub data DueWarning { index: Size, text: Label, ms_left: Int }
 
-// Whether a warning should be showing: this countdown reached it less than 30 seconds ago, no later
-// one has come due, and the step's time hasn't run out.
+// Whether a warning should be showing: this countdown ran down to it less than 30 seconds ago, no
+// later one has come due, and the step's time hasn't run out.
 pub spec fn Step.is_showing(self, countdown: Countdown, index: Int, elapsed_ms: Int) -> Bool {
   if not 0 <= index < @warnings.size { return false }
   ms_to_go = countdown.from_ms - elapsed_ms
   announced_ms = @warnings[index].seconds_before * 1_000
+  if countdown.is_paused or (countdown.is_continued and announced_ms == countdown.from_ms) {
+    return false
+  }
+
   0 < ms_to_go <= announced_ms <= countdown.from_ms
     and announced_ms - ms_to_go < 30_000
     and every later in index + 1..@warnings.size {
