@@ -1193,6 +1193,64 @@ test "a change of time needs a schedule, the current revision and seconds that a
   })
 }
 
+test "when changes of time race, just one takes effect, even if each tablet sends its own again" {
+  with_lesson(lesson => {
+    // Each tablet is named for its command, and listed with what devices are shown if it wins.
+    rivals: List<(Text, Text)> = [
+      ("extend 2 60", paused_view(650_000, 3)),
+      ("extend 2 90", paused_view(680_000, 3)),
+      ("end_in 2 200", circle_view(200_000 - save_ms, 3)),
+      ("resume 2", circle_view(590_000 - save_ms, 3)),
+    ]
+    expect lesson.command(10s, "pause 1") == "ok 2"
+    _ = lesson.views_by(11s)
+    for (command, _) in rivals { _ = join_as_staff(command) }
+
+    calls = simulate(only: [], () => tasks.map(rivals, ((command, _)) => {
+      timing = Timing { gaps: [0s, 0s, 1ms, 150ms] }
+      concurrency_check.call(command, timing, it => reply_to(it, it))
+    }))
+
+    winner = calls.find_where(call => call.result == "ok 3") else panic("none was accepted")
+    expect calls.count(call => call.result == "refused stale") == 3
+    wait(2s)
+    for (command, _) in rivals { expect reply_to(command, command) == "refused stale" }
+    expect lesson.views_by(16s) == [rivals[winner].1]
+  })
+}
+
+// This runs many times, with a crash, a power loss or a bad disk at each write and sync in turn.
+test "whatever fails, an extension that was shown is kept, and a repeated one adds its time once" {
+  with_lesson(lesson => {
+    expect lesson.command(10s, "pause 1") == "ok 2"
+    _ = lesson.views_by(11s)
+    _ = join_as_staff("teacher")
+    heard = simulate(() => send("teacher", "extend 2 60\n") + receive("sam"))
+
+    wait(5s)  // A slow sync may still be under way.
+    now_showing = join_as_staff("aide")
+    expect now_showing == paused_view(650_000, 3)
+      or (now_showing == paused_view(590_000, 2)
+        and not heard.contains("ok")
+        and not heard.contains("650000"))
+
+    wait(1s)
+    _ = reply_to("aide", "extend 2 60")
+    expect join_as_student("kit") == paused_view(650_000, 3)
+  })
+}
+
+test "a pause that can't be saved leaves the time running, and can be tried again" {
+  with_lesson(lesson => {
+    set_disk_fault(:full)
+    expect lesson.command(10s, "pause 1") == "unconfirmed"
+    expect lesson.view_on_joining(11s) == circle_view(589_000)
+    set_disk_fault(:ok)
+    expect lesson.command(20s, "pause 1") == "ok 2"
+    expect lesson.views_by(21s) == [paused_view(580_000, 2)]
+  })
+}
+
 // ## Clients that misbehave
 
 test "a client that pings stays connected, and a silent one is dropped" {
