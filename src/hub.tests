@@ -1,6 +1,6 @@
-// A school morning with scripted devices that drop off and come back, while staff advance and load
-// schedules, the date changes and the power fails. Every view that they hear is checked against a
-// plain model.
+// A school morning with scripted devices that drop off and come back, while staff advance, load
+// schedules and change the time, the date changes and the power fails. Every view that they hear is
+// checked against a plain model.
 import clock { FakeClock }
 import fake_net
 import json
@@ -35,16 +35,17 @@ const devices: List<Text> = ["sam", "kit", "ana"]
 const turn_ms = 350
 const max_turns = 40  // in one run of the server, which is too few for anyone to need to ping
 
-// Each step is planned to last 4 seconds. Its first warning is due `soon_ms` into it, and its
-// second a second before the end.
-table Timetable | step_count: Size | soon_ms: Int {
-  usual         | 4                | 1_000
-  rainy         | 2                | 0
+// A step's first warning is due `soon_ms` before its end, and its second a second before.
+table Timetable | step_count: Size | planned_ms: Int | soon_ms: Int {
+  usual         | 4                | 4_000           | 3_000
+  rainy         | 2                | 4_000           | 4_000
+  free          | 2                | 0               | 2_000
 }
 
 fn Timetable.json(self, index: Int) -> Text {
-  step = `{"name":"step #","picture":"#.png","seconds":4,"warnings":[`
-    + "\{\"seconds_before\":{4 - @soon_ms / 1_000},\"text\":\"soon #\"},"
+  step = `{"name":"step #","picture":"#.png",`
+    + "\"seconds\":{@planned_ms / 1_000},\"warnings\":["
+    + "\{\"seconds_before\":{@soon_ms / 1_000},\"text\":\"soon #\"},"
     + `{"seconds_before":1,"text":"now #"}]}`
   steps = List.filled_by(@step_count, i => step.replace("#", "{@name} {i}"))
   "\{\"steps\":[{steps.join(",")}],\"index\":{index}}"
@@ -52,35 +53,85 @@ fn Timetable.json(self, index: Int) -> Text {
 
 // ## The model
 
-data Showing { revision: Int, index: Int, count: Int, name: Text, picture: Text, warning: Text? }
+data Showing {
+  revision: Int,
+  index: Int,
+  count: Int,
+  name: Text,
+  picture: Text,
+  warning: Text?,
+  is_paused: Bool?,  // none for a step with no timer
+}
 
 // Times count from the start of the morning, by a clock that's always right.
 type Model {
   revision: Int = 0,
   timetable: Timetable = :usual,
   index: Int = 0,
-  started_ms: Int = 0,  // This is moved earlier if the date says that more of the step has passed.
+  given_ms: Int? = none,  // the time left as the revision began, if the step has an end
+  is_paused: Bool = false,
+  end_set_in: Int = 0,  // the latest revision that wasn't a pause or a resume
+  started_ms: Int = 0,  // This is moved earlier if the date says that more time has passed.
   shown_ms: Int = 0,
-  started_by_date_ms: Int = 0,   // This moves whenever the date does.
-  resume_from_ms: Int = 0,       // the step's time when a warning last appeared or expired
-  interrupted: List<Text> = [],  // the warnings that were showing when the power failed
+  step_shown_ms: Int = 0,
+  started_by_date_ms: Int = 0,  // This moves whenever the date does.
+  resume_from_ms: Int = 0,      // the revision's time when a warning last appeared or expired
+  // The warnings that were skipped, came before a pause, or were showing when the power failed.
+  withheld: List<Text> = [],
+}
+
+fn Model.begin_revision(edit self, given_ms: Int?, now_ms: Int) {
+  @revision += 1
+  @given_ms = given_ms
+  @started_ms = now_ms
+  @shown_ms = now_ms
+  @started_by_date_ms = now_ms
+  @resume_from_ms = 0
 }
 
 fn Model.begin(edit self, timetable: Timetable, index: Int, now_ms: Int) {
-  self = Model {
-    revision: @revision + 1,
-    timetable,
-    index,
-    started_ms: now_ms,
-    shown_ms: now_ms,
-    started_by_date_ms: now_ms,
-  }
+  self = Model { revision: @revision, timetable, index, step_shown_ms: now_ms }
+  @begin_revision(if timetable.planned_ms > 0 { timetable.planned_ms } else { none }, now_ms)
+  @end_set_in = @revision
 }
 
 fn Model.press(edit self, now_ms: Int) {
-  if now_ms - @shown_ms >= 1_000 and @index < @timetable.step_count - 1 {
+  if now_ms - @step_shown_ms >= 1_000 and @index < @timetable.step_count - 1 {
     @begin(@timetable, @index + 1, now_ms)
   }
+}
+
+fn Model.left_ms(self, now_ms: Int) -> Int? {
+  if @is_paused { @given_ms } else { max((try @given_ms) - (now_ms - @started_ms), 0) }
+}
+
+// The step's warnings that are for more than this long before its end.
+fn Model.warnings_over(self, ms: Int) -> List<Text> {
+  warnings: List<(Text, Int)> = [("soon", @timetable.soon_ms), ("now", 1_000)]
+  warnings.filter(it => it.1 > ms).map(it => "{it.0} {@timetable.name} {@index}")
+}
+
+fn Model.move_end(edit self, left_ms: Int, now_ms: Int) {
+  @begin_revision(left_ms, now_ms)
+  @end_set_in = @revision
+  @withheld = @warnings_over(left_ms)
+}
+
+type TimeCommand = end_in | extend | pause | resume
+
+fn Model.change_time(edit self, command: TimeCommand, seconds: Int, now_ms: Int) {
+  if now_ms - @shown_ms < 1_000 { return }
+  if command is :end_in {
+    @is_paused = false
+    return @move_end(seconds * 1_000, now_ms)
+  }
+
+  left_ms = @left_ms(now_ms) else return
+  if command is :extend { return @move_end(left_ms + seconds * 1_000, now_ms) }
+  if @is_paused == (command is :pause) { return }
+  if command is :pause { @withheld.append(@warnings_over(left_ms - 1)) }
+  @is_paused = command is :pause
+  @begin_revision(left_ms, now_ms)
 }
 
 // Notes what appeared or expired in the turn that has just passed.
@@ -98,18 +149,19 @@ fn Model.move_date(edit self, by_ms: Int, now_ms: Int) {
 }
 
 fn Model.restart(edit self, stopped_ms: Int, date_moved_ms: Int, now_ms: Int) {
-  if @showing(stopped_ms).warning is some(warning) { @interrupted.push(warning) }
+  if @showing(stopped_ms).warning is some(warning) { @withheld.push(warning) }
   @started_by_date_ms -= date_moved_ms
   @started_ms = min(now_ms - @resume_from_ms, @started_by_date_ms)
   @shown_ms = now_ms
+  @step_shown_ms = now_ms
   if @showing(now_ms).warning is not none { @resume_from_ms = now_ms - @started_ms }
 }
 
 fn Model.showing(self, now_ms: Int) -> Showing {
   step = "{@timetable.name} {@index}"
-  warning: Text? = match now_ms - @started_ms {
-    3_000..=3_999 => "now {step}"
-    elapsed_ms if @timetable.soon_ms <= elapsed_ms < 3_000 => "soon {step}"
+  warning: Text? = match @left_ms(now_ms) {
+    some(1..=1_000) => "now {step}"
+    some(left_ms) if 1_000 < left_ms <= @timetable.soon_ms => "soon {step}"
     else => none
   }
 
@@ -119,7 +171,12 @@ fn Model.showing(self, now_ms: Int) -> Showing {
     count: @timetable.step_count,
     name: "step {step}",
     picture: "{step}.png",
-    warning: if warning is some(text) and @interrupted.has(text) { none } else { warning },
+    warning: if @is_paused or (warning is some(text) and @withheld.has(text)) {
+      none
+    } else {
+      warning
+    },
+    is_paused: if @given_ms is none { none } else { @is_paused },
   }
 }
 
@@ -133,8 +190,9 @@ type Morning {
   model: Model = Model {},
   run: Int = 0,  // how often the server has restarted
   run_started_ms: Int = 0,
-  turns: Int = 0,                                // in this run
-  runs_heard_in: Map<(Int, Text), Int> = Map(),  // for each warning, by its revision and text
+  turns: Int = 0,  // in this run
+  // The run and the revision that each warning was heard in, by its text and when its end was set.
+  heard_in: Map<(Int, Text), (Int, Int)> = Map(),
   links: Map<Text, Link> = Map(),
   screens: Map<Text, Showing> = Map(),  // Connecting clears one.
 }
@@ -181,13 +239,14 @@ fn Morning.take_turn(edit self, now_ms: Int, turn_count: Int) -> List<Step> {
     return @connect(tablet)
   }
 
-  match @rng.below(24) {
+  match @rng.below(32) {
     0..=2 => @press(now_ms)
     3 => {
       timetable = Timetable.all[@rng.below(Timetable.all.size)]
       @load(timetable, @rng.below(timetable.step_count), now_ms)
     }
     4 | 5 => @move_date(now_ms)
+    6..=13 => @change_time(now_ms)
     else => @move_device(devices[@rng.below(devices.size)])
   }
 }
@@ -196,6 +255,24 @@ fn Morning.take_turn(edit self, now_ms: Int, turn_count: Int) -> List<Step> {
 fn Morning.press(edit self, now_ms: Int) -> List<Step> {
   line = "advance {@model.revision}"
   @model.press(now_ms)
+  tablets[@rng.below(2)..].map(tablet => say(tablet, line))
+}
+
+// Whether extending by this much would have a warning appear or expire just as a later turn begins.
+fn Model.ties_with_turn(self, seconds: Int, now_ms: Int) -> Bool {
+  left_ms = (@left_ms(now_ms) else 0) + seconds * 1_000
+  [@timetable.soon_ms, 1_000, 0].any(ms => left_ms > ms and (left_ms - ms) % turn_ms == 0)
+}
+
+// One tablet sends a change of time, or both do.
+fn Morning.change_time(edit self, now_ms: Int) -> List<Step> {
+  command = TimeCommand.all[@rng.below(TimeCommand.all.size)]
+  choices =
+    [1, 2, 3, 4].filter(it => command is not :extend or not @model.ties_with_turn(it, now_ms))
+  seconds = choices[@rng.below(choices.size)]
+  line = "{command.name} {@model.revision}"
+    + if command is :end_in | :extend { " {seconds}" } else { "" }
+  @model.change_time(command, seconds, now_ms)
   tablets[@rng.below(2)..].map(tablet => say(tablet, line))
 }
 
@@ -224,21 +301,27 @@ fn Morning.read_view(edit self, event: PeerEvent, view: json.Node) -> List<Step>
     name: step.at("name").text(),
     picture: step.at("picture").text(),
     warning: warning.at("text").as_text(),
+    is_paused: view.at("timer").at("paused").as_bool(),
   }
 
   expect 0 <= showing.index < showing.count
 
-  // A device that was out of range may read an old step on its way to the current one. But a
-  // connection's first view, and any view with a warning, is right when it arrives.
-  if showing.warning is not none or not @screens.has(event.peer) {
-    expect showing == @model.showing(@run_started_ms + event.at_ms)
+  // A device that was out of range may read an old step or timer on its way to the current one. But
+  // a connection's first view arrives as it's sent, as a tablet's do, and a warning is never late.
+  now_ms = @run_started_ms + event.at_ms
+  is_prompt = not @screens.has(event.peer) or tablets.has(event.peer)
+  if is_prompt or showing.warning is not none { expect showing == @model.showing(now_ms) }
+  if is_prompt {
+    expect view.at("timer").at("ms_left").as_int() == @model.left_ms(now_ms)
   }
 
   @screens[event.peer] = showing
   text = showing.warning else return []
 
-  // Whatever the model says, no warning is heard both before a restart and after it.
-  expect @runs_heard_in.get_or_insert((showing.revision, text), @run) == @run
+  // Whatever the model says, no warning is heard both before and after a restart or a pause, unless
+  // the end has moved.
+  heard_now = (@run, showing.revision)
+  expect @heard_in.get_or_insert((@model.end_set_in, text), heard_now) == heard_now
   [say(event.peer, "seen {showing.revision} {warning.at("index").int()}")]
 }
 
