@@ -34,6 +34,19 @@ pub fn Classroom.new() -> Classroom { Classroom {} }
 
 // The current step's countdown, if it has an end.
 pub fn Classroom.countdown(self) -> Countdown? {
+  // Until staff change it, it runs from the step's planned length.
+  claim if @plan is some(plan) and @adjusted is none {
+    seconds = plan.steps[plan.index].seconds
+    result
+      == if seconds > 0 {
+        Countdown { from_ms: seconds * 1_000, is_paused: false, is_continued: false }
+      } else {
+        none
+      }
+  } else {
+    result == if @plan is none { none } else { @adjusted }
+  }
+
   plan = try @plan
   @adjusted else plan.steps[plan.index].planned_countdown()
 }
@@ -148,6 +161,27 @@ fn adjusted_countdown(current: Countdown?, adjustment: Adjustment, elapsed_ms: I
   }
 }
 
+// The first reason that applies for refusing a change of time, going by what devices are shown.
+spec fn first_refusal(
+  shown: View,
+  seen_revision: Int,
+  adjustment: Adjustment,
+  shown_for: Duration,
+) -> Refusal? {
+  if seen_revision != shown.revision { return :stale }
+  if shown.step is none { return :no_schedule }
+  if shown.timer is none and adjustment is not :end_in(_) { return :no_timer }
+  if adjustment is :pause and shown.timer?.paused == true { return :already_paused }
+  if adjustment is :resume and shown.timer?.paused == false { return :not_paused }
+  if adjustment is :extend(seconds)
+      and shown.timer is some(timer)
+      and timer.ms_left + seconds * 1_000 > 86_400_000 {
+    return :over_a_day
+  }
+
+  if shown_for < 1s { :too_soon } else { none }
+}
+
 // `elapsed_ms` is the time since the current revision began, and `shown_for` is how long devices
 // have been shown it.
 pub fn Classroom.adjust(
@@ -158,11 +192,96 @@ pub fn Classroom.adjust(
   shown_for: Duration,
   now: Moment,
 ) fails Refusal {
+  spec before = (old self).view(elapsed_ms)
+  spec refusal = first_refusal(before, seen_revision, adjustment, shown_for)
+
+  claim if refusal is some(reason) { fails reason } else { succeeds }
+  claim if fails { identical(self, old self) }
+  claim if succeeds {
+    @revision == old @revision + 1 and @plan == old @plan and @started_at == now and @progress == 0s
+  }
+
+  claim if succeeds {
+    @view(0).timer is some(after) and match adjustment {
+      :end_in(seconds) => after.ms_left == seconds * 1_000 and not after.paused
+      :extend(seconds) => before.timer is some(was)
+        and after.ms_left == was.ms_left + seconds * 1_000
+        and after.paused == was.paused
+      :pause => after.ms_left == before.timer?.ms_left and after.paused
+      :resume => after.ms_left == before.timer?.ms_left and not after.paused
+    }
+  }
+
+  // Once the end has moved, a warning for just the new time left is a new one, even if it has to
+  // wait for a resume.
+  claim if succeeds {
+    @countdown()?.is_continued == match adjustment {
+      :end_in(_) | :extend(_) => false
+      :pause => true
+      :resume => (old self).countdown()?.is_continued
+    }
+  }
+
   if seen_revision != @revision { fail Refusal.stale }
   if @plan is none { fail Refusal.no_schedule }
   adjusted = adjusted_countdown(@countdown(), adjustment, elapsed_ms)
   if shown_for < settling_time { fail Refusal.too_soon }
   @begin_revision(adjusted, now)
+}
+
+// The time changes once if two people change it on the same revision, or a tablet sends its command
+// again. This is here for its claim, and nothing calls it.
+pub fn double_change_counts_once(
+  take room: Classroom,
+  seen_revision: Int,
+  adjustments: (Adjustment, Adjustment),
+  elapsed_ms: (Int, Int),
+  shown_for: (Duration, Duration),
+  now: (Moment, Moment),
+) -> Bool {
+  claim result
+
+  room.adjust(seen_revision, adjustments.0, elapsed_ms.0, shown_for.0, now.0) catch _ {
+    return true
+  }
+
+  once = room.view(0)
+  room.adjust(seen_revision, adjustments.1, elapsed_ms.1, shown_for.1, now.1) catch _ {}
+  room.view(0) == once
+}
+
+// Whether a warning has nothing more to come in the countdown that follows a pause.
+spec fn Classroom.is_past(self, seconds_before: Int) -> Bool {
+  @adjusted is some(countdown)
+    and countdown.is_continued
+    and countdown.from_ms <= seconds_before * 1_000
+}
+
+// A warning that was shown before a pause is never shown after it, however often staff then resume
+// and pause, after each of `waits_ms`. This is here for its claim, and nothing calls it.
+pub fn pausing_replays_nothing(
+  take room: Classroom,
+  warned_ms: Size,
+  paused_ms: Size,
+  waits_ms: [Size],
+  later_ms: Size,
+  now: Moment,
+) -> Bool {
+  require warned_ms <= paused_ms
+  claim result
+
+  plan = copy room.plan else return true
+  shown = room.view(warned_ms).warning else return true
+  room.adjust(room.revision, :pause, paused_ms, settling_time, now) catch _ { return false }
+  for wait_ms in waits_ms {
+    invariant room.plan == plan
+      and room.is_past(plan.steps[plan.index].warnings[shown.index].seconds_before)
+
+    adjustment: Adjustment = if room.countdown()?.is_paused == true { :resume } else { :pause }
+    room.adjust(room.revision, adjustment, wait_ms, settling_time, now) catch _ { return false }
+  }
+
+  room.view(later_ms).warning?.index != shown.index
 }
 
 // ## What devices show
@@ -189,6 +308,25 @@ pub fn Classroom.view(self, elapsed_ms: Int) -> View {
       and shown.count == plan.steps.size
       and shown.name == plan.steps[plan.index].name
       and shown.picture == plan.steps[plan.index].picture
+  }
+
+  // A step that has an end shows its time left, which stops at zero and stands still in a pause.
+  claim if @countdown() is some(countdown) {
+    result.timer is some(timer)
+      and timer.paused == countdown.is_paused
+      and timer.ms_left == max(countdown.from_ms - if timer.paused { 0 } else { elapsed_ms }, 0)
+  } else {
+    result.timer is none
+  }
+
+  // A warning tells the truth: the time left ran down to it less than 30 seconds ago, and hasn't
+  // been paused or changed since.
+  claim if result.warning is some(due) and @plan is some(plan) {
+    announced_ms = plan.steps[plan.index].warnings[due.index].seconds_before * 1_000
+    result.timer is some(timer)
+      and not timer.paused
+      and 0 <= announced_ms - timer.ms_left < 30_000
+      and announced_ms - timer.ms_left <= elapsed_ms
   }
 
   // The only warning in a view is the one that's due in the current step.
