@@ -9,7 +9,7 @@ import tasks
 import ./harness { Client, staff_token, start_server, stop_server, student_token }
 
 // What happens while the warning is stuck. `nothing` shows that it would otherwise arrive.
-type Ending = nothing | advance | load | expiry | half_close | shutdown | crash
+type Ending = nothing | advance | load | pause | expiry | half_close | shutdown | crash
 
 // The pongs overflow the device's small buffer, but fit in the server's operating system.
 const ping_count = 4_000
@@ -66,10 +66,10 @@ fn check(port: net.Port, ending: Ending) {
 
   match ending {
     :nothing => {}
-    :advance | :half_close => {
+    :advance | :pause | :half_close => {
       if ending is :half_close { Net.shutdown(device) }
       _ = tasks.sleep(1.1s)
-      teacher.socket.add("advance 1\n")
+      teacher.socket.add(if ending is :pause { "pause 1\n" } else { "advance 1\n" })
       teacher.expect_line("ok 2")
     }
     :load => {

@@ -15,6 +15,16 @@ fn largest_schedule() -> Text {
   "\{\"steps\":[{List.filled(200, step).join(",")}],\"index\":198}"
 }
 
+// Each tablet gets a reply and a view, in either order.
+fn send_together(edit tablets: [Client], command: Str, reply: Str) {
+  for tablet in tablets { tablet.socket.add("{command}\n") }
+  var lines = List<Text>()
+  for edit tablet in tablets { lines.extend([tablet.next_line(), tablet.next_line()]) }
+  if lines.count(line => line == reply) != 1 or lines.count(line => line == "refused stale") != 4 {
+    panic("five presses didn't count as one")
+  }
+}
+
 fn main() {
   port = settings.port("PORT") else panic("PORT isn't set")
   server = start_server(port)
@@ -31,21 +41,32 @@ fn main() {
   var one_too_many = Client(port, "student {student_token}")
   one_too_many.expect_line("bye full")
 
-  // Each tablet gets a reply and a view, in either order.
-  _ = tasks.sleep(1.1s)
-  for tablet in tablets { tablet.socket.add("advance 1\n") }
-  var lines = List<Text>()
-  for edit tablet in tablets { lines.extend([tablet.next_line(), tablet.next_line()]) }
-  if lines.count(line => line == "ok 2") != 1 or lines.count(line => line == "refused stale") != 4 {
-    panic("five presses didn't count as one")
+  var revision = 1
+  for command in [
+    "advance #", "end_in # 1000", "pause #", "resume #", "extend # 85000", "pause #",
+  ] {
+    _ = tasks.sleep(1.1s)
+    send_together(edit tablets, command.replace("#", "{revision}"), "ok {revision + 1}")
+    revision += 1
+    for edit device in devices {
+      device.expect_line("view \{\"revision\":{revision},\"step\":\{\"index\":199,\"count\":200,")
+    }
+
+    // Nobody may be silent for 15 seconds.
+    for edit device in devices { device.socket.add("ping\n") }
+    for edit device in devices { device.expect_line("pong") }
   }
 
-  last_view = `view {"revision":2,"step":{"index":199,"count":200,`
-  for edit device in devices { device.expect_line(last_view) }
+  var latecomer = Client(port, "staff {staff_token}")
+  paused_view = latecomer.next_line()
+  if not paused_view.starts_with(`view {"revision":7,`)
+      or not paused_view.ends_with(`"paused":true}}`) {
+    panic("the step isn't paused")
+  }
 
   stop_server(server)
   restarted = start_server(port)
   var returning = Client(port, "student {student_token}")
-  returning.expect_line(last_view)
+  returning.expect_line(paused_view)
   stop_server(restarted)
 }
