@@ -1,6 +1,6 @@
 # Visual Schedule Sync
 
-A TCP server that keeps a classroom's devices showing the current step of its picture schedule, with warnings such as "Two minutes until snack". Staff advance the schedule from their tablets. A device that reconnects is shown what's happening now, and no warning that has passed.
+A TCP server that keeps a classroom's devices showing the current step of its picture schedule, with warnings such as "Two minutes until snack". Staff advance the schedule from their tablets, and can say when a step will really end. A device that reconnects is shown what's happening now, and no warning that has passed.
 
 ## Running it
 
@@ -8,7 +8,7 @@ A TCP server that keeps a classroom's devices showing the current step of its pi
     export STAFF_TOKENS=lee:example-staff-token STUDENT_TOKENS=sam:example-student-token
     tmp/main --listen 127.0.0.1:7400 --data data
 
-Each variable is a list of `name:token` pairs, with commas between them. For real use, make each token from 16 random bytes. Traffic isn't encrypted, so keep it on a network that you trust. One server runs one classroom, and keeps its schedule and its place in the data folder.
+Each variable is a list of `name:token` pairs, with commas between them. For real use, make each token from 16 random bytes. Traffic isn't encrypted, so keep it on a network that you trust. One server runs one classroom, and keeps its schedule, its place and the step's time in the data folder.
 
 To play the teacher, run this in bash:
 
@@ -28,47 +28,68 @@ Every message is one line of UTF-8.
 | `seen REVISION INDEX` | everyone, at once, for a view that has a warning. INDEX is the warning's | nothing |
 | `advance REVISION` | staff | a reply |
 | `load REVISION SCHEDULE` | staff | a reply |
+| `end_in REVISION SECONDS`, `extend REVISION SECONDS` | staff | a reply |
+| `pause REVISION`, `resume REVISION` | staff | a reply |
 
-**A view** is all that a device shows, and replaces the one before. The server sends one whenever a step begins, or a warning appears or expires. It has no `warning` unless one is due, and no `step` until a schedule is loaded.
+**A view** is all that a device shows, and replaces the one before. The server sends one whenever a step begins, staff change its time, or a warning appears or expires. It has no `warning` unless one is due, no `timer` unless the step has an end, and no `step` until a schedule is loaded.
 
-    view {"revision":1,"step":{"index":0,"count":2,"name":"Circle","picture":"circle.png"},"warning":{"index":0,"text":"Two minutes until snack","ms_left":30000}}
+    view {"revision":1,"step":{"index":0,"count":2,"name":"Circle","picture":"circle.png"},"warning":{"index":0,"text":"Two minutes until snack","ms_left":30000},"timer":{"ms_left":120000,"paused":false}}
 
-If several views arrive together, a device should show only the last. It should take a warning down after `ms_left` or when its connection ends, and reconnect if a ping goes unanswered.
+If several views arrive together, a device should show only the last. It counts the timer down to zero by itself, unless that's paused. It should take a warning down after the warning's `ms_left` or when its connection ends, and reconnect if a ping goes unanswered.
 
-**A revision** goes up by one whenever a step begins. A tablet sends the one that was on its screen at the press, so it's safe to send the same command again after a lost reply. It should ignore a press in the first second after its step changes. The server refuses those too, but can only go by when they arrive.
+**A revision** goes up by one whenever a step begins or staff change its time. A tablet sends the one that was on its screen at the press, so it's safe to send the same command again after a lost reply. It should ignore an advance in the first second after its step changes, and a change of time in the first second after its revision does. The server refuses those too, but can only go by when they arrive.
 
-**A schedule** is JSON, as in the example above. It has 1 to 200 `steps`, and an optional `index` of the step to begin, from 0. To undo a mistaken press, load it again with the earlier index. A step has a `name` and a `picture`, and may have a planned length in `seconds` (up to a day) and up to 10 `warnings`, earliest first. A name or a text may take 200 bytes, and a picture 1,000.
+**A schedule** is JSON, as in the example above. It has 1 to 200 `steps`, and an optional `index` of the step to begin, from 0. To undo a mistaken press, load it again with the earlier index. A step has a `name` and a `picture`, and may have a planned length in `seconds` (up to a day) and up to 10 `warnings`, earliest first. A warning's `seconds_before` is from 1 to its step's `seconds`, or to a day if those are missing or 0. A name or a text may take 200 bytes, and a picture 1,000.
+
+**A step's time** starts from its planned length, if it has one, and only staff end the step. SECONDS is from 1 to 86,400.
+- `end_in` sets the time left and ends any pause. It also works on a step with no planned length.
+- `extend` adds to the time left, which is zero once it has run out. A paused step stays paused.
+- `pause` stops the time left from running, and `resume` lets it run on.
+
+Each of these ends the warning that's showing. Warnings follow the time left, so after `end_in` or `extend` they're given anew, except those for more than the new time left. Pausing and resuming never gives one twice.
 
 | Reply | Meaning |
 |-|-|
 | `ok REVISION` | The change is saved. |
 | `refused stale` | That isn't the current revision. Usually someone else pressed first. |
-| `refused too_soon` | The step has been showing for less than a second. |
-| `refused last_step`, `refused no_schedule` | There's no next step. |
-| `invalid "REASON"` | The schedule has a mistake. |
+| `refused no_schedule` | No schedule has been loaded. |
+| `refused last_step` | There's no next step. |
+| `refused no_timer` | The step has no end, so there's nothing to extend, pause or resume. |
+| `refused already_paused`, `refused not_paused` | The pause or the resume isn't needed. |
+| `refused over_a_day` | Extending would leave more than 86,400 seconds. |
+| `refused too_soon` | The step has been showing for less than a second. For a change of time, it's the revision that counts. |
+| `invalid "REASON"` | The schedule has a mistake, or SECONDS is out of range. |
 | `unconfirmed` | The save failed, though it may yet take effect. Send the command again. |
+
+`invalid` comes before any refusal, and a refusal gives the first of those reasons that applies.
 
 **The server closes a connection** after `bye bad_token`, `bye not_allowed`, `bye bad_line`, `bye too_long` (1 KiB, or 1 MiB for staff) or `bye full`. There's room for 500 clients. If more sign in, the name with the most connections loses its newest, so give each device a name and a token of its own. Another 100 can always be waiting to sign in, and past that the oldest makes way.
 
-**It resets a connection** that's silent for 15 seconds, stops reading, or hasn't confirmed a warning by the time it expires or staff end its step. That discards the warning, which TCP would otherwise deliver late. A reset also takes the place of a `bye` if a warning is unconfirmed, or if a crowd is being sent away.
+**It resets a connection** that's silent for 15 seconds, stops reading, or hasn't confirmed a warning by the time it expires or staff end its step or change its time. That discards the warning, which TCP would otherwise deliver late. A reset also takes the place of a `bye` if a warning is unconfirmed, or if a crowd is being sent away.
 
 ## What's proved
 **About the functions that make each decision:**
 - A view shows the current step's name and picture, and its index is within the schedule.
-- A view has a warning exactly when one of the current step's is due and hasn't expired, except that a restarted server leaves out the one that was showing. Once a warning is gone, no later time in that step brings it back.
-- If the step's time was saved while a warning showed, or after that, no later run of the server shows it, whatever the date says.
-- A step's time starts from what was saved and keeps pace with the steady clock. It jumps only when the date says that more has passed, and then by exactly that much. No change of date rewinds it while the server runs.
-- The time until a view next changes is exact, so waiting that long misses no warning's start or end.
+- A view has a warning exactly when one of the current step's is due and hasn't expired, except that a restarted server leaves out the one that was showing. Once a warning is gone, no later time in that revision brings it back.
+- A warning shows only in the 30 seconds after the time left ran down to its `seconds_before`, and never during a pause.
+- A warning that was shown before a pause isn't shown after it, however often staff resume and pause.
+- A view has a timer exactly when its step has an end. It runs down from the planned length or from what staff set, stops at zero, and stands still during a pause, whatever the clocks say.
+- A change of time is refused for exactly the reasons above, in that order, and then changes nothing. Otherwise it leaves exactly the time described, paused or running, under the next revision of the same step. Two changes on the same revision count once.
+- Advancing or loading begins a step with its planned length, running.
+- If a revision's time was saved while a warning showed, or after that, no later run of the server shows it in that revision, whatever the date says.
+- The time since a revision began starts from what was saved and keeps pace with the steady clock. It jumps only when the date says that more has passed, and then by exactly that much. No change of date rewinds it while the server runs.
+- The time until a warning next appears or expires is exact, so waiting that long misses neither.
 - A press moves exactly one step if it names the current revision, there's a next step and the current one has been showing for a second. Otherwise it changes nothing. Two presses on the same revision never move two steps.
 - When a device is brought up to date, the decision is to reset it exactly if it has an unconfirmed warning that's over.
 
 **About every save,** where they're also checked as the server runs:
 - The revision stays the same or goes up by one.
-- While it stays the same, so do the schedule, the step and the time that the step began.
-- A step's saved time starts at zero and never goes back.
+- While it stays the same, so do the schedule, the step, the time that staff gave it and when the revision began.
+- A change of time leaves the schedule and the step alone.
+- A revision's saved time starts at zero and never goes back.
 
 **About the event loop:**
-- A command saves nothing unless its client has signed in as staff, and the loop never loads or advances by itself. Signing in takes a token that the library finds in that role's list.
+- A command saves nothing unless its client has signed in as staff, and the loop never loads, advances or changes a step's time by itself. Signing in takes a token that the library finds in that role's list.
 - A view is only sent to a client that has signed in, and it's the latest one that the loop worked out.
 - Before any save begins, every client with an unconfirmed warning has been taken out of the room. That its connection is reset then, and that the others stay, is only tested.
 - A change is only answered with `ok` once the store has saved it.
@@ -76,16 +97,19 @@ If several views arrive together, a device should show only the last. It should 
 The proofs take the word of Stet's libraries for the store, the sockets and comparing tokens. A schedule's sizes and its starting index are checked as it's read.
 
 ## What's only tested
-- **The rest of the event loop:** that it accepts a valid command, gives the functions above the right state and times, wakes when it should, saves before it sends a warning, and reaches every device. Simulated mornings are checked against a plain model, with devices that drop off, new schedules, changes of date and power failures.
+- **The rest of the event loop:** that it accepts a valid command, gives the functions above the right state and times, wakes when it should, saves before it sends a warning, and reaches every device. Simulated mornings are checked against a plain model, with devices that drop off, new schedules, changes of time, changes of date and power failures.
 - **That a step's time counts sleep and time spent down,** and that a slow save neither gets a client dropped nor lets an early press count.
 - **That the class can't be kept out** by a crowd of strangers, by one name's connections, or by a log that nobody reads.
-- **Races** among presses and loads from several tablets.
-- **That what's saved survives** crashes and bad disks, so that a restart never goes back a step.
-- **That a reset keeps a warning from arriving.** On real sockets, a warning that's stuck in the server's operating system is discarded when it expires, its step ends, or the server is stopped or killed.
-- **Reading tokens and lines, and writing replies,** with the limits on a schedule's sizes, a line's length and a client's silence tried on both sides of each edge. The built server is run with the largest schedule and 500 clients.
+- **Races** among presses, loads and changes of time from several tablets.
+- **That what's saved survives** crashes and bad disks, so that a restart never goes back a step or loses a change of time.
+- **That a reset keeps a warning from arriving.** On real sockets, a warning that's stuck in the server's operating system is discarded when it expires, its step ends or is paused, or the server is stopped or killed.
+- **Reading tokens and lines, and writing replies,** with the limits on a schedule's sizes, SECONDS, a line's length and a client's silence tried on both sides of each edge. The built server is run with the largest schedule and 500 clients.
 - **That a stranger's replies don't depend on the schedule,** and that no token is logged or saved.
 
 ## Where a warning can still be late
 - The server can't recall one that has already left its machine.
 - If the disk fails to save that a warning was shown, and the server restarts with the date set back before another save succeeds, that warning can show again after it has expired.
-- Only the date can say how long the server was down. If it has been set back since the step began, a restart loses time, and the warnings that hadn't yet been shown come late.
+- Only the date can say how long the server was down. If it has been set back since the revision began, a restart loses running time, and the warnings that hadn't yet been shown come late.
+
+## Upgrading
+A data folder from before staff could change the time opens at the same step and time. Once they've changed it, that older server may refuse the folder.
