@@ -1193,50 +1193,70 @@ test "a change of time needs a schedule, the current revision and seconds that a
   })
 }
 
-test "when changes of time race, just one takes effect, even if each tablet sends its own again" {
-  with_lesson(lesson => {
-    // Each tablet is named for its command, and listed with what devices are shown if it wins.
-    rivals: List<(Text, Text)> = [
-      ("extend 2 60", paused_view(650_000, 3)),
-      ("extend 2 90", paused_view(680_000, 3)),
-      ("end_in 2 200", circle_view(200_000 - save_ms, 3)),
-      ("resume 2", circle_view(590_000 - save_ms, 3)),
-    ]
-    expect lesson.command(10s, "pause 1") == "ok 2"
-    _ = lesson.views_by(11s)
-    for (command, _) in rivals { _ = join_as_staff(command) }
+fn ms_left_in(line: Str) -> Int {
+  json.parse(line.trim_prefix("view ")).at("timer").at("ms_left").int()
+}
 
-    calls = simulate(only: [], () => tasks.map(rivals, ((command, _)) => {
+// Pauses Circle as revision 2, connects "sam", and returns the time left. A simulation reorders
+// tasks, so it can't be known to the millisecond when the server will read a command.
+fn begin_paused_day() -> Int {
+  begin_day(lesson_plan)
+  wait(1s)
+  expect reply_to("teacher", "pause 1") == "ok 2"
+  wait(1s)
+  ms_left_in(join_as_student("sam"))
+}
+
+test "when changes of time race, just one takes effect, even if each tablet sends its own again" {
+  with_server(() => {
+    // Each tablet is named for its command, and listed with the timer that it sets if it wins.
+    kept_ms = begin_paused_day()
+    rivals: List<(Text, Int, Bool)> = [
+      ("extend 2 60", kept_ms + 60_000, true),
+      ("extend 2 90", kept_ms + 90_000, true),
+      ("end_in 2 200", 200_000, false),
+      ("resume 2", kept_ms, false),
+    ]
+    for (command, _, _) in rivals { _ = join_as_staff(command) }
+
+    began_at = checkpoint().at
+    calls = simulate(only: [], () => tasks.map(rivals, ((command, _, _)) => {
       timing = Timing { gaps: [0s, 0s, 1ms, 150ms] }
       concurrency_check.call(command, timing, it => reply_to(it, it))
     }))
 
+    race_ms = checkpoint().at - began_at
     winner = calls.find_where(call => call.result == "ok 3") else panic("none was accepted")
     expect calls.count(call => call.result == "refused stale") == 3
     wait(2s)
-    for (command, _) in rivals { expect reply_to(command, command) == "refused stale" }
-    expect lesson.views_by(16s) == [rivals[winner].1]
+    for (command, _, _) in rivals { expect reply_to(command, command) == "refused stale" }
+
+    (_, set_ms, is_paused) = rivals[winner]
+    heard = receive("sam")
+    if is_paused {
+      expect heard == paused_view(set_ms, 3)
+    } else {
+      ms_left = ms_left_in(heard)
+      expect heard == circle_view(ms_left, 3) and set_ms - race_ms <= ms_left <= set_ms
+    }
   })
 }
 
 // This runs many times, with a crash, a power loss or a bad disk at each write and sync in turn.
 test "whatever fails, an extension that was shown is kept, and a repeated one adds its time once" {
-  with_lesson(lesson => {
-    expect lesson.command(10s, "pause 1") == "ok 2"
-    _ = lesson.views_by(11s)
-    _ = join_as_staff("teacher")
+  with_server(() => {
+    kept_ms = begin_paused_day()
+    extended = paused_view(kept_ms + 60_000, 3)
     heard = simulate(() => send("teacher", "extend 2 60\n") + receive("sam"))
 
     wait(5s)  // A slow sync may still be under way.
     now_showing = join_as_staff("aide")
-    expect now_showing == paused_view(650_000, 3)
-      or (now_showing == paused_view(590_000, 2)
-        and not heard.contains("ok")
-        and not heard.contains("650000"))
+    was_told = heard.contains("ok 3") or heard.contains(extended)
+    expect now_showing == extended or (now_showing == paused_view(kept_ms, 2) and not was_told)
 
     wait(1s)
     _ = reply_to("aide", "extend 2 60")
-    expect join_as_student("kit") == paused_view(650_000, 3)
+    expect join_as_student("kit") == extended
   })
 }
 
