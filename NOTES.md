@@ -1,12 +1,12 @@
 # Notes
 
 ## Open questions about the spec
-- **Should devices get a view when the time left jumps by itself?** It does if the machine's date is set forward. They don't, since the running timer alone causes no view, so their countdowns are out until the next one. The alternative is a view after any such jump.
+- **Should an undo bring back the warning that the mistaken advance took down?** It doesn't. Devices would still be showing it if the press had never been made, but it expired when the advance was accepted, and rule 2 says that it's never shown again. The alternative is an exception to rule 2, so that a student sees it go and then return for the rest of its 30 seconds.
 
 ## Rules that must always hold
 1. A device that connects or reconnects is shown exactly the current step.
 2. A warning that has expired is never shown again. After `end_in` or `extend` the end has moved, so the warnings that follow are new ones.
-3. A warning is never sent after its step has ended.
+3. A warning is never sent after its step has ended. If the advance is undone, the step carries on.
 4. When two staff members press advance at the same moment, the schedule moves forward once.
 5. The current step is always one of the schedule's steps.
 6. Only staff can move or change the schedule, or change a step's time.
@@ -14,6 +14,8 @@
 8. A warning tells the truth: it shows only in the 30 seconds after the time left reached its `seconds_before`, and never during a pause.
 9. When two staff change the time together, or a tablet sends its command again, the time changes once.
 10. Pausing, resuming, reconnecting and restarting never bring back a warning that has ended.
+11. An advance that's undone neither gives the earlier step time nor takes any away.
+12. When two staff undo together, or a tablet sends its undo again, the class goes back just one step.
 
 The owner accepts the limits that README.md gives for these: a restart with the date set back, a failing disk, and a press that arrives late.
 
@@ -22,17 +24,20 @@ The owner accepts the limits that README.md gives for these: a restart with the 
 - A warning appears when the running time left reaches its `seconds_before`. It expires after 30 seconds, or sooner if the next warning is due, the time runs out or staff's command is accepted. A device that connects before then gets it for the time that's left.
 - After `end_in` or `extend`, a warning whose `seconds_before` is more than the new time left is skipped. One that equals it appears at once, or on resuming. The rest appear in their turn, even if they were given earlier in the step.
 - A warning that came due before a pause, or in the same millisecond, doesn't appear on resuming.
+- An undo has no deadline, and takes back only the advance that began the current revision. The earlier step carries on with the end, the pause and the time left that it would have had without that press.
+- A warning that came due before an advance, or in the same millisecond, doesn't appear after an undo. One that came due since appears for what's left of it, even if the server restarted in between.
 - The warnings of a step with no planned length wait until staff give it an end.
 - A restart ends the warning that was showing. The step's later warnings still come.
 - A warning is shown even if the disk won't save that it was.
-- Presses made while looking at the same revision count once, however late they arrive. So do two advances, or two changes of time, that arrive less than a second apart. An advance may follow a change of time at once.
+- Presses made while looking at the same revision count once, however late they arrive. So do two advances, or two changes of time, that arrive less than a second apart. An advance may follow a change of time at once. An undo waits for a second after its advance, and an advance or a change of time for a second after an undo.
 - A change of time counts from when the server reads the command, and not from when it has been saved.
 - While a change, or the start or end of a warning, is being saved, the server answers nobody. A slow disk delays what devices show, and never makes it wrong. That time doesn't count toward a client's time to sign in, its silence, or the second that a step or a revision has to be shown for.
 - Unless it's paused, a step's time keeps running while the server is down or its machine is asleep, and setting the date back doesn't rewind it. If the date has been set back since the revision began, time spent down isn't fully counted, and the remaining warnings come late. A restart resumes from no earlier than when staff last changed the time, or a warning last appeared or expired.
-- Setting the date forward moves a running step's time forward, so its warnings come early or not at all.
+- An undo carries on the earlier revision's time, so for that step it's a date set back since that revision began that counts. A restart resumes it from no earlier than the advance, or the undo once that's made.
+- Setting the date forward moves a running step's time forward, so its warnings come early or not at all. The jump alone sends no view, so devices' countdowns are out until the next one.
 - A paused step keeps exactly its time left, through any restart or change of date.
 - A device with an unconfirmed warning is reset as soon as staff's command starts to be saved, even if the save then fails.
 - Advancing or loading begins a step afresh, with its planned length running and all of its warnings, even during a pause or if the class was already on it.
 - Log lines that aren't read in time are dropped, so that the class doesn't wait for them.
-- An advance or a change of time in the first second after the server starts is refused as too soon.
-- The class stays on the last step until staff load another schedule. Nothing resets it overnight.
+- An advance, an undo or a change of time in the first second after the server starts is refused as too soon.
+- The class stays on the last step until staff undo the advance or load another schedule. Nothing resets it overnight.
