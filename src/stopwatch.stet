@@ -7,11 +7,26 @@ import ./classroom { Classroom, View }
 // asleep, which a MonotonicTime leaves out.
 pub type Uptime = Duration
 
-pub type Stopwatch {
-  pub readonly revision: Int,  // which one it's timing
+// The time since `started_at`, by both clocks.
+type Tally {
   started_at: Moment,
   counted_from: Uptime,
-  missed: Duration,  // the part of the revision that the steady clock didn't count
+  missed: Duration,  // the part that the steady clock didn't count
+}
+
+fn Tally.new(started_at: Moment, progress: Duration, now: Uptime) -> Tally {
+  Tally { started_at, counted_from: now, missed: progress }
+}
+
+fn Tally.elapsed(self, now: Uptime) -> Duration { (now - @counted_from) + @missed }
+
+fn Tally.catch_up(edit self, now: Uptime, date: Moment) {
+  @missed = max(@missed, (date - @started_at) - (now - @counted_from))
+}
+
+pub type Stopwatch {
+  pub readonly revision: Int,  // which one it's timing
+  tally: Tally,
   shown_at: MonotonicTime? = none,  // when this run of the server first sent it to devices
   step_shown_at: MonotonicTime? = none,  // the same, for any revision of its step
   interrupted: Size? = none,  // the warning that was showing when the server last stopped
@@ -20,17 +35,12 @@ pub type Stopwatch {
 // For a revision that has just begun.
 pub fn Stopwatch.new(room: Classroom, now: Uptime) -> Stopwatch {
   // It times the room's revision, from the progress that was saved.
-  claim result.revision == room.revision and result.started_at == room.started_at
+  claim result.revision == room.revision and result.tally.started_at == room.started_at
   claim result.elapsed(now) == room.progress
-  claim result.counted_from == now and result.interrupted is none
+  claim result.tally.counted_from == now and result.interrupted is none
   claim result.shown_at is none and result.step_shown_at is none
 
-  Stopwatch {
-    revision: room.revision,
-    started_at: room.started_at,
-    counted_from: now,
-    missed: room.progress,
-  }
+  Stopwatch { revision: room.revision, tally: Tally(room.started_at, room.progress, now) }
 }
 
 // For the revision after this one. A change of time doesn't begin a step.
@@ -76,11 +86,11 @@ pub fn Stopwatch.mark_shown(edit self, now: MonotonicTime) {
 }
 
 // The time since the revision began.
-pub fn Stopwatch.elapsed(self, now: Uptime) -> Duration { (now - @counted_from) + @missed }
+pub fn Stopwatch.elapsed(self, now: Uptime) -> Duration { @tally.elapsed(now) }
 
 // Left alone, a stopwatch neither stands still nor runs fast.
 pub proof fn keeps_pace(watch: Stopwatch, now: Uptime, later: Uptime) {
-  require watch.counted_from <= now <= later, watch.missed >= 0s
+  require watch.tally.counted_from <= now <= later, watch.tally.missed >= 0s
 
   claim watch.elapsed(later) == watch.elapsed(now) + (later - now)
 }
@@ -92,14 +102,17 @@ pub fn Stopwatch.catch_up(edit self, now: Uptime, date: Moment) {
   }
 
   // It jumps only if the date is ahead of it, and then exactly to the date.
-  claim if now >= @counted_from {
-    @elapsed(now) == max((old self).elapsed(now), date - @started_at)
+  claim if now >= @tally.counted_from {
+    @elapsed(now) == max((old self).elapsed(now), date - @tally.started_at)
   }
 
   // No change of date lets a second press count sooner, or changes which revision is being timed.
-  claim identical(self, Stopwatch { ..old self, missed: @missed })
+  claim identical(self, Stopwatch {
+    ..old self,
+    tally: Tally { ..old @tally, missed: @tally.missed },
+  })
 
-  @missed = max(@missed, (date - @started_at) - (now - @counted_from))
+  @tally.catch_up(now, date)
 }
 
 // What devices should show now.
