@@ -13,6 +13,13 @@ const settling_time = 1s
 pub data Plan { steps: Steps, index: Size = 0 }
   where index < steps.size, "index has to be one of the steps, counting from 0"
 
+// A revision's timing, as it stood when an advance ended it.
+pub data Timing { started_at: Moment, progress: Duration, adjusted: Countdown? }
+
+// What began a revision. `other` is a load, a change of time, or anything that was saved before
+// there was an undo.
+pub type Cause = advance(earlier: Timing) | other
+
 pub type Classroom {
   // This goes up by one whenever a step begins or staff change its time. A command names the
   // revision that its sender was looking at, so one that was overtaken, or sent twice, does
@@ -25,6 +32,7 @@ pub type Classroom {
   pub readonly progress: Duration = 0s,
   // This began with the revision. It's none until staff change the current step's time.
   pub readonly adjusted: Countdown? = none,
+  pub readonly begun_by: Cause = :other,
 }
 
 pub Plan is Json
@@ -61,11 +69,16 @@ pub type Refusal =
   | over_a_day
   | too_soon
 
-fn Classroom.begin_revision(edit self, adjusted: Countdown?, now: Moment) {
+pub fn Classroom.timing(self) -> Timing {
+  Timing { started_at: @started_at, progress: @progress, adjusted: @adjusted }
+}
+
+fn Classroom.begin_revision(edit self, cause: Cause, adjusted: Countdown?, now: Moment) {
   @revision += 1
   @started_at = now
   @progress = 0s
   @adjusted = adjusted
+  @begun_by = cause
 }
 
 pub fn Classroom.record_progress(edit self, elapsed: Duration) {
@@ -89,12 +102,18 @@ pub fn Classroom.load(edit self, seen_revision: Int, take plan: Plan, now: Momen
 
   if seen_revision != @revision { fail Refusal.stale }
   @plan = plan
-  @begin_revision(adjusted: none, now: now)
+  @begin_revision(:other, adjusted: none, now: now)
 }
 
-// Moves to the next step. `shown_for` is how long devices have been shown the current one.
-pub fn Classroom.advance(edit self, seen_revision: Int, shown_for: Duration, now: Moment)
-    fails Refusal {
+// Moves to the next step. `elapsed` is the current revision's time, and `shown_for` is how long
+// devices have been shown its step.
+pub fn Classroom.advance(
+  edit self,
+  seen_revision: Int,
+  elapsed: Duration,
+  shown_for: Duration,
+  now: Moment,
+) fails Refusal {
   spec has_next_step = old @plan is some(before) and before.index + 1 < before.steps.size
 
   claim succeeds == (seen_revision == old @revision and has_next_step and shown_for >= 1s)
@@ -116,7 +135,8 @@ pub fn Classroom.advance(edit self, seen_revision: Int, shown_for: Duration, now
   if plan.index + 1 == plan.steps.size { fail Refusal.last_step }
   if shown_for < settling_time { fail Refusal.too_soon }
   plan.index += 1
-  @begin_revision(adjusted: none, now: now)
+  @record_progress(elapsed)
+  @begin_revision(:advance(@timing()), adjusted: none, now: now)
 }
 
 // No activity is skipped because two people pressed advance on the same step, however far apart
@@ -124,15 +144,15 @@ pub fn Classroom.advance(edit self, seen_revision: Int, shown_for: Duration, now
 pub fn double_press_skips_nothing(
   take room: Classroom,
   seen_revision: Int,
-  first: Duration,
-  second: Duration,
+  elapsed: (Duration, Duration),
+  shown_for: (Duration, Duration),
   now: Moment,
 ) -> Bool {
   claim result
 
   before = room.plan?.index else 0
-  room.advance(seen_revision, first, now) catch _ {}
-  room.advance(seen_revision, second, now) catch _ {}
+  room.advance(seen_revision, elapsed.0, shown_for.0, now) catch _ {}
+  room.advance(seen_revision, elapsed.1, shown_for.1, now) catch _ {}
   (room.plan?.index else 0) <= before + 1
 }
 
@@ -226,7 +246,7 @@ pub fn Classroom.adjust(
   if @plan is none { fail Refusal.no_schedule }
   adjusted = adjusted_countdown(@countdown(), adjustment, elapsed_ms)
   if shown_for < settling_time { fail Refusal.too_soon }
-  @begin_revision(adjusted, now)
+  @begin_revision(:other, adjusted, now)
 }
 
 // The time changes once if two people change it on the same revision, or a tablet sends its command

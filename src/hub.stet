@@ -222,7 +222,8 @@ fn Hub.load(edit self, revision: Int, plan_json: Str) -> Message {
 fn Hub.advance(edit self, revision: Int) -> Message {
   @update_stopwatch()
   shown_for = @stopwatch.step_shown_for(@listening_time())
-  @begin_revision((room, now) => room.advance(revision, shown_for, now))
+  elapsed = @stopwatch.elapsed(uptime())
+  @begin_revision((room, now) => room.advance(revision, elapsed, shown_for, now))
 }
 
 fn Hub.adjust(edit self, revision: Int, adjustment: Adjustment) -> Message {

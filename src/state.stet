@@ -2,11 +2,22 @@
 import server/rules
 import server/saved_state
 import server/store
-import ./classroom { Classroom, Refusal }
+import ./classroom { Classroom, Plan, Refusal, Timing }
 
 pub type State { classroom: Classroom = Classroom.new() }
 
 pub State is store.Tables
+
+fn is_one_step(from: Plan?, to: Plan?) -> Bool {
+  from is some(first)
+    and to is some(second)
+    and second.index == first.index + 1
+    and second.steps == first.steps
+}
+
+fn carries_on(from: Timing, to: Timing) -> Bool {
+  to.started_at == from.started_at and to.adjusted == from.adjusted and to.progress >= from.progress
+}
 
 pub State is saved_state.Stored {
   // This runs after every change, and nothing is saved if a rule is broken. A command or a warning
@@ -26,7 +37,8 @@ pub State is saved_state.Stored {
       not is_same_revision
         or (room.plan == was.plan
           and room.started_at == was.started_at
-          and room.adjusted == was.adjusted),
+          and room.adjusted == was.adjusted
+          and room.begun_by == was.begun_by),
     )
     proved require kept_step
 
@@ -41,6 +53,16 @@ pub State is saved_state.Stored {
       if is_same_revision { room.progress >= was.progress } else { room.progress == 0s },
     )
     proved require kept_progress
+
+    kept_earlier = tx.keeps_rule(
+      "an advance moves one step, and keeps the timing that it ends",
+      match room.begun_by {
+        :advance(earlier) => is_same_revision
+          or (is_one_step(was.plan, room.plan) and carries_on(was.timing(), earlier))
+        :other => true
+      },
+    )
+    proved require kept_earlier
   }
 }
 

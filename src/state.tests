@@ -27,6 +27,12 @@ fn Classroom.ending_in(take self, seconds: countdown.GivenSeconds) -> Classroom 
   room
 }
 
+fn Classroom.advanced(take self, elapsed: Duration = 10s) -> Classroom {
+  var room = self
+  room.advance(room.revision, elapsed, 1s, nine_o_clock)
+  room
+}
+
 fn broken_rule(was: Classroom, room: Classroom) -> Text? {
   var tx = fake_tx("", nine_o_clock)
   run_rules(State { classroom: was }, State { classroom: room }, edit tx)
@@ -66,4 +72,24 @@ test "a save may change the step's time, but only with the revision" {
 test "a save can't change the time along with the schedule or the step" {
   room = each(room_with(name: "Gym"), room_with(index: 0)).ending_in(60)
   expect broken_rule(room_with(), room) == "a change of time leaves the schedule and the step alone"
+}
+
+test "a save may advance one step, if it keeps the timing that it ends" {
+  was = room_with(2, index: 0, progress: 5s)
+  expect broken_rule(was, was.advanced()) is none
+  other = each(
+    room_with(2, name: "Gym", index: 0),
+    room_with(2, index: 0, started_at: nine_o_clock + 1s),
+    room_with(index: 0).ending_in(60),
+  )
+  rule = "an advance moves one step, and keeps the timing that it ends"
+  expect broken_rule(was, other.advanced()) == rule
+  expect broken_rule(was, room_with(2, index: 0).advanced(4s)) == rule
+  expect broken_rule(room_with(2), was.advanced()) == rule
+}
+
+test "a save can't change what an advance kept" {
+  was = room_with(index: 0).advanced()
+  expect broken_rule(was, each(room_with(index: 0).advanced(11s), room_with(2)))
+    == "the schedule, the step and its timing change only with the revision"
 }
