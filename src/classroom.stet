@@ -17,20 +17,22 @@ pub data Plan { steps: Steps, index: Size = 0 }
 pub data Timing { started_at: Moment, progress: Duration, adjusted: Countdown? }
 
 // What began a revision. `other` is a load, a change of time, or anything that was saved before
-// there was an undo.
-pub type Cause = advance(earlier: Timing) | other
+// staff could undo. An undo keeps how far the revision that it carries on had got at the advance.
+pub type Cause = advance(earlier: Timing) | undo(advanced_at: Duration) | other
 
 pub type Classroom {
-  // This goes up by one whenever a step begins or staff change its time. A command names the
-  // revision that its sender was looking at, so one that was overtaken, or sent twice, does
-  // nothing.
+  // This goes up by one whenever a step begins, or staff change its time or undo an advance. A
+  // command names the revision that its sender was looking at, so one that was overtaken, or sent
+  // twice, does nothing.
   pub readonly revision: Int = 0,
   pub readonly plan: Plan? = none,  // There's none until staff load the first schedule.
-  pub readonly started_at: Moment = Moment.epoch(),  // when the current revision began
+  // The revision's time counts from this. It's when the revision began, except that an undo carries
+  // on the time of the one before the advance.
+  pub readonly started_at: Moment = Moment.epoch(),
   // The revision's time when a warning last appeared or expired, which is saved before devices
   // hear.
   pub readonly progress: Duration = 0s,
-  // This began with the revision. It's none until staff change the current step's time.
+  // This began at `started_at`. It's none until staff change the current step's time.
   pub readonly adjusted: Countdown? = none,
   pub readonly begun_by: Cause = :other,
 }
@@ -63,6 +65,7 @@ pub type Refusal =
   | stale
   | no_schedule
   | last_step
+  | nothing_to_undo
   | no_timer
   | already_paused
   | not_paused
@@ -73,9 +76,9 @@ pub fn Classroom.timing(self) -> Timing {
   Timing { started_at: @started_at, progress: @progress, adjusted: @adjusted }
 }
 
-fn Classroom.begin_revision(edit self, cause: Cause, adjusted: Countdown?, now: Moment) {
+fn Classroom.begin_revision(edit self, cause: Cause, adjusted: Countdown?, started_at: Moment) {
   @revision += 1
-  @started_at = now
+  @started_at = started_at
   @progress = 0s
   @adjusted = adjusted
   @begun_by = cause
@@ -102,7 +105,7 @@ pub fn Classroom.load(edit self, seen_revision: Int, take plan: Plan, now: Momen
 
   if seen_revision != @revision { fail Refusal.stale }
   @plan = plan
-  @begin_revision(:other, adjusted: none, now: now)
+  @begin_revision(:other, adjusted: none, started_at: now)
 }
 
 // Moves to the next step. `elapsed` is the current revision's time, and `shown_for` is how long
@@ -136,7 +139,7 @@ pub fn Classroom.advance(
   if shown_for < settling_time { fail Refusal.too_soon }
   plan.index += 1
   @record_progress(elapsed)
-  @begin_revision(:advance(@timing()), adjusted: none, now: now)
+  @begin_revision(:advance(@timing()), adjusted: none, started_at: now)
 }
 
 // No activity is skipped because two people pressed advance on the same step, however far apart
@@ -154,6 +157,21 @@ pub fn double_press_skips_nothing(
   room.advance(seen_revision, elapsed.0, shown_for.0, now) catch _ {}
   room.advance(seen_revision, elapsed.1, shown_for.1, now) catch _ {}
   (room.plan?.index else 0) <= before + 1
+}
+
+// ## Undoing an advance
+
+// Goes back to the step before the advance that began this revision. `elapsed` is what that step's
+// revision's time would be by now, and `shown_for` is how long devices have been shown this step.
+pub fn Classroom.undo(edit self, seen_revision: Int, elapsed: Duration, shown_for: Duration)
+    fails Refusal {
+  if seen_revision != @revision { fail Refusal.stale }
+  edit plan = @plan else fail Refusal.no_schedule
+  :advance(earlier) = @begun_by else fail Refusal.nothing_to_undo
+  if shown_for < settling_time { fail Refusal.too_soon }
+  plan.index -= 1
+  @begin_revision(:undo(earlier.progress), earlier.adjusted, earlier.started_at)
+  @record_progress(max(earlier.progress, elapsed))
 }
 
 // ## Changing the step's time
@@ -202,8 +220,8 @@ spec fn first_refusal(
   if shown_for < 1s { :too_soon } else { none }
 }
 
-// `elapsed_ms` is the time since the current revision began, and `shown_for` is how long devices
-// have been shown it.
+// `elapsed_ms` is the current revision's time, and `shown_for` is how long devices have been shown
+// that revision.
 pub fn Classroom.adjust(
   edit self,
   seen_revision: Int,
@@ -318,7 +336,7 @@ pub data View {
 
 pub View is Json
 
-// `elapsed_ms` is the time since the current revision began.
+// `elapsed_ms` is the current revision's time.
 pub fn Classroom.view(self, elapsed_ms: Int) -> View {
   claim result.revision == @revision
   claim (result.step is none) == (@plan is none)

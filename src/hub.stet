@@ -93,11 +93,11 @@ fn uptime() -> Uptime {
 // can't tell how soon after the save began a ping or a press arrived.
 fn Hub.listening_time(self) -> MonotonicTime { Clock.monotonic() - @time_saving }
 
-// Starts the stopwatch again if another revision has begun. Call this before reading it.
+// Moves the stopwatch on if another revision has begun. Call this before reading it.
 fn Hub.update_stopwatch(edit self) {
   if @stopwatch.revision != state.read(room => room.revision) {
     @stopwatch = state.read(room => @stopwatch.next(room, uptime()))
-    @last_warning = screen.warning_in(state.read(room => room.view(0)))
+    @last_warning = screen.warning_in(state.read(room => @stopwatch.view_at(room, room.progress)))
   }
 
   @stopwatch.catch_up(uptime(), Clock.now())
@@ -108,6 +108,7 @@ fn Hub.update_stopwatch(edit self) {
 fn Hub.save_progress(edit self, now: Uptime) {
   claim never uses Classroom.load
   claim never uses Classroom.advance
+  claim never uses Classroom.undo
   claim never uses Classroom.adjust
 
   @drop_unconfirmed_clients()  // Any warning that they were sent is over.
@@ -206,6 +207,7 @@ fn Hub.run_command(edit self, id: ClientId, command: Command) {
     }
     :load(revision, plan_json) => @send(id, @load(revision, plan_json))
     :advance(revision) => @send(id, @advance(revision))
+    :undo(revision) => @send(id, @undo(revision))
     :adjust(revision, some(adjustment)) => @send(id, @adjust(revision, adjustment))
     :adjust(_, none) =>
       @send(id, :invalid("seconds has to be from 1 to {countdown.max_seconds_left}"))
@@ -224,6 +226,13 @@ fn Hub.advance(edit self, revision: Int) -> Message {
   shown_for = @stopwatch.step_shown_for(@listening_time())
   elapsed = @stopwatch.elapsed(uptime())
   @begin_revision((room, now) => room.advance(revision, elapsed, shown_for, now))
+}
+
+fn Hub.undo(edit self, revision: Int) -> Message {
+  @update_stopwatch()
+  shown_for = @stopwatch.step_shown_for(@listening_time())
+  elapsed = @stopwatch.elapsed_if_undone(uptime())
+  @begin_revision((room, _) => room.undo(revision, elapsed, shown_for))
 }
 
 fn Hub.adjust(edit self, revision: Int, adjustment: Adjustment) -> Message {

@@ -144,11 +144,12 @@ test "a client is shown nothing until it gives a token for its role" {
   })
 }
 
-test "only staff can load or advance a schedule, or change a step's time" {
+test "only staff can load or advance a schedule, undo an advance, or change a step's time" {
   with_server(() => {
     command = each(
       "load 0 {morning}",
       "advance 0",
+      "undo 0",
       "end_in 0 60",
       "extend 0 0",
       "pause 0",
@@ -178,6 +179,7 @@ test "what a stranger hears doesn't depend on the schedule, or on how close a gu
       ("advance 0", "not_allowed"),
       ("advance 1", "not_allowed"),
       ("load 1 {morning}", "not_allowed"),
+      ("undo 1", "not_allowed"),
       ("end_in 1 60", "not_allowed"),
       ("seen 1 0", "not_allowed"),
       ("ping", "not_allowed"),
@@ -287,7 +289,7 @@ test "two presses that arrive together move one step" {
   })
 }
 
-test "staff undo a mistaken press by loading the schedule at an earlier step" {
+test "staff can go back by loading the schedule at an earlier step" {
   with_server(() => {
     begin_day(morning.replace("]}", `],"index":2}`))
     expect join_as_student("sam") == view(1, recess)
@@ -937,16 +939,18 @@ fn warned_view(revision: Int, index: Int) -> Text {
   view(revision, "{circle},{warning(index, text, 30_000 - save_ms)},{timer(ms_left - save_ms)}")
 }
 
-// A class that follows `lesson_plan`, with a device that pings and confirms its warnings. Times
-// count from when the plan was loaded.
+// A class that follows `lesson_plan` or one with the same Circle, with a device that pings and
+// confirms its warnings. Times count from when the plan was loaded.
 type Lesson { started_at: Int, views: List<Text> = [] }
 
-fn with_lesson(scenario: fn(edit Lesson)) {
+fn with_lesson(scenario: fn(edit Lesson)) { with_lesson_of(lesson_plan, scenario) }
+
+fn with_lesson_of(plan: Str, scenario: fn(edit Lesson)) {
   with_punctual_server(() => {
     _ = join_as_staff("teacher")
     _ = join_as_student("sam")
     var lesson = Lesson { started_at: checkpoint().at }
-    _ = send("teacher", "load 0 {lesson_plan}\n")
+    _ = send("teacher", "load 0 {plan}\n")
     close("teacher")
     expect receive("sam") == circle_view(600_000 - save_ms)
     scenario(edit lesson)
@@ -1268,6 +1272,174 @@ test "a pause that can't be saved leaves the time running, and can be tried agai
     set_disk_fault(:ok)
     expect lesson.command(20s, "pause 1") == "ok 2"
     expect lesson.views_by(21s) == [paused_view(580_000, 2)]
+  })
+}
+
+// ## Undoing an advance
+
+const undo_plan = lesson_plan.replace(
+  `"seconds":300`,
+  `"seconds":300,"warnings":[{"seconds_before":290,"text":"Wash hands"}]`,
+)
+
+fn snack_view(ms_left: Int, revision: Int) -> Text {
+  view(
+    revision,
+    `"step":{"index":2,"count":3,"name":"Snack","picture":"snack.png"},` + timer(ms_left),
+  )
+}
+
+// Circle with this much of its first warning left.
+fn two_minutes_view(ms_left: Int, revision: Int) -> Text {
+  view(revision, "{circle},{warning(0, "Two minutes", ms_left)},{timer(90_000 + ms_left)}")
+}
+
+// The server is killed now, and started again at this time.
+fn Lesson.restart_at(edit self, time: Duration) {
+  kill()
+  wait_until(@started_at + time.ms())
+  start([])
+  _ = rejoin_as_student("sam")
+}
+
+test "an undo finds the earlier step's time still running, and its warnings come on time" {
+  with_lesson_of(undo_plan, lesson => {
+    expect lesson.command(100s, "advance 1") == "ok 2"
+    expect lesson.command(110s, "undo 2") == "ok 3"
+    expect lesson.views_by(479s) == [view(2, play), circle_view(490_000 - save_ms, 3)]
+    expect lesson.views_by(481s) == [warned_view(3, 0)]
+    expect lesson.views_by(511s) == [circle_view(90_000 - save_ms, 3)]  // It wasn't reset.
+  })
+}
+
+test "after an undo, a warning that came due since the advance shows for what's left of it" {
+  with_lesson_of(undo_plan, lesson => {
+    expect lesson.command(470s, "advance 1") == "ok 2"
+    expect lesson.command(490s, "undo 2") == "ok 3"
+    expect lesson.views_by(541s) == [
+      view(2, play),
+      two_minutes_view(20_000 - save_ms, 3),
+      circle_view(90_000 - save_ms, 3),
+      warned_view(3, 1),
+    ]
+  })
+}
+
+test "after an undo, a warning that passed since the advance isn't shown" {
+  with_lesson_of(undo_plan, lesson => {
+    expect lesson.command(470s, "advance 1") == "ok 2"
+    expect lesson.command(520s, "undo 2") == "ok 3"
+    expect lesson.views_by(541s)
+      == [view(2, play), circle_view(80_000 - save_ms, 3), warned_view(3, 1)]
+  })
+}
+
+test "an undo has no deadline, even once the earlier step's time has run out" {
+  with_lesson_of(undo_plan, lesson => {
+    expect lesson.command(470s, "advance 1") == "ok 2"
+    expect lesson.command(700s, "undo 2") == "ok 3"
+    expect lesson.views_by(740s) == [view(2, play), circle_view(0, 3)]
+  })
+}
+
+test "an undo doesn't bring back the warning that the advance took down" {
+  with_lesson_of(undo_plan, lesson => {
+    expect lesson.command(485s, "advance 1") == "ok 2"
+    expect lesson.views_by(486s) == [warned_view(1, 0), view(2, play)]
+    if each(true, false) { lesson.restart_at(487s) }
+    expect lesson.command(490s, "undo 2") == "ok 3"
+    expect lesson.view_on_joining(495s) == circle_view(105_000, 3)
+    expect lesson.views_by(496s) == [circle_view(110_000 - save_ms, 3)]
+    if each(true, false) { lesson.restart_at(497s) }
+    expect lesson.view_on_joining(500s) == circle_view(100_000, 3)
+    expect lesson.views_by(541s) == [warned_view(3, 1)]
+  })
+}
+
+test "an undo finds a paused step still paused, with the same time left" {
+  with_lesson_of(undo_plan, lesson => {
+    expect lesson.command(100s, "pause 1") == "ok 2"
+    expect lesson.command(110s, "advance 2") == "ok 3"
+    expect lesson.command(200s, "undo 3") == "ok 4"
+    expect lesson.command(210s, "resume 4") == "ok 5"
+    expect lesson.views_by(591s) == [
+      paused_view(500_000, 2),
+      view(3, play),
+      paused_view(500_000, 4),
+      circle_view(500_000 - save_ms, 5),
+      warned_view(5, 0),
+    ]
+  })
+}
+
+test "an undo keeps the end that staff gave, through a restart before it and one after" {
+  with_lesson_of(undo_plan, lesson => {
+    expect lesson.command(100s, "end_in 1 200") == "ok 2"
+    expect lesson.command(110s, "advance 2") == "ok 3"
+    expect lesson.views_by(120s) == [circle_view(200_000 - save_ms, 2), view(3, play)]
+    lesson.restart_at(130s)
+    expect lesson.command(130.5s, "undo 3") == "refused too_soon"
+    expect lesson.view_on_joining(131s) == view(3, play)
+    expect lesson.command(150s, "undo 3") == "ok 4"
+    expect lesson.views_by(159s) == [circle_view(150_000 - save_ms, 4)]
+    lesson.restart_at(160s)
+    expect lesson.view_on_joining(170s) == circle_view(130_000, 4)
+    expect lesson.views_by(181s) == [warned_view(4, 0)]
+  })
+}
+
+test "an undo ends the mistaken step's warning, goes back once, and lets that step begin afresh" {
+  with_lesson_of(undo_plan, lesson => {
+    expect lesson.command(10s, "advance 1") == "ok 2"
+    expect lesson.command(20s, "advance 2") == "ok 3"
+    expect lesson.views_by(29s) == [view(2, play), snack_view(300_000 - save_ms, 3)]
+    warned = lesson.views_by(31s)
+    expect warned.size == 1 and join_as_student("kit").contains("Wash hands")
+    expect lesson.command(35s, "undo 3") == "ok 4"
+    expect last_words("kit", "") == ""  // It hadn't confirmed the warning.
+    expect lesson.command(40s, "undo 4") == "refused nothing_to_undo"
+    expect lesson.command(50s, "advance 4") == "ok 5"
+    expect lesson.views_by(61s) == [
+      view(4, play),
+      snack_view(300_000 - save_ms, 5),
+      warned[0].replace(`"revision":3`, `"revision":5`),
+    ]
+  })
+}
+
+test "two tablets that undo together go back once, and the second on each side of it takes no press" {
+  with_lesson_of(undo_plan, lesson => {
+    expect lesson.command(100s, "advance 1") == "ok 2"
+    expect lesson.command(100.5s, "undo 2") == "refused too_soon"
+    lesson.run_until(105s)
+    replies = tasks.map(["teacher", "aide"], it => reply_to(it, "staff {staff_token}\nundo 2"))
+    expect replies.sorted() == ["ok 3", "refused stale"]
+    expect lesson.command(105.5s, "advance 3\npause 3\nadvance 1\nundo 3")
+      == "refused too_soon\nrefused too_soon\nrefused stale\nrefused nothing_to_undo"
+    expect lesson.views_by(106s) == [view(2, play), circle_view(495_000 - save_ms, 3)]
+  })
+}
+
+test "only an advance can be undone, and only by staff" {
+  with_lesson_of(undo_plan, lesson => {
+    expect lesson.command(10s, "undo 1") == "refused nothing_to_undo"
+    expect lesson.command(20s, "advance 1") == "ok 2"
+    expect lesson.command(30s, "end_in 2 90") == "ok 3"
+    expect lesson.command(40s, "undo 3") == "refused nothing_to_undo"
+    expect lesson.command(40.2s, "undo") == "bye bad_line"
+    expect last_words("sam", "undo 3\n") == "bye not_allowed\n"
+    expect lesson.view_on_joining(41s) == view(3, "{play},{timer(79_000)}")
+  })
+}
+
+test "an undo needs the current revision, a schedule, and no load since the advance" {
+  with_server(() => {
+    _ = join_as_staff("aide")
+    expect reply_to("aide", "undo 1\nundo 0") == "refused stale\nrefused no_schedule"
+    begin_day(morning)
+    wait(1s)
+    expect reply_to("teacher", "advance 1\nload 2 {morning}\nundo 2\nundo 3")
+      == "ok 2\nok 3\nrefused stale\nrefused nothing_to_undo"
   })
 }
 

@@ -15,6 +15,7 @@ pub type Command =
   | sign_in(role: Role, token: Text)
   | load(revision: Int, plan_json: Text)
   | advance(revision: Int)
+  | undo(revision: Int)
   | adjust(revision: Int, adjustment: Adjustment?)  // none if its seconds are out of range
   | seen(WarningId)
   | ping
@@ -27,7 +28,7 @@ pub fn Command.is_allowed_for(self, role: Role?) -> Bool {
 
   match self {
     :sign_in(_, _) => role is none
-    :load(_, _) | :advance(_) | :adjust(_, _) => role == :staff
+    :load(_, _) | :advance(_) | :undo(_) | :adjust(_, _) => role == :staff
     :seen(_) | :ping => role is not none
   }
 }
@@ -43,6 +44,7 @@ pub fn parse(line: [u8]) -> Command? {
       :load(try revision.to_int(), try plan_json)
     }
     "advance" => :advance(try (try rest).to_int())
+    "undo" => :undo(try (try rest).to_int())
     "end_in" => {
       (revision, seconds) = try parse_revision_and_seconds(try rest)
       :adjust(revision, seconds.map(it => Adjustment.end_in(it)))

@@ -24,6 +24,11 @@ test "pause and resume take just a revision" {
   expect parse(each("pause", "resume") + each("", " ", " 1 ", " 1 60", " 1.0", " x")) is none
 }
 
+test "undo takes just a revision, as advance does" {
+  expect parse("undo 7") == :undo(7)
+  expect parse("undo" + each("", " ", " 1 ", " 1 2", " 1.0", " x", " " + "9".repeat(30))) is none
+}
+
 test "no line makes the parser panic" (line: List<u8>) { _ = parse(line) }
 
 fn plan_with(members: Str) -> Text {

@@ -44,13 +44,17 @@ pub State is saved_state.Stored {
 
     kept_plan = tx.keeps_rule(
       "a change of time leaves the schedule and the step alone",
-      room.adjusted is none or room.plan == was.plan,
+      room.adjusted is none or room.plan == was.plan or room.begun_by is :undo(_),
     )
     proved require kept_plan
 
     kept_progress = tx.keeps_rule(
       "a revision's progress starts at zero and never goes back",
-      if is_same_revision { room.progress >= was.progress } else { room.progress == 0s },
+      if is_same_revision {
+        room.progress >= was.progress
+      } else {
+        room.progress == 0s or room.begun_by is :undo(_)
+      },
     )
     proved require kept_progress
 
@@ -59,10 +63,23 @@ pub State is saved_state.Stored {
       match room.begun_by {
         :advance(earlier) => is_same_revision
           or (is_one_step(was.plan, room.plan) and carries_on(was.timing(), earlier))
-        :other => true
+        :undo(_) | :other => true
       },
     )
     proved require kept_earlier
+
+    // This takes the place of the two rules that let an undo off.
+    kept_undo = tx.keeps_rule(
+      "an undo goes back one step, and carries on the timing that the advance kept",
+      match room.begun_by {
+        :undo(advanced_at) if not is_same_revision => was.begun_by is :advance(earlier)
+          and is_one_step(room.plan, was.plan)
+          and carries_on(earlier, room.timing())
+          and advanced_at == earlier.progress
+        else => true
+      },
+    )
+    proved require kept_undo
   }
 }
 

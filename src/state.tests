@@ -33,6 +33,12 @@ fn Classroom.advanced(take self, elapsed: Duration = 10s) -> Classroom {
   room
 }
 
+fn Classroom.undone(take self) -> Classroom {
+  var room = self
+  room.undo(room.revision, 20s, 1s)
+  room
+}
+
 fn broken_rule(was: Classroom, room: Classroom) -> Text? {
   var tx = fake_tx("", nine_o_clock)
   run_rules(State { classroom: was }, State { classroom: room }, edit tx)
@@ -92,4 +98,17 @@ test "a save can't change what an advance kept" {
   was = room_with(index: 0).advanced()
   expect broken_rule(was, each(room_with(index: 0).advanced(11s), room_with(2)))
     == "the schedule, the step and its timing change only with the revision"
+}
+
+test "a save may undo an advance, but only to the step and the timing that it ended" {
+  was = room_with(index: 0).ending_in(60).advanced()
+  expect broken_rule(was, was.undone()) is none
+  other = each(
+    room_with(name: "Gym", index: 0).ending_in(60).advanced(),
+    room_with(index: 0).ending_in(61).advanced(),
+    room_with(index: 0).ending_in(60).advanced(9s),
+  )
+  rule = "an undo goes back one step, and carries on the timing that the advance kept"
+  expect broken_rule(was, other.undone()) == rule
+  expect broken_rule(room_with(3), was.undone()) == rule
 }

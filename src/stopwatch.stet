@@ -27,9 +27,13 @@ fn Tally.catch_up(edit self, now: Uptime, date: Moment) {
 pub type Stopwatch {
   pub readonly revision: Int,  // which one it's timing
   tally: Tally,
-  shown_at: MonotonicTime? = none,  // when this run of the server first sent it to devices
+  // The tally that an advance ended runs on here, so an undo finds it as if nothing had happened.
+  // With nothing to undo, this is the same as `tally`.
+  if_undone: Tally,
+  shown_at: MonotonicTime? = none,       // when this run of the server first sent it to devices
   step_shown_at: MonotonicTime? = none,  // the same, for any revision of its step
-  interrupted: Size? = none,  // the warning that was showing when the server last stopped
+  // The warning that was showing when the server last stopped, or at an advance that was undone.
+  interrupted: Size? = none,
 }
 
 // For a revision that has just begun.
@@ -40,7 +44,14 @@ pub fn Stopwatch.new(room: Classroom, now: Uptime) -> Stopwatch {
   claim result.tally.counted_from == now and result.interrupted is none
   claim result.shown_at is none and result.step_shown_at is none
 
-  Stopwatch { revision: room.revision, tally: Tally(room.started_at, room.progress, now) }
+  tally = Tally(room.started_at, room.progress, now)
+  var if_undone = tally
+  if room.begun_by is :advance(earlier) {
+    if_undone = Tally(earlier.started_at, earlier.progress, now)
+    if_undone.catch_up(now, room.started_at + room.progress)  // That much is known to have passed.
+  }
+
+  Stopwatch { revision: room.revision, tally, if_undone }
 }
 
 // For the revision after this one. A change of time doesn't begin a step.
@@ -48,8 +59,18 @@ pub fn Stopwatch.next(self, room: Classroom, now: Uptime) -> Stopwatch {
   claim identical(Stopwatch { ..result, step_shown_at: none }, Stopwatch(room, now))
   claim result.step_shown_at == if room.adjusted is none { none } else { @step_shown_at }
 
-  if room.adjusted is none { return Stopwatch(room, now) }
-  Stopwatch { ..Stopwatch(room, now), step_shown_at: @step_shown_at }
+  fresh = Stopwatch(room, now)
+  match room.begun_by {
+    :advance(_) => Stopwatch { ..fresh, if_undone: @tally }
+    :undo(advanced_at) => Stopwatch {
+      ..fresh,
+      tally: @if_undone,
+      if_undone: @if_undone,
+      interrupted: room.view(advanced_at.ms()).warning?.index,  // It expired at the advance.
+    }
+    :other if room.adjusted is none => fresh
+    :other => Stopwatch { ..fresh, step_shown_at: @step_shown_at }
+  }
 }
 
 // For the revision that a server finds when it starts. Nothing says for sure how long it was down,
@@ -85,8 +106,11 @@ pub fn Stopwatch.mark_shown(edit self, now: MonotonicTime) {
   if @step_shown_at is none { @step_shown_at = now }
 }
 
-// The time since the revision began.
+// The revision's time.
 pub fn Stopwatch.elapsed(self, now: Uptime) -> Duration { @tally.elapsed(now) }
+
+// The time that the revision would start from if staff undid an advance now.
+pub fn Stopwatch.elapsed_if_undone(self, now: Uptime) -> Duration { @if_undone.elapsed(now) }
 
 // Left alone, a stopwatch neither stands still nor runs fast.
 pub proof fn keeps_pace(watch: Stopwatch, now: Uptime, later: Uptime) {
@@ -113,6 +137,7 @@ pub fn Stopwatch.catch_up(edit self, now: Uptime, date: Moment) {
   })
 
   @tally.catch_up(now, date)
+  @if_undone.catch_up(now, date)
 }
 
 // What devices should show now.
@@ -126,7 +151,12 @@ pub fn Stopwatch.view(self, room: Classroom, now: Uptime) -> View {
     result.warning == due.warning
   }
 
-  view = room.view(@elapsed(now).ms())
+  @view_at(room, @elapsed(now))
+}
+
+// What devices are shown when the revision's time is `elapsed`.
+pub fn Stopwatch.view_at(self, room: Classroom, elapsed: Duration) -> View {
+  view = room.view(elapsed.ms())
   if view.warning?.index == @interrupted { View { ..view, warning: none } } else { view }
 }
 
