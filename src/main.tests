@@ -1443,6 +1443,138 @@ test "an undo needs the current revision, a schedule, and no load since the adva
   })
 }
 
+test "a restart ends a warning that an undo showed, whatever the date says" {
+  with_lesson_of(undo_plan, lesson => {
+    expect lesson.command(470s, "advance 1") == "ok 2"
+    expect lesson.views_by(475s) == [view(2, play)]
+    lesson.restart_at(485s)
+    expect lesson.command(490s, "undo 2") == "ok 3"
+    expect lesson.views_by(491s) == [two_minutes_view(20_000 - save_ms, 3)]
+    power_loss()
+    move_clock(each(0s, -15s, -1h))
+    start([])
+    elapsed_ms = max(490_000 + first_join_ms, checkpoint().at - lesson.started_at)
+    expect join_as_student("kit") == circle_view(600_000 - elapsed_ms, 3)
+    wait(12s)
+    expect receive("kit") == ""
+  })
+}
+
+test "with the date set back, a restart resumes the earlier step from the latest save" {
+  with_lesson_of(undo_plan.replace(`"play.png"`, `"play.png","seconds":70`), lesson => {
+    expect lesson.command(100s, "advance 1") == "ok 2"
+    (stopped_at, saved_ms) = each((105s, 100_000), (115s, 110_000))  // Play warns at 110 s.
+    lesson.run_until(stopped_at)
+    power_loss()
+    move_clock(-1h)
+    start([])
+    started_at = checkpoint().at
+    wait(2s)
+    expect reply_to("aide", "staff {staff_token}\nundo 2") == "ok 3"
+    wait_until(started_at + 5_000)
+    expect join_as_student("kit") == circle_view(595_000 - saved_ms - first_join_ms, 3)
+  })
+}
+
+// The date is set back, or put right again, before the advance, before the undo and after it.
+test "an undone advance neither gives nor takes time, however slow the disk or wrong the date" {
+  with_punctual_server(() => {
+    _ = join_as_staff("teacher")
+    started_at = checkpoint().at
+    _ = send("teacher", "load 0 {undo_plan}\n")
+    set_disk_fault(:slow(each(1ms, 1.5s)))
+    var behind = 0s
+    for turn, command in ["advance 1", "undo 2", "ping"] {
+      wait(4s)
+      was_behind = replace(edit behind, each(0s, 1h))
+      move_clock(was_behind - behind)
+      if turn == 1 { put_machine_to_sleep(20s) }
+      _ = send("tablet-{turn}", "staff {staff_token}\n{command}\n")
+    }
+
+    elapsed_ms = checkpoint().at + behind.ms() - started_at
+    expect join_as_student("sam") == circle_view(600_000 - elapsed_ms, 3)
+  })
+}
+
+test "a date that jumps forward before an undo moves the earlier step's time too" {
+  with_lesson_of(undo_plan, lesson => {
+    expect lesson.command(10s, "advance 1") == "ok 2"
+    move_clock(100s)
+    _ = send("sam", "ping\n")
+    move_clock(-100s)  // Setting it back again doesn't rewind that.
+    expect lesson.command(20s, "undo 2") == "ok 3"
+    expect lesson.view_on_joining(21s) == circle_view(479_000, 3)
+  })
+}
+
+test "an undo that can't be saved isn't shown, and loses no time when it's tried again" {
+  with_lesson_of(undo_plan, lesson => {
+    expect lesson.command(10s, "advance 1") == "ok 2"
+    set_disk_fault(:full)
+    expect lesson.command(20s, "undo 2") == "unconfirmed"
+    expect lesson.view_on_joining(21s) == view(2, play)
+    set_disk_fault(:ok)
+    expect lesson.command(30s, "undo 2") == "ok 3"
+    expect lesson.views_by(31s) == [view(2, play), circle_view(570_000 - save_ms, 3)]
+  })
+}
+
+// Advances to Recess, as revision 3, and connects "sam".
+fn begin_day_at_recess() {
+  begin_day(morning)
+  for revision in [1, 2] {
+    wait(1s)
+    expect press("teacher", revision) == "ok {revision + 1}"
+  }
+
+  wait(1s)
+  expect join_as_student("sam") == view(3, recess)
+}
+
+test "when undos race each other and a load, one takes effect, even if each is sent again" {
+  with_server(() => {
+    begin_day_at_recess()
+    rivals: List<(Text, Text)> = [
+      ("aide-1", "undo 3"),
+      ("aide-2", "undo 3"),
+      ("teacher", each("undo 3", "load 3 {morning}")),
+    ]
+    for (tablet, _) in rivals[..2] { _ = join_as_staff(tablet) }
+
+    calls = simulate(only: [], () => tasks.map(rivals, ((tablet, command)) => {
+      timing = Timing { gaps: [0s, 0s, 1ms, 150ms] }
+      concurrency_check.call(command, timing, it => reply_to(tablet, it))
+    }))
+
+    winner = calls.first_where(call => call.result == "ok 4") else panic("none was accepted")
+    expect calls.count(call => call.result == "refused stale") == 2
+    wait(2s)
+    for (tablet, _) in rivals {
+      expect reply_to(tablet, "undo 3\nundo 4") == "refused stale\nrefused nothing_to_undo"
+    }
+
+    expect receive("sam") == view(4, if winner.request == "undo 3" { snack } else { circle })
+  })
+}
+
+// This runs many times, with a crash, a power loss or a bad disk at each write and sync in turn.
+test "whatever fails, an undo that was shown is kept, and a repeated one goes back one step" {
+  with_server(() => {
+    begin_day_at_recess()
+    heard = simulate(() => send("teacher", "undo 3\n") + receive("sam"))
+
+    wait(5s)  // A slow sync may still be under way.
+    now_showing = join_as_staff("aide")
+    was_told = heard.contains("ok 4") or heard.contains(view(4, snack))
+    expect now_showing == view(4, snack) or (now_showing == view(3, recess) and not was_told)
+
+    wait(1s)
+    _ = reply_to("aide", "undo 3")
+    expect join_as_student("kit") == view(4, snack)
+  })
+}
+
 // ## Clients that misbehave
 
 test "a client that pings stays connected, and a silent one is dropped" {
