@@ -1,6 +1,6 @@
-// A school morning with scripted devices that drop off and come back, while staff advance, load
-// schedules and change the time, the date changes and the power fails. Every view that they hear is
-// checked against a plain model.
+// A school morning with scripted devices that drop off and come back, while staff advance, undo,
+// load schedules and change the time, the date changes and the power fails. Every view that they
+// hear is checked against a plain model.
 import clock { FakeClock }
 import fake_net
 import json
@@ -70,14 +70,17 @@ type Model {
   index: Int = 0,
   given_ms: Int? = none,  // the time left as the revision began, if the step has an end
   is_paused: Bool = false,
-  end_set_in: Int = 0,  // the latest revision that wasn't a pause or a resume
+  end_set_in: Int = 0,  // the latest revision that wasn't a pause, a resume or an undo
   started_ms: Int = 0,  // This is moved earlier if the date says that more time has passed.
   shown_ms: Int = 0,
   step_shown_ms: Int = 0,
   started_by_date_ms: Int = 0,  // This moves whenever the date does.
   resume_from_ms: Int = 0,      // the revision's time when a warning last appeared or expired
-  // The warnings that were skipped, came before a pause, or were showing when the power failed.
+  // The warnings that were skipped, came before a pause or an advance that was undone, or were
+  // showing when the power failed.
   withheld: List<Text> = [],
+  // If an advance began this revision, this holds the class as it would be without that press.
+  unpressed: List<Model> = [],
 }
 
 fn Model.begin_revision(edit self, given_ms: Int?, now_ms: Int) {
@@ -87,6 +90,7 @@ fn Model.begin_revision(edit self, given_ms: Int?, now_ms: Int) {
   @shown_ms = now_ms
   @started_by_date_ms = now_ms
   @resume_from_ms = 0
+  @unpressed = []
 }
 
 fn Model.begin(edit self, timetable: Timetable, index: Int, now_ms: Int) {
@@ -97,7 +101,22 @@ fn Model.begin(edit self, timetable: Timetable, index: Int, now_ms: Int) {
 
 fn Model.press(edit self, now_ms: Int) {
   if now_ms - @step_shown_ms >= 1_000 and @index < @timetable.step_count - 1 {
+    var earlier = Model { ..self, resume_from_ms: now_ms - @started_ms, unpressed: [] }
+    if @showing(now_ms).warning is some(warning) { earlier.withheld.push(warning) }
     @begin(@timetable, @index + 1, now_ms)
+    @unpressed = [earlier]
+  }
+}
+
+fn Model.undo(edit self, now_ms: Int) {
+  earlier = @unpressed.first() else return
+  if now_ms - @step_shown_ms < 1_000 { return }
+  self = Model {
+    ..earlier,
+    revision: @revision + 1,
+    shown_ms: now_ms,
+    step_shown_ms: now_ms,
+    resume_from_ms: now_ms - earlier.started_ms,
   }
 }
 
@@ -142,6 +161,11 @@ fn Model.finish_turn(edit self, now_ms: Int) {
 }
 
 fn Model.move_date(edit self, by_ms: Int, now_ms: Int) {
+  for edit earlier in @unpressed {
+    earlier.started_by_date_ms -= by_ms
+    earlier.started_ms = min(earlier.started_ms, earlier.started_by_date_ms)
+  }
+
   before = @showing(now_ms)
   @started_by_date_ms -= by_ms
   @started_ms = min(@started_ms, @started_by_date_ms)
@@ -150,6 +174,14 @@ fn Model.move_date(edit self, by_ms: Int, now_ms: Int) {
 
 fn Model.restart(edit self, stopped_ms: Int, date_moved_ms: Int, now_ms: Int) {
   if @showing(stopped_ms).warning is some(warning) { @withheld.push(warning) }
+  for edit earlier in @unpressed {
+    // Whatever is known to have passed since the advance counts for the earlier step too.
+    known_ms = @started_by_date_ms - earlier.started_by_date_ms + @resume_from_ms
+    earlier.started_by_date_ms -= date_moved_ms
+    earlier.started_ms =
+      min(now_ms - max(earlier.resume_from_ms, known_ms), earlier.started_by_date_ms)
+  }
+
   @started_by_date_ms -= date_moved_ms
   @started_ms = min(now_ms - @resume_from_ms, @started_by_date_ms)
   @shown_ms = now_ms
@@ -239,6 +271,9 @@ fn Morning.take_turn(edit self, now_ms: Int, turn_count: Int) -> List<Step> {
     return @connect(tablet)
   }
 
+  // Staff mostly try an undo when there's an advance to take back.
+  if @rng.below(if @model.unpressed.is_empty() { 40 } else { 4 }) == 0 { return @undo(now_ms) }
+
   match @rng.below(32) {
     0..=2 => @press(now_ms)
     3 => {
@@ -255,6 +290,13 @@ fn Morning.take_turn(edit self, now_ms: Int, turn_count: Int) -> List<Step> {
 fn Morning.press(edit self, now_ms: Int) -> List<Step> {
   line = "advance {@model.revision}"
   @model.press(now_ms)
+  tablets[@rng.below(2)..].map(tablet => say(tablet, line))
+}
+
+// One tablet sends an undo, or both do.
+fn Morning.undo(edit self, now_ms: Int) -> List<Step> {
+  line = "undo {@model.revision}"
+  @model.undo(now_ms)
   tablets[@rng.below(2)..].map(tablet => say(tablet, line))
 }
 
@@ -318,8 +360,8 @@ fn Morning.read_view(edit self, event: PeerEvent, view: json.Node) -> List<Step>
   @screens[event.peer] = showing
   text = showing.warning else return []
 
-  // Whatever the model says, no warning is heard both before and after a restart or a pause, unless
-  // the end has moved.
+  // Whatever the model says, no warning is heard both before and after a restart, a pause or an
+  // undo, unless the end has moved.
   heard_now = (@run, showing.revision)
   expect @heard_in.get_or_insert((@model.end_set_in, text), heard_now) == heard_now
   [say(event.peer, "seen {showing.revision} {warning.at("index").int()}")]
