@@ -36,6 +36,8 @@ pub type Classroom {
   pub readonly adjusted: Countdown? = none,
   pub readonly begun_by: Cause = :other,
 }
+  // An advance always leaves a step to go back to.
+  claim if @begun_by is :advance(_) { @plan is some(plan) and plan.index > 0 }
 
 pub Plan is Json
 pub Classroom is store.Row
@@ -76,9 +78,11 @@ pub fn Classroom.timing(self) -> Timing {
   Timing { started_at: @started_at, progress: @progress, adjusted: @adjusted }
 }
 
-fn Classroom.begin_revision(edit self, cause: Cause, adjusted: Countdown?, started_at: Moment) {
+fn Classroom.begin_revision(edit self, cause: Cause, adjusted: Countdown?, now: Moment) {
+  proved require if cause is :advance(_) { @plan is some(plan) and plan.index > 0 }
+
   @revision += 1
-  @started_at = started_at
+  @started_at = now
   @progress = 0s
   @adjusted = adjusted
   @begun_by = cause
@@ -99,13 +103,14 @@ pub fn Classroom.load(edit self, seen_revision: Int, take plan: Plan, now: Momen
       and @started_at == now
       and @progress == 0s
       and @adjusted is none
+      and @begun_by is :other
   }
 
   claim if fails { identical(self, old self) }
 
   if seen_revision != @revision { fail Refusal.stale }
+  @begin_revision(:other, adjusted: none, now: now)
   @plan = plan
-  @begin_revision(:other, adjusted: none, started_at: now)
 }
 
 // Moves to the next step. `elapsed` is the current revision's time, and `shown_for` is how long
@@ -131,6 +136,13 @@ pub fn Classroom.advance(
       and after.steps == before.steps
   }
 
+  claim if succeeds {
+    @begun_by is :advance(earlier)
+      and earlier.started_at == old @started_at
+      and earlier.adjusted == old @adjusted
+      and earlier.progress == max(old @progress, elapsed)
+  }
+
   claim if fails { identical(self, old self) }
 
   if seen_revision != @revision { fail Refusal.stale }
@@ -139,7 +151,7 @@ pub fn Classroom.advance(
   if shown_for < settling_time { fail Refusal.too_soon }
   plan.index += 1
   @record_progress(elapsed)
-  @begin_revision(:advance(@timing()), adjusted: none, started_at: now)
+  @begin_revision(:advance(@timing()), adjusted: none, now: now)
 }
 
 // No activity is skipped because two people pressed advance on the same step, however far apart
@@ -165,13 +177,61 @@ pub fn double_press_skips_nothing(
 // revision's time would be by now, and `shown_for` is how long devices have been shown this step.
 pub fn Classroom.undo(edit self, seen_revision: Int, elapsed: Duration, shown_for: Duration)
     fails Refusal {
+  claim if seen_revision != old @revision {
+    fails Refusal.stale
+  } else if old @plan is none {
+    fails Refusal.no_schedule
+  } else if old @begun_by is not :advance(_) {
+    fails Refusal.nothing_to_undo
+  } else if shown_for < 1s {
+    fails Refusal.too_soon
+  } else {
+    succeeds
+  }
+
+  claim if fails { identical(self, old self) }
+  claim if succeeds {
+    @revision == old @revision + 1
+      and old @plan is some(before)
+      and @plan is some(after)
+      and after.index == before.index - 1
+      and after.steps == before.steps
+  }
+
+  claim if succeeds {
+    old @begun_by is :advance(earlier)
+      and @started_at == earlier.started_at
+      and @adjusted == earlier.adjusted
+      and @progress == max(earlier.progress, elapsed)
+      and @begun_by == :undo(earlier.progress)
+  }
+
   if seen_revision != @revision { fail Refusal.stale }
   edit plan = @plan else fail Refusal.no_schedule
   :advance(earlier) = @begun_by else fail Refusal.nothing_to_undo
   if shown_for < settling_time { fail Refusal.too_soon }
   plan.index -= 1
-  @begin_revision(:undo(earlier.progress), earlier.adjusted, earlier.started_at)
-  @record_progress(max(earlier.progress, elapsed))
+  @revision += 1
+  @started_at = earlier.started_at
+  @progress = max(earlier.progress, elapsed)
+  @adjusted = earlier.adjusted
+  @begun_by = :undo(earlier.progress)
+}
+
+// However many undos arrive, and whichever revisions they name, the class goes back just one step.
+// This is here for its claim, and nothing calls it.
+pub fn undos_go_back_once(take room: Classroom, undos: [(Int, Duration, Duration)]) -> Bool {
+  claim result
+
+  before = room.plan?.index else 0
+  for (seen_revision, elapsed, shown_for) in undos {
+    invariant (room.plan?.index else 0) == before
+      or ((room.plan?.index else 0) == before - 1 and room.begun_by is :undo(_))
+
+    room.undo(seen_revision, elapsed, shown_for) catch _ {}
+  }
+
+  (room.plan?.index else 0) >= before - 1
 }
 
 // ## Changing the step's time
@@ -238,6 +298,8 @@ pub fn Classroom.adjust(
   claim if succeeds {
     @revision == old @revision + 1 and @plan == old @plan and @started_at == now and @progress == 0s
   }
+
+  claim if succeeds { @begun_by is :other }
 
   claim if succeeds {
     @view(0).timer is some(after) and match adjustment {

@@ -44,6 +44,14 @@ pub fn Stopwatch.new(room: Classroom, now: Uptime) -> Stopwatch {
   claim result.tally.counted_from == now and result.interrupted is none
   claim result.shown_at is none and result.step_shown_at is none
 
+  // An undo would carry on from no earlier than the advance, or than the date at the latest save.
+  claim if room.begun_by is :advance(earlier) {
+    result.if_undone.started_at == earlier.started_at
+      and result.if_undone.counted_from == now
+      and result.elapsed_if_undone(now)
+        == max(earlier.progress, (room.started_at + room.progress) - earlier.started_at)
+  }
+
   tally = Tally(room.started_at, room.progress, now)
   var if_undone = tally
   if room.begun_by is :advance(earlier) {
@@ -54,10 +62,18 @@ pub fn Stopwatch.new(room: Classroom, now: Uptime) -> Stopwatch {
   Stopwatch { revision: room.revision, tally, if_undone }
 }
 
-// For the revision after this one. A change of time doesn't begin a step.
+// For the revision after this one. A change of time doesn't begin a step, and an undo doesn't
+// start the time again.
 pub fn Stopwatch.next(self, room: Classroom, now: Uptime) -> Stopwatch {
-  claim identical(Stopwatch { ..result, step_shown_at: none }, Stopwatch(room, now))
-  claim result.step_shown_at == if room.adjusted is none { none } else { @step_shown_at }
+  claim match room.begun_by {
+    :advance(_) => identical(result, Stopwatch { ..Stopwatch(room, now), if_undone: @tally })
+    :undo(_) =>
+      result.revision == room.revision and result.tally == @if_undone and result.shown_at is none
+    :other => identical(Stopwatch { ..result, step_shown_at: none }, Stopwatch(room, now))
+  }
+
+  spec is_change_of_time = room.begun_by is :other and room.adjusted is not none
+  claim result.step_shown_at == if is_change_of_time { @step_shown_at } else { none }
 
   fresh = Stopwatch(room, now)
   match room.begun_by {
@@ -130,10 +146,16 @@ pub fn Stopwatch.catch_up(edit self, now: Uptime, date: Moment) {
     @elapsed(now) == max((old self).elapsed(now), date - @tally.started_at)
   }
 
+  // So does the time that an undo would carry on.
+  claim if now >= @if_undone.counted_from {
+    @elapsed_if_undone(now) == max((old self).elapsed_if_undone(now), date - @if_undone.started_at)
+  }
+
   // No change of date lets a second press count sooner, or changes which revision is being timed.
   claim identical(self, Stopwatch {
     ..old self,
     tally: Tally { ..old @tally, missed: @tally.missed },
+    if_undone: Tally { ..old @if_undone, missed: @if_undone.missed },
   })
 
   @tally.catch_up(now, date)
@@ -176,4 +198,64 @@ pub fn restart_replays_nothing(
   var watch = Stopwatch.resume(saved, restarted_at)
   watch.catch_up(now, date)
   watch.view(saved, now).warning?.index != shown.index
+}
+
+// Devices show the step, the timer and the warning that they would if an undone advance had never
+// been made, except for a warning that was showing at the press. `at` has the steady clock as the
+// advance is read, as it has been saved, and the same for the undo. Between the two, and then
+// again, the clocks say anything at all. This is here for its claim, and nothing calls it.
+pub fn undone_advance_changes_nothing(
+  unpressed: Classroom,
+  before: Stopwatch,
+  at: (Uptime, Uptime, Uptime, Uptime),
+  pressed_on: Moment,
+  readings: [(Uptime, Moment)],
+  now: Uptime,
+  date: Moment,
+) -> Bool {
+  require before.elapsed(at.0) >= unpressed.progress
+  claim result
+
+  var room = unpressed, watch = copy before, unpressed_watch = copy before
+  taken_down = room.view(watch.elapsed(at.0).ms()).warning?.index
+  room.advance(room.revision, watch.elapsed(at.0), 1s, pressed_on) catch _ { return true }
+  watch = watch.next(room, at.1)
+  for (uptime, moment) in readings {
+    invariant watch.if_undone == unpressed_watch.tally
+
+    watch.catch_up(uptime, moment)
+    unpressed_watch.catch_up(uptime, moment)
+  }
+
+  room.undo(room.revision, watch.elapsed_if_undone(at.2), 1s) catch _ { return false }
+  watch = watch.next(room, at.3)
+  watch.catch_up(now, date)
+  unpressed_watch.catch_up(now, date)
+
+  shown = watch.view(room, now)
+  due = unpressed.view(unpressed_watch.elapsed(now).ms())
+  shown.step == due.step
+    and shown.timer == due.timer
+    and shown.warning == if due.warning?.index == taken_down { none } else { due.warning }
+}
+
+// A warning that was shown before an advance isn't shown after the undo, even if the server
+// restarts in between, whatever the date says. This is here for its claim, and nothing calls it.
+pub fn undoing_replays_nothing(
+  take room: Classroom,
+  warned_at: Duration,
+  advanced_at: Duration,
+  restarted_at: Uptime,
+  now: Uptime,
+  dates: (Moment, Moment),
+) -> Bool {
+  require warned_at <= advanced_at, restarted_at <= now
+  claim result
+
+  shown = room.view(warned_at.ms()).warning else return true
+  room.advance(room.revision, advanced_at, 1s, dates.0) catch _ { return true }
+  var watch = Stopwatch.resume(room, restarted_at)
+  watch.catch_up(now, dates.1)
+  room.undo(room.revision, watch.elapsed_if_undone(now), 1s) catch _ { return false }
+  watch.next(room, now).view(room, now).warning?.index != shown.index
 }
