@@ -9,7 +9,7 @@ import tasks
 import ./harness { Client, staff_token, start_server, stop_server, student_token }
 
 // What happens while the warning is stuck. `nothing` shows that it would otherwise arrive.
-type Ending = nothing | advance | load | pause | expiry | half_close | shutdown | crash
+type Ending = nothing | advance | undo | load | pause | expiry | half_close | shutdown | crash
 
 // The pongs overflow the device's small buffer, but fit in the server's operating system.
 const ping_count = 4_000
@@ -36,11 +36,12 @@ fn receives_warning(socket: net.Conn) -> Bool {
   true
 }
 
-// Its warning is due as soon as it's loaded, and lasts for `seconds`.
-fn schedule(seconds: Int) -> Text {
-  `{"steps":[{"name":"Art","picture":"art.png","seconds":#,`.replace("#", "{seconds}")
+// Art's warning is due as soon as it begins, and lasts for `seconds`.
+fn schedule(seconds: Int, index: Int) -> Text {
+  `{"steps":[{"name":"Circle","picture":"circle.png"},`
+    + `{"name":"Art","picture":"art.png","seconds":#,`.replace("#", "{seconds}")
     + `"warnings":[{"seconds_before":#,"text":"Tidy up"}]},`.replace("#", "{seconds}")
-    + `{"name":"Snack","picture":"snack.png"}]}`
+    + `{"name":"Snack","picture":"snack.png"}],"index":#}`.replace("#", "{index}")
 }
 
 // Returns once the server has acted on all that any client sent before this.
@@ -58,10 +59,19 @@ fn check(port: net.Port, ending: Ending) {
   device = stalled_device(port)
   catch_up(edit teacher)
 
-  teacher.socket.add("load 0 {schedule(if ending is :expiry { 3 } else { 30 })}\n")
+  // Art has to be reached by an advance if that's to be undone.
+  (first_index, revision) = if ending is :undo { (0, 2) } else { (1, 1) }
+  teacher.socket.add("load 0 {schedule(if ending is :expiry { 3 } else { 30 }, first_index)}\n")
   teacher.expect_line("ok 1")
+  if ending is :undo {
+    teacher.expect_line(`view {"revision":1,`)
+    _ = tasks.sleep(1.1s)
+    teacher.socket.add("advance 1\n")
+    teacher.expect_line("ok 2")
+  }
+
   if not teacher.next_line().contains("Tidy up") { panic("the warning wasn't sent") }
-  teacher.socket.add("seen 1 0\n")
+  teacher.socket.add("seen {revision} 0\n")
   catch_up(edit teacher)
 
   match ending {
@@ -71,6 +81,11 @@ fn check(port: net.Port, ending: Ending) {
       _ = tasks.sleep(1.1s)
       teacher.socket.add(if ending is :pause { "pause 1\n" } else { "advance 1\n" })
       teacher.expect_line("ok 2")
+    }
+    :undo => {
+      _ = tasks.sleep(1.1s)
+      teacher.socket.add("undo 2\n")
+      teacher.expect_line("ok 3")
     }
     :load => {
       teacher.socket.add(`load 1 {"steps":[{"name":"Drill","picture":"drill.png"}]}` + "\n")

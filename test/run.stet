@@ -43,13 +43,17 @@ fn main() {
 
   var revision = 1
   for command in [
-    "advance #", "end_in # 1000", "pause #", "resume #", "extend # 85000", "pause #",
+    "advance #", "undo #", "advance #", "end_in # 1000", "pause #", "resume #", "extend # 85000",
+    "pause #",
   ] {
     _ = tasks.sleep(1.1s)
     send_together(edit tablets, command.replace("#", "{revision}"), "ok {revision + 1}")
     revision += 1
+    index = if command == "undo #" { 198 } else { 199 }
     for edit device in devices {
-      device.expect_line("view \{\"revision\":{revision},\"step\":\{\"index\":199,\"count\":200,")
+      device.expect_line(
+        "view \{\"revision\":{revision},\"step\":\{\"index\":{index},\"count\":200,"
+      )
     }
 
     // Nobody may be silent for 15 seconds.
@@ -59,7 +63,7 @@ fn main() {
 
   var latecomer = Client(port, "staff {staff_token}")
   paused_view = latecomer.next_line()
-  if not paused_view.starts_with(`view {"revision":7,`)
+  if not paused_view.starts_with(`view {"revision":9,`)
       or not paused_view.ends_with(`"paused":true}}`) {
     panic("the step isn't paused")
   }
