@@ -1,6 +1,6 @@
 # Visual Schedule Sync
 
-A TCP server that keeps a classroom's devices showing the current step of its picture schedule, with warnings such as "Two minutes until snack". Staff advance the schedule from their tablets, and can say when a step will really end. A device that reconnects is shown what's happening now, and no warning that has passed.
+A TCP server that keeps a classroom's devices showing the current step of its picture schedule, with warnings such as "Two minutes until snack". Staff advance the schedule from their tablets, and can take back a mistaken press or say when a step will really end. A device that reconnects is shown what's happening now, and no warning that has passed.
 
 ## Running it
 
@@ -26,20 +26,20 @@ Every message is one line of UTF-8.
 | `student TOKEN` or `staff TOKEN` | anyone, first, within 5 seconds | a view |
 | `ping` | everyone, every 5 seconds | `pong` |
 | `seen REVISION INDEX` | everyone, at once, for a view that has a warning. INDEX is the warning's | nothing |
-| `advance REVISION` | staff | a reply |
+| `advance REVISION`, `undo REVISION` | staff | a reply |
 | `load REVISION SCHEDULE` | staff | a reply |
 | `end_in REVISION SECONDS`, `extend REVISION SECONDS` | staff | a reply |
 | `pause REVISION`, `resume REVISION` | staff | a reply |
 
-**A view** is all that a device shows, and replaces the one before. The server sends one whenever a step begins, staff change its time, or a warning appears or expires. It has no `warning` unless one is due, no `timer` unless the step has an end, and no `step` until a schedule is loaded.
+**A view** is all that a device shows, and replaces the one before. The server sends one whenever a step begins, staff change its time or undo an advance, or a warning appears or expires. It has no `warning` unless one is due, no `timer` unless the step has an end, and no `step` until a schedule is loaded.
 
     view {"revision":1,"step":{"index":0,"count":2,"name":"Circle","picture":"circle.png"},"warning":{"index":0,"text":"Two minutes until snack","ms_left":30000},"timer":{"ms_left":120000,"paused":false}}
 
 If several views arrive together, a device should show only the last. It counts the timer down to zero by itself, unless that's paused. It should take a warning down after the warning's `ms_left` or when its connection ends, and reconnect if a ping goes unanswered.
 
-**A revision** goes up by one whenever a step begins or staff change its time. A tablet sends the one that was on its screen at the press, so it's safe to send the same command again after a lost reply. It should ignore an advance in the first second after its step changes, and a change of time in the first second after its revision does. The server refuses those too, but can only go by when they arrive.
+**A revision** goes up by one whenever a step begins, or staff change its time or undo an advance. A tablet sends the one that was on its screen at the press, so it's safe to send the same command again after a lost reply. It should ignore an advance or an undo in the first second after its step changes, and a change of time in the first second after its revision does. The server refuses those too, but can only go by when they arrive.
 
-**A schedule** is JSON, as in the example above. It has 1 to 200 `steps`, and an optional `index` of the step to begin, from 0. To undo a mistaken press, load it again with the earlier index. A step has a `name` and a `picture`, and may have a planned length in `seconds` (up to a day) and up to 10 `warnings`, earliest first. A warning's `seconds_before` is from 1 to its step's `seconds`, or to a day if those are missing or 0. A name or a text may take 200 bytes, and a picture 1,000.
+**A schedule** is JSON, as in the example above. It has 1 to 200 `steps`, and an optional `index` of the step to begin, from 0. A step has a `name` and a `picture`, and may have a planned length in `seconds` (up to a day) and up to 10 `warnings`, earliest first. A warning's `seconds_before` is from 1 to its step's `seconds`, or to a day if those are missing or 0. A name or a text may take 200 bytes, and a picture 1,000.
 
 **A step's time** starts from its planned length, if it has one, and only staff end the step. SECONDS is from 1 to 86,400.
 - `end_in` sets the time left and ends any pause. It also works on a step with no planned length.
@@ -48,12 +48,15 @@ If several views arrive together, a device should show only the last. It counts 
 
 Each of these ends the warning that's showing. Warnings follow the time left, so after `end_in` or `extend` they're given anew, except those for more than the new time left. Pausing and resuming never gives one twice.
 
+**An undo** takes back the advance that began the current revision, however long ago that was, and even after a restart. The earlier step carries on as if that press had never been made: running time has kept counting, down to zero, a paused step is still paused, and an end that staff gave it is kept. A warning that has come due since shows for what's left of it, but one that the advance took down stays down. Advancing again begins the next step afresh.
+
 | Reply | Meaning |
 |-|-|
 | `ok REVISION` | The change is saved. |
 | `refused stale` | That isn't the current revision. Usually someone else pressed first. |
 | `refused no_schedule` | No schedule has been loaded. |
 | `refused last_step` | There's no next step. |
+| `refused nothing_to_undo` | The revision was begun by a load, a change of time or an undo. |
 | `refused no_timer` | The step has no end, so there's nothing to extend, pause or resume. |
 | `refused already_paused`, `refused not_paused` | The pause or the resume isn't needed. |
 | `refused over_a_day` | Extending would leave more than 86,400 seconds. |
@@ -65,31 +68,35 @@ Each of these ends the warning that's showing. Warnings follow the time left, so
 
 **The server closes a connection** after `bye bad_token`, `bye not_allowed`, `bye bad_line`, `bye too_long` (1 KiB, or 1 MiB for staff) or `bye full`. There's room for 500 clients. If more sign in, the name with the most connections loses its newest, so give each device a name and a token of its own. Another 100 can always be waiting to sign in, and past that the oldest makes way.
 
-**It resets a connection** that's silent for 15 seconds, stops reading, or hasn't confirmed a warning by the time it expires or staff end its step or change its time. That discards the warning, which TCP would otherwise deliver late. A reset also takes the place of a `bye` if a warning is unconfirmed, or if a crowd is being sent away.
+**It resets a connection** that's silent for 15 seconds, stops reading, or hasn't confirmed a warning by the time it expires or staff end its step, go back from it or change its time. That discards the warning, which TCP would otherwise deliver late. A reset also takes the place of a `bye` if a warning is unconfirmed, or if a crowd is being sent away.
 
 ## What's proved
 **About the functions that make each decision:**
 - A view shows the current step's name and picture, and its index is within the schedule.
-- A view has a warning exactly when one of the current step's is due and hasn't expired, except that a restarted server leaves out the one that was showing. Once a warning is gone, no later time in that revision brings it back.
+- A view has a warning exactly when one of the current step's is due and hasn't expired, except that a restarted server leaves out the one that was showing, and an undo the one that the advance took down. Once a warning is gone, no later time in that revision brings it back.
 - A warning shows only in the 30 seconds after the time left ran down to its `seconds_before`, and never during a pause.
 - A warning that was shown before a pause isn't shown after it, however often staff resume and pause.
 - A view has a timer exactly when its step has an end. It runs down from the planned length or from what staff set, stops at zero, and stands still during a pause, whatever the clocks say.
 - A change of time is refused for exactly the reasons above, in that order, and then changes nothing. Otherwise it leaves exactly the time described, paused or running, under the next revision of the same step. Two changes on the same revision count once.
 - Advancing or loading begins a step with its planned length, running.
+- An undo is refused for exactly the reasons above, in that order, and then changes nothing. Otherwise it goes back exactly one step, under the next revision. However many undos follow one another, the class goes back just one step.
+- If the server kept running, an undo leaves the step, the timer and the warning just as they'd be without the advance, whatever the clocks did, except for a warning that was showing at the press.
+- A warning that was shown before an advance isn't shown after the undo, even if the server restarted in between. A restart resumes the earlier step's time from no earlier than the advance.
 - If a revision's time was saved while a warning showed, or after that, no later run of the server shows it in that revision, whatever the date says.
-- The time since a revision began starts from what was saved and keeps pace with the steady clock. It jumps only when the date says that more has passed, and then by exactly that much. No change of date rewinds it while the server runs.
+- A revision's time starts from what was saved, or after an undo from the earlier revision's, and keeps pace with the steady clock. It jumps only when the date says that more has passed, and then by exactly that much. No change of date rewinds it while the server runs.
 - The time until a warning next appears or expires is exact, so waiting that long misses neither.
 - A press moves exactly one step if it names the current revision, there's a next step and the current one has been showing for a second. Otherwise it changes nothing. Two presses on the same revision never move two steps.
 - When a device is brought up to date, the decision is to reset it exactly if it has an unconfirmed warning that's over.
 
 **About every save,** where they're also checked as the server runs:
 - The revision stays the same or goes up by one.
-- While it stays the same, so do the schedule, the step, the time that staff gave it and when the revision began.
+- While it stays the same, so do the schedule, the step, the time that staff gave it, when its time counts from and what an undo would go back to.
 - A change of time leaves the schedule and the step alone.
-- A revision's saved time starts at zero and never goes back.
+- An advance moves one step, and keeps the timing that it ends. An undo goes back one step, to that timing.
+- A revision's saved time never goes back. It starts at zero, or after an undo at no less than it was at the advance.
 
 **About the event loop:**
-- A command saves nothing unless its client has signed in as staff, and the loop never loads, advances or changes a step's time by itself. Signing in takes a token that the library finds in that role's list.
+- A command saves nothing unless its client has signed in as staff, and the loop never loads, advances, undoes or changes a step's time by itself. Signing in takes a token that the library finds in that role's list.
 - A view is only sent to a client that has signed in, and it's the latest one that the loop worked out.
 - Before any save begins, every client with an unconfirmed warning has been taken out of the room. That its connection is reset then, and that the others stay, is only tested.
 - A change is only answered with `ok` once the store has saved it.
@@ -97,19 +104,19 @@ Each of these ends the warning that's showing. Warnings follow the time left, so
 The proofs take the word of Stet's libraries for the store, the sockets and comparing tokens. A schedule's sizes and its starting index are checked as it's read.
 
 ## What's only tested
-- **The rest of the event loop:** that it accepts a valid command, gives the functions above the right state and times, wakes when it should, saves before it sends a warning, and reaches every device. Simulated mornings are checked against a plain model, with devices that drop off, new schedules, changes of time, changes of date and power failures.
-- **That a step's time counts sleep and time spent down,** and that a slow save neither gets a client dropped nor lets an early press count.
+- **The rest of the event loop:** that it accepts a valid command, gives the functions above the right state and times, wakes when it should, saves before it sends a warning, and reaches every device. Simulated mornings are checked against a plain model, with devices that drop off, new schedules, undos, changes of time, changes of date and power failures.
+- **That a step's time counts sleep and time spent down,** before an undo too, and that a slow save neither gets a client dropped nor lets an early press count.
 - **That the class can't be kept out** by a crowd of strangers, by one name's connections, or by a log that nobody reads.
-- **Races** among presses, loads and changes of time from several tablets.
-- **That what's saved survives** crashes and bad disks, so that a restart never goes back a step or loses a change of time.
-- **That a reset keeps a warning from arriving.** On real sockets, a warning that's stuck in the server's operating system is discarded when it expires, its step ends or is paused, or the server is stopped or killed.
+- **Races** among presses, undos, loads and changes of time from several tablets.
+- **That what's saved survives** crashes and bad disks, so that a restart never goes back a step, or loses an undo or a change of time. An undo or a load that was `unconfirmed` may still take effect at a restart.
+- **That a reset keeps a warning from arriving.** On real sockets, a warning that's stuck in the server's operating system is discarded when it expires, its step ends, is paused or is undone, or the server is stopped or killed.
 - **Reading tokens and lines, and writing replies,** with the limits on a schedule's sizes, SECONDS, a line's length and a client's silence tried on both sides of each edge. The built server is run with the largest schedule and 500 clients.
 - **That a stranger's replies don't depend on the schedule,** and that no token is logged or saved.
 
 ## Where a warning can still be late
 - The server can't recall one that has already left its machine.
 - If the disk fails to save that a warning was shown, and the server restarts with the date set back before another save succeeds, that warning can show again after it has expired.
-- Only the date can say how long the server was down. If it has been set back since the revision began, a restart loses running time, and the warnings that hadn't yet been shown come late.
+- Only the date can say how long the server was down. If it has been set back since the revision began, or the one that an undo carries on, a restart loses running time, and the warnings that hadn't yet been shown come late.
 
 ## Upgrading
-A data folder from before staff could change the time opens at the same step and time. Once they've changed it, that older server may refuse the folder.
+A data folder from an older server opens at the same step and time, with nothing to undo. Once staff have advanced or changed a time, that older server may refuse the folder.
