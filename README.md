@@ -71,35 +71,46 @@ Each of these ends the warning that's showing. Warnings follow the time left, so
 **It resets a connection** that's silent for 15 seconds, stops reading, or hasn't confirmed a warning by the time it expires or staff end its step, go back from it or change its time. That discards the warning, which TCP would otherwise deliver late. A reset also takes the place of a `bye` if a warning is unconfirmed, or if a crowd is being sent away.
 
 ## What's proved
-**About the functions that make each decision:**
+Most of the proofs are about the functions that decide what to do. That the event loop gives them the right state and times, and acts on their answers, is only tested.
+
+**What devices show**
 - A view shows the current step's name and picture, and its index is within the schedule.
-- A view has a warning exactly when one of the current step's is due and hasn't expired, except that a restarted server leaves out the one that was showing, and an undo the one that the advance took down. Once a warning is gone, no later time in that revision brings it back.
-- A warning shows only in the 30 seconds after the time left ran down to its `seconds_before`, and never during a pause.
-- A warning that was shown before a pause isn't shown after it, however often staff resume and pause.
 - A view has a timer exactly when its step has an end. It runs down from the planned length or from what staff set, stops at zero, and stands still during a pause, whatever the clocks say.
-- A change of time is refused for exactly the reasons above, in that order, and then changes nothing. Otherwise it leaves exactly the time described, paused or running, under the next revision of the same step. Two changes on the same revision count once.
+- A view has a warning exactly when one of the current step's is due and hasn't expired. There are two exceptions: a restart ends the warning that was showing, and an undo doesn't bring back the one that the advance took down. If the server restarted between an advance and its undo, it's only tested that the earlier step's remaining warnings still come.
+- A warning shows only in the 30 seconds after the time left ran down to its `seconds_before`, and never during a pause.
+- The server works out exactly when a warning will next appear or expire.
+- It decides to reset a device over a warning exactly when that warning is over and the device hasn't confirmed it.
+
+**A warning that's gone doesn't come back**
+- later in the same revision,
+- after a pause, however often staff resume and pause,
+- after an undo, if it was shown before the advance, even if the server restarted in between,
+- or after a restart, whatever the date says, provided that a save succeeded while it showed or since.
+
+**Staff's commands**
+- An advance moves exactly one step if it names the current revision, there's a next step and the current one has been showing for a second. Otherwise it changes nothing. Two advances on the same revision never move two steps.
 - Advancing or loading begins a step with its planned length, running.
-- An undo is refused for exactly the reasons above, in that order, and then changes nothing. Otherwise it goes back exactly one step, under the next revision. However many undos follow one another, the class goes back just one step.
+- A change of time or an undo is refused for exactly the reasons in the table of replies, in that order, and then changes nothing.
+- A change of time that's accepted leaves exactly the time described above, paused or running, on the same step. Two changes on the same revision count once.
+- An undo that's accepted goes back exactly one step. More undos straight after it go back no further.
 - If the server kept running, an undo leaves the step, the timer and the warning just as they'd be without the advance, whatever the clocks did, except for a warning that was showing at the press.
-- A warning that was shown before an advance isn't shown after the undo, even if the server restarted in between. A restart resumes the earlier step's time from no earlier than the advance.
-- If a revision's time was saved while a warning showed, or after that, no later run of the server shows it in that revision, whatever the date says.
-- A revision's time starts from what was saved, or after an undo from the earlier revision's, and keeps pace with the steady clock. It jumps only when the date says that more has passed, and then by exactly that much. No change of date rewinds it while the server runs.
-- The time until a warning next appears or expires is exact, so waiting that long misses neither.
-- A press moves exactly one step if it names the current revision, there's a next step and the current one has been showing for a second. Otherwise it changes nothing. Two presses on the same revision never move two steps.
-- When a device is brought up to date, the decision is to reset it exactly if it has an unconfirmed warning that's over.
 
-**About every save,** where they're also checked as the server runs:
+**Keeping time**
+- Running time keeps pace with the machine's time since boot. It jumps only when the date says that more has passed, and then by exactly that much. Setting the date back never rewinds it while the server runs.
+- A restart carries on from the time that was last saved. An undo after a restart carries on the earlier step from no earlier than the advance.
+
+**What's saved,** which is also checked at every save
 - The revision stays the same or goes up by one.
-- While it stays the same, so do the schedule, the step, the time that staff gave it, when its time counts from and what an undo would go back to.
+- Only a new revision can change the schedule, the step, its end, when its time counts from, or what an undo would go back to.
 - A change of time leaves the schedule and the step alone.
-- An advance moves one step, and keeps the timing that it ends. An undo goes back one step, to that timing.
-- A revision's saved time never goes back. It starts at zero, or after an undo at no less than it was at the advance.
+- An advance moves one step, and saves the timing of the step that it ends. An undo goes back one step, to that timing.
+- The time that a revision has run never goes down. It starts at zero, or after an undo at no less than it was at the advance.
 
-**About the event loop:**
-- A command saves nothing unless its client has signed in as staff, and the loop never loads, advances, undoes or changes a step's time by itself. Signing in takes a token that the library finds in that role's list.
+**The event loop**
+- A command saves nothing unless its client has signed in as staff, which takes a token from the staff list. The loop never loads, advances, undoes or changes a step's time by itself.
 - A view is only sent to a client that has signed in, and it's the latest one that the loop worked out.
-- Before any save begins, every client with an unconfirmed warning has been taken out of the room. That its connection is reset then, and that the others stay, is only tested.
-- A change is only answered with `ok` once the store has saved it.
+- Before any save begins, the loop stops serving every client with an unconfirmed warning. That its connection is reset then, and that the others stay, is only tested.
+- A change is only answered with `ok` once its save has reported success. That a failed save is reported as one is only tested.
 
 The proofs take the word of Stet's libraries for the store, the sockets and comparing tokens. A schedule's sizes and its starting index are checked as it's read.
 
