@@ -9,8 +9,9 @@ import server/scenarios {
   checkpoint, close, count_writes_containing, kill, move_clock, power_loss, send_sigterm,
   set_disk_fault, start, wait, write_bytes,
 }
+import ./freezer { FreezableClocks, Freezer, Freezes }
 
-with scenarios, Process = FakeProcess.new()
+with scenarios, Process = FakeProcess.new(), Freezer = Freezes.new()
 
 const staff_token = "staff-token-0123456789"
 const student_token = "student-token-0123456789"
@@ -30,9 +31,13 @@ fn view(revision: Int, members: Str) -> Text { "view \{\"revision\":{revision},{
 
 const empty_view = `view {"revision":0}` + "\n"
 
+fn freezable_main() -> u8 {
+  with Clock = FreezableClocks {}, Process = FreezableClocks {} { main() }
+}
+
 fn with_server(scenario: fn()) {
   scenarios.run(
-    main,
+    freezable_main,
     settings: [
       "--listen",
       "127.0.0.1:8090",
@@ -1572,6 +1577,31 @@ test "whatever fails, an undo that was shown is kept, and a repeated one goes ba
     wait(1s)
     _ = reply_to("aide", "undo 3")
     expect join_as_student("kit") == view(4, snack)
+  })
+}
+
+// ## Keeping true time
+
+// The server is frozen for 12 seconds during `work`, after this many readings of a clock. Returns
+// false if the work took too few for that, so that the freeze came just after it.
+fn Lesson.freeze_during(edit self, readings: Size, work: fn()) -> Bool {
+  @listen()
+  Freezer.plan(readings, 12s)
+  work()
+  @started_at -= 12_000
+  not Freezer.finish()
+}
+
+test "a freeze among a device's pings counts once" {
+  with_lesson(lesson => {
+    lesson.run_until(10s)
+    _ = lesson.freeze_during(each(0..8), () => {
+      for _ in 0..3 { expect send("sam", "ping\n") == "pong\n" }
+    })
+
+    expect lesson.view_on_joining(30s) == circle_view(570_000)
+    expect lesson.views_by(479s).is_empty()
+    expect lesson.views_by(481s) == [warned_view(1, 0)]
   })
 }
 
