@@ -1584,9 +1584,9 @@ test "whatever fails, an undo that was shown is kept, and a repeated one goes ba
 
 // The server is frozen for 12 seconds during `work`, after this many readings of a clock. Returns
 // false if the work took too few for that, so that the freeze came just after it.
-fn Lesson.freeze_during(edit self, readings: Size, work: fn()) -> Bool {
+fn Lesson.freeze_during(edit self, readings: Size, date_set_back: Duration, work: fn()) -> Bool {
   @listen()
-  Freezer.plan(readings, 12s)
+  Freezer.plan(readings, 12s, date_set_back)
   work()
   @started_at -= 12_000
   not Freezer.finish()
@@ -1595,13 +1595,57 @@ fn Lesson.freeze_during(edit self, readings: Size, work: fn()) -> Bool {
 test "a freeze among a device's pings counts once" {
   with_lesson(lesson => {
     lesson.run_until(10s)
-    _ = lesson.freeze_during(each(0..8), () => {
+    _ = lesson.freeze_during(each(0..8), 0s, () => {
       for _ in 0..3 { expect send("sam", "ping\n") == "pong\n" }
     })
 
     expect lesson.view_on_joining(30s) == circle_view(570_000)
     expect lesson.views_by(479s).is_empty()
     expect lesson.views_by(481s) == [warned_view(1, 0)]
+  })
+}
+
+// No command reads the clocks this often.
+const max_readings = 24
+
+// Staff send `before` at 5 s, `command` at 10 s and `after` at 25 s. A command takes effect either
+// before a freeze or after it, and the last two columns give the seconds left at 30 s for each.
+table Interruption | before: Str | command: Str   | after: Str | if_before: Int | if_after: Int {
+  ping             | "ping"      | "ping"         | "ping"     | 570            | 570
+  undone_advance   | "ping"      | "advance 1"    | "undo 2"   | 570            | 570
+  undo             | "advance 1" | "undo 2"       | "ping"     | 570            | 570
+  extend           | "ping"      | "extend 1 60"  | "ping"     | 630            | 630
+  end_in           | "ping"      | "end_in 1 200" | "ping"     | 180            | 192
+  pause            | "ping"      | "pause 1"      | "ping"     | 590            | 578
+  resume           | "pause 1"   | "resume 2"     | "ping"     | 575            | 587
+  advance          | "advance 1" | "advance 2"    | "ping"     | 280            | 292
+  load             | "ping"      | "load 1 #"     | "ping"     | 580            | 592
+}
+
+test "a freeze at any instant of any command counts once, even if the date is set back in it" {
+  set_time_limit(120s)
+  with_lesson(lesson => {
+    case = each(Interruption.all)
+    readings = each(0..=max_readings)
+    date_set_back = each(0s, 1h)
+    _ = lesson.command(5s, case.before)
+    _ = join_as_staff("aide")
+    lesson.run_until(9.9s)
+    was_during = lesson.freeze_during(readings, date_set_back, () => {
+      _ = send("aide", case.command.replace("#", lesson_plan) + "\n")
+    })
+
+    expect readings < max_readings or not was_during
+
+    _ = lesson.command(25s, case.after)
+    ms_left = ms_left_in(lesson.view_on_joining(30s))
+    expect ms_left == case.if_before * 1_000 or ms_left == case.if_after * 1_000
+
+    // What was saved has to be right too, as long as the date can say how long the server was down.
+    if date_set_back > 0s { return }
+    lesson.restart_at(31s)
+    expect ms_left_in(lesson.view_on_joining(35s))
+      == ms_left - if case is :pause { 0 } else { 5_000 }
   })
 }
 
