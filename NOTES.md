@@ -16,6 +16,7 @@
 10. Pausing, resuming, reconnecting and restarting never bring back a warning that has ended.
 11. An advance that's undone neither gives the earlier step time nor takes any away.
 12. When two staff undo together, or a tablet sends its undo again, the class goes back just one step.
+13. A frozen server neither gives a step time nor takes any away.
 
 The owner accepts the limits that README.md gives for these: a restart with the date set back, a failing disk, and a press that arrives late.
 
@@ -30,7 +31,7 @@ The owner accepts the limits that README.md gives for these: a restart with the 
 - A restart ends the warning that was showing. The step's later warnings still come.
 - A warning is shown even if the disk won't save that it was.
 - Presses made while looking at the same revision count once, however late they arrive. So do two advances, or two changes of time, that arrive less than a second apart. An advance may follow a change of time at once. An undo waits for a second after its advance, and an advance or a change of time for a second after an undo.
-- A change of time counts from when the server reads the command, and not from when it has been saved.
+- A new step or a change of time counts from when the server reads the command, and not from when it has been saved.
 - While a change, or the start or end of a warning, is being saved, the server answers nobody. A slow disk delays what devices show, and never makes it wrong. That time doesn't count toward a client's time to sign in, its silence, or the second that a step or a revision has to be shown for.
 - Unless it's paused, a step's time keeps running while the server is down or its machine is asleep, and setting the date back doesn't rewind it. If the date has been set back since the revision began, time spent down isn't fully counted, and the remaining warnings come late. A restart resumes from no earlier than when staff last changed the time, or a warning last appeared or expired.
 - An undo carries on the earlier revision's time, so for that step it's a date set back since that revision began that counts. A restart resumes it from no earlier than the advance, or the undo once that's made.

@@ -117,6 +117,7 @@ The proofs take the word of Stet's libraries for the store, the sockets and comp
 ## What's only tested
 - **The rest of the event loop:** that it accepts a valid command, gives the functions above the right state and times, wakes when it should, saves before it sends a warning, and reaches every device. Simulated mornings are checked against a plain model, with devices that drop off, new schedules, undos, changes of time, changes of date and power failures.
 - **That a step's time counts sleep and time spent down,** before an undo too, and that a slow save neither gets a client dropped nor lets an early press count.
+- **That a freeze counts once,** tried at every reading of a clock during each of staff's commands.
 - **That the class can't be kept out** by a crowd of strangers, by one name's connections, or by a log that nobody reads.
 - **Races** among presses, undos, loads and changes of time from several tablets.
 - **That what's saved survives** crashes and bad disks, so that a restart never goes back a step, or loses an undo or a change of time. An undo or a load that was `unconfirmed` may still take effect at a restart.

@@ -43,6 +43,7 @@ type Client {
 type Hub {
   access: Access,
   stopwatch: Stopwatch,
+  commanded_at: Uptime = 0s,        // when the loop read the latest command that it tried to save
   last_warning: WarningId? = none,  // the one that was due at the revision's latest save
   connections: Conns<ClientId> = Conns<ClientId>.new(limits),
   clients: Map<ClientId, Client> = Map(),
@@ -62,11 +63,13 @@ pub fn run(listener: net.Conn, access: Access) {
     }
   }
 
+  // The loop only has the date along with the uptime of the same instant.
+  claim never uses Clock.now except [read_clocks, state.change]
+
   stopwatch = state.read(room => Stopwatch.resume(room, uptime()))
   var hub = Hub { access, stopwatch }
   while not tasks.is_canceled() {
-    hub.update_stopwatch()
-    now = uptime()
+    now = hub.update_stopwatch().uptime
     hub.drop_silent_clients()
     view = state.read(room => hub.stopwatch.view(room, now))
     warning = screen.warning_in(view)
@@ -89,18 +92,32 @@ fn uptime() -> Uptime {
   Duration.from_ms(Process.read_clock(:since_boot) / 1_000_000)
 }
 
+// What both clocks said in the same millisecond.
+data Reading { uptime: Uptime, date: Moment }
+
+// The server can be frozen between any two readings. One clock would then seem to be ahead of the
+// other, and the step would gain or lose the length of the freeze, so this tries again.
+fn read_clocks() -> Reading {
+  loop {
+    reading = Reading { uptime: uptime(), date: Clock.now() }
+    if uptime() == reading.uptime { return reading }
+  }
+}
+
 // Clients are timed by this clock, which stops during a save. The loop reads nothing then, so it
 // can't tell how soon after the save began a ping or a press arrived.
 fn Hub.listening_time(self) -> MonotonicTime { Clock.monotonic() - @time_saving }
 
-// Moves the stopwatch on if another revision has begun. Call this before reading it.
-fn Hub.update_stopwatch(edit self) {
+// Moves the stopwatch on if another revision has begun, and returns the time to read it at.
+fn Hub.update_stopwatch(edit self) -> Reading {
   if @stopwatch.revision != state.read(room => room.revision) {
-    @stopwatch = state.read(room => @stopwatch.next(room, uptime()))
+    @stopwatch = state.read(room => @stopwatch.next(room, @commanded_at))
     @last_warning = screen.warning_in(state.read(room => @stopwatch.view_at(room, room.progress)))
   }
 
-  @stopwatch.catch_up(uptime(), Clock.now())
+  now = read_clocks()
+  @stopwatch.catch_up(now.uptime, now.date)
+  now
 }
 
 // Saves the revision's time when a warning appears or expires, and before devices hear of that, so
@@ -113,7 +130,7 @@ fn Hub.save_progress(edit self, now: Uptime) {
 
   @drop_unconfirmed_clients()  // Any warning that they were sent is over.
   elapsed = @stopwatch.elapsed(now)
-  _ = @save((room, _) => room.record_progress(elapsed))  // The class goes on if this fails.
+  _ = @save(room => room.record_progress(elapsed))  // The class goes on if this fails.
 }
 
 // When the round that updated the clients at `now` has to be followed by another.
@@ -218,40 +235,41 @@ fn Hub.run_command(edit self, id: ClientId, command: Command) {
 
 fn Hub.load(edit self, revision: Int, plan_json: Str) -> Message {
   plan = protocol.parse_plan(plan_json) catch e { return :invalid("{e}") }
-  @begin_revision((room, now) => room.load(revision, plan, now))
+  now = @update_stopwatch()
+  @begin_revision(now, room => room.load(revision, plan, now.date))
 }
 
 fn Hub.advance(edit self, revision: Int) -> Message {
-  @update_stopwatch()
+  now = @update_stopwatch()
   shown_for = @stopwatch.step_shown_for(@listening_time())
-  elapsed = @stopwatch.elapsed(uptime())
-  @begin_revision((room, now) => room.advance(revision, elapsed, shown_for, now))
+  elapsed = @stopwatch.elapsed(now.uptime)
+  @begin_revision(now, room => room.advance(revision, elapsed, shown_for, now.date))
 }
 
 fn Hub.undo(edit self, revision: Int) -> Message {
-  @update_stopwatch()
+  now = @update_stopwatch()
   shown_for = @stopwatch.step_shown_for(@listening_time())
-  elapsed = @stopwatch.elapsed_if_undone(uptime())
-  @begin_revision((room, _) => room.undo(revision, elapsed, shown_for))
+  elapsed = @stopwatch.elapsed_if_undone(now.uptime)
+  @begin_revision(now, room => room.undo(revision, elapsed, shown_for))
 }
 
 fn Hub.adjust(edit self, revision: Int, adjustment: Adjustment) -> Message {
-  @update_stopwatch()
+  now = @update_stopwatch()
   shown_for = @stopwatch.shown_for(@listening_time())
-
-  // These are read together, so that no time is gained or lost if the store keeps us waiting.
-  (elapsed_ms, now) = (@stopwatch.elapsed(uptime()).ms(), Clock.now())
-  @begin_revision((room, _) => room.adjust(revision, adjustment, elapsed_ms, shown_for, now))
+  elapsed_ms = @stopwatch.elapsed(now.uptime).ms()
+  @begin_revision(now, room => room.adjust(revision, adjustment, elapsed_ms, shown_for, now.date))
 }
 
-// Ends the current revision, and its warning with it, unless `apply` refuses.
-fn Hub.begin_revision(edit self, apply: Change) -> Message {
+// Ends the current revision, and its warning with it, unless `apply` refuses. The next one counts
+// from `now` by both clocks, so no time is gained or lost however long the save takes.
+fn Hub.begin_revision(edit self, now: Reading, apply: Change) -> Message {
   claim result is :ok(_) | :refused(_) | :unconfirmed
 
   // Try it on a copy first, so that nobody is reset over a command that's refused.
   var draft = state.read(room => room)
-  apply(edit draft, Clock.now()) catch refusal { return :refused(refusal) }
+  apply(edit draft) catch refusal { return :refused(refusal) }
 
+  @commanded_at = now.uptime
   @drop_unconfirmed_clients()
   @save(apply)
 }

@@ -1582,10 +1582,11 @@ test "whatever fails, an undo that was shown is kept, and a repeated one goes ba
 
 // ## Keeping true time
 
-// The server is frozen for 12 seconds during `work`, after this many readings of a clock. Returns
-// false if the work took too few for that, so that the freeze came just after it.
+// The server is frozen for 12 seconds during `work`, which begins at 10 s, after this many readings
+// of a clock. Returns false if the work took too few for that, so that the freeze came just after.
 fn Lesson.freeze_during(edit self, readings: Size, date_set_back: Duration, work: fn()) -> Bool {
-  @listen()
+  _ = @views_by(9.5s)
+  @run_until(10s)
   Freezer.plan(readings, 12s, date_set_back)
   work()
   @started_at -= 12_000
@@ -1594,7 +1595,6 @@ fn Lesson.freeze_during(edit self, readings: Size, date_set_back: Duration, work
 
 test "a freeze among a device's pings counts once" {
   with_lesson(lesson => {
-    lesson.run_until(10s)
     _ = lesson.freeze_during(each(0..8), 0s, () => {
       for _ in 0..3 { expect send("sam", "ping\n") == "pong\n" }
     })
@@ -1630,7 +1630,6 @@ test "a freeze at any instant of any command counts once, even if the date is se
     date_set_back = each(0s, 1h)
     _ = lesson.command(5s, case.before)
     _ = join_as_staff("aide")
-    lesson.run_until(9.9s)
     was_during = lesson.freeze_during(readings, date_set_back, () => {
       _ = send("aide", case.command.replace("#", lesson_plan) + "\n")
     })

@@ -87,13 +87,12 @@ pub const database = saved_state.Database<State>.new()
 
 pub fn read<T: Owned>(look: fn(Classroom) -> T) -> T { look(database.state().classroom) }
 
-pub type Change = pure fn(edit Classroom, Moment) fails Refusal uses nothing
+pub type Change = pure fn(edit Classroom) fails Refusal uses nothing
 
-// Applies a change at the current date, waits until it's on disk, and returns the new revision.
+// Applies a change, waits until it's on disk, and returns the new revision.
 pub fn change(apply: Change) -> Int {
   database.change(rules.no_caller(), (state, _) => {
-    // The stopwatch compares this with Clock.now(), which tx.now can be up to a minute ahead of.
-    apply(edit state.classroom, Clock.now())
+    apply(edit state.classroom)
     state.classroom.revision
   })
 }

@@ -62,8 +62,8 @@ pub fn Stopwatch.new(room: Classroom, now: Uptime) -> Stopwatch {
   Stopwatch { revision: room.revision, tally, if_undone }
 }
 
-// For the revision after this one. A change of time doesn't begin a step, and an undo doesn't
-// start the time again.
+// For the revision after this one, which began at `now`. A change of time doesn't begin a step, and
+// an undo doesn't start the time again.
 pub fn Stopwatch.next(self, room: Classroom, now: Uptime) -> Stopwatch {
   claim match room.begun_by {
     :advance(_) => identical(result, Stopwatch { ..Stopwatch(room, now), if_undone: @tally })
@@ -135,6 +135,7 @@ pub proof fn keeps_pace(watch: Stopwatch, now: Uptime, later: Uptime) {
   claim watch.elapsed(later) == watch.elapsed(now) + (later - now)
 }
 
+// `now` and `date` have to be from the same instant.
 pub fn Stopwatch.catch_up(edit self, now: Uptime, date: Moment) {
   // Whatever the date does, the revision's time never goes back.
   claim every later: Uptime {
