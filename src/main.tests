@@ -1648,6 +1648,48 @@ test "a freeze at any instant of any command counts once, even if the date is se
   })
 }
 
+// The lesson's times stay true times.
+fn Lesson.move_date(edit self, time: Duration, by: Duration) {
+  @run_until(time)
+  move_clock(by)
+  @started_at += by.ms()
+}
+
+test "with the date set back, a restart loses at most 30 seconds of the step that an undo finds" {
+  with_lesson(lesson => {
+    lesson.move_date(50s, -1h)
+    expect lesson.command(100s, "advance 1") == "ok 2"
+    lesson.run_until(520s)
+    lesson.restart_at(520s)
+    expect lesson.command(530s, "undo 2") == "ok 3"
+    shown = lesson.view_on_joining(531s)
+    expect shown.contains(circle) and 69_000 <= ms_left_in(shown) <= 99_000
+  })
+}
+
+test "with the date set back, a restart loses at most 30 seconds, and no view is sent for that" {
+  with_lesson(lesson => {
+    lesson.move_date(50s, -1h)
+    expect lesson.views_by(399.5s).is_empty()
+    lesson.run_until(400s)
+    lesson.restart_at(400s)
+    expect 189_000 <= ms_left_in(lesson.view_on_joining(411s)) <= 219_000
+  })
+}
+
+test "if the date is put right while the server is down, a restart finds the true time" {
+  with_lesson(lesson => {
+    lesson.move_date(50s, -1h)
+    lesson.run_until(200s)
+    kill()
+    lesson.move_date(201s, 1h)
+    wait_until(lesson.started_at + 210_000)
+    start([])
+    wait_until(lesson.started_at + 211_000)
+    expect join_as_student("kit") == circle_view(389_000)
+  })
+}
+
 // ## Clients that misbehave
 
 test "a client that pings stays connected, and a silent one is dropped" {
