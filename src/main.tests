@@ -1287,6 +1287,10 @@ const undo_plan = lesson_plan.replace(
   `"seconds":300,"warnings":[{"seconds_before":290,"text":"Wash hands"}]`,
 )
 
+fn timed_play_plan(seconds: Int) -> Text {
+  undo_plan.replace(`"play.png"`, "\"play.png\",\"seconds\":{seconds}")
+}
+
 fn snack_view(ms_left: Int, revision: Int) -> Text {
   view(
     revision,
@@ -1466,7 +1470,7 @@ test "a restart ends a warning that an undo showed, whatever the date says" {
 }
 
 test "with the date set back, a restart resumes the earlier step from the latest save" {
-  with_lesson_of(undo_plan.replace(`"play.png"`, `"play.png","seconds":70`), lesson => {
+  with_lesson_of(timed_play_plan(70), lesson => {
     expect lesson.command(100s, "advance 1") == "ok 2"
     (stopped_at, saved_ms) = each((105s, 100_000), (115s, 110_000))  // Play warns at 110 s.
     lesson.run_until(stopped_at)
@@ -1687,6 +1691,80 @@ test "if the date is put right while the server is down, a restart finds the tru
     start([])
     wait_until(lesson.started_at + 211_000)
     expect join_as_student("kit") == circle_view(389_000)
+  })
+}
+
+type Stop = kill | power_loss | sigterm
+
+// A press advances from Circle, or undoes that. The date can be set back while the server is down.
+type Mishap = press | date_set_back | date_put_right | restart(Stop, sets_date_back: Bool)
+type QuietMs = Int where 2_000 <= it <= 95_000
+
+test "whatever the date does, each restart loses at most 30 seconds of running time, and adds none" (
+  mishaps: [(QuietMs, Mishap); 6],
+  is_play_timed: Bool,
+) {
+  with_lesson_of(if is_play_timed { timed_play_plan(900) } else { lesson_plan }, lesson => {
+    var time = 0s, behind = 0s, revision = 1, may_lose = 0s
+    for (quiet_ms, mishap) in mishaps {
+      time += Duration.from_ms(quiet_ms)
+      lesson.run_until(time)
+      match mishap {
+        :press => {
+          command = if revision % 2 == 1 { "advance" } else { "undo" }
+          expect lesson.command(time, "{command} {revision}") == "ok {revision + 1}"
+          revision += 1
+        }
+        :date_set_back => {
+          lesson.move_date(time, -1h)
+          behind += 1h
+        }
+        :date_put_right => lesson.move_date(time, replace(edit behind, 0s))
+        :restart(stop, sets_date_back) => {
+          match stop {
+            :kill => kill()
+            :power_loss => power_loss()
+            :sigterm => send_sigterm()
+          }
+
+          if sets_date_back {
+            lesson.move_date(time, -1h)
+            behind += 1h
+          }
+
+          start([])
+          _ = rejoin_as_student("sam")
+          may_lose += 30s
+        }
+      }
+    }
+
+    if revision % 2 == 0 {
+      expect lesson.command(time + 2s, "undo {revision}").starts_with("ok")
+    }
+
+    true_left = 600s - (time + 3s)
+    shown_left = Duration.from_ms(ms_left_in(lesson.view_on_joining(time + 3s)))
+    expect true_left <= shown_left <= true_left + may_lose
+  })
+}
+
+test "a slow disk and a warning that's unconfirmed don't stop time being saved, or cost a reset" {
+  with_lesson(lesson => {
+    lesson.move_date(50s, -1h)
+    expect lesson.views_by(481s) == [warned_view(1, 0)]
+    set_disk_fault(:slow(3s))
+    expect join_as_student("kit").contains("Two minutes")
+    for second in 482..510 {
+      lesson.run_until(Duration.from_seconds(second))
+      expect send("kit", "ping\n") == "pong\n"
+    }
+
+    lesson.run_until(512s)  // The warning's expiry has yet to be saved.
+    power_loss()
+    set_disk_fault(:ok)
+    start([])
+    expect 87_000 <= ms_left_in(join_as_student("ana")) <= 88_000 + 30_000
   })
 }
 
