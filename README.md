@@ -107,9 +107,9 @@ Most of the proofs are about the functions that decide what to do. That the even
 - The time that a revision has run never goes down. It starts at zero, or after an undo at no less than it was at the advance.
 
 **The event loop**
-- A command saves nothing unless its client has signed in as staff, which takes a token from the staff list. The loop never loads, advances, undoes or changes a step's time by itself.
+- A command saves nothing unless its client has signed in as staff, which takes a token from the staff list. The server never loads, advances, undoes or changes a step's time by itself.
 - A view is only sent to a client that has signed in, and it's the latest one that the loop worked out.
-- Before any save begins, the loop stops serving every client with an unconfirmed warning. That its connection is reset then, and that the others stay, is only tested.
+- Before the loop begins a save that it waits for, it stops serving every client with an unconfirmed warning. That its connection is reset then, and that the others stay, is only tested.
 - A change is only answered with `ok` once its save has reported success. That a failed save is reported as one is only tested.
 
 The proofs take the word of Stet's libraries for the store, the sockets and comparing tokens. A schedule's sizes and its starting index are checked as it's read.
@@ -117,6 +117,7 @@ The proofs take the word of Stet's libraries for the store, the sockets and comp
 ## What's only tested
 - **The rest of the event loop:** that it accepts a valid command, gives the functions above the right state and times, wakes when it should, saves before it sends a warning, and reaches every device. Simulated mornings are checked against a plain model, with devices that drop off, new schedules, undos, changes of time, changes of date and power failures.
 - **That a step's time counts sleep and time spent down,** before an undo too, and that a slow save neither gets a client dropped nor lets an early press count.
+- **That a restart loses at most 30 seconds of running time,** with the date set back, a slow disk or a warning that's unconfirmed, and that no device is reset or sent a view for the saves that see to it.
 - **That a freeze counts once,** tried at every reading of a clock during each of staff's commands.
 - **That the class can't be kept out** by a crowd of strangers, by one name's connections, or by a log that nobody reads.
 - **Races** among presses, undos, loads and changes of time from several tablets.
@@ -128,7 +129,7 @@ The proofs take the word of Stet's libraries for the store, the sockets and comp
 ## Where a warning can still be late
 - The server can't recall one that has already left its machine.
 - If the disk fails to save that a warning was shown, and the server restarts with the date set back before another save succeeds, that warning can show again after it has expired.
-- Only the date can say how long the server was down. If it has been set back since the revision began, or the one that an undo carries on, a restart loses running time, and the warnings that hadn't yet been shown come late.
+- Only the date can say how long the server was down. If it has been set back since the revision began, or the one that an undo carries on, a restart may lose the time spent down, and up to 30 seconds from before it stopped, or more if the disk was failing or took seconds to sync. The warnings that hadn't yet been shown then come late.
 
 ## Upgrading
-A data folder from an older server opens at the same step and time, with nothing to undo. Once staff have advanced or changed a time, that older server may refuse the folder.
+A data folder from an older server opens at the same step and time, with nothing to undo if that server had no `undo`. Once staff have advanced or changed a time, that older server may refuse the folder.

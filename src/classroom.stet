@@ -9,12 +9,19 @@ import ./schedule { DueWarning, Label, Picture, Step, Steps }
 // a finger was on its way down.
 const settling_time = 1s
 
+// How far a step's saved time may fall behind. A restart may lose 30 seconds, and this leaves the
+// rest for the save.
+const max_unsaved_time = 15s
+
 // A schedule, and which of its steps the class is on.
 pub data Plan { steps: Steps, index: Size = 0 }
   where index < steps.size, "index has to be one of the steps, counting from 0"
 
 // A revision's timing, as it stood when an advance ended it.
 pub data Timing { started_at: Moment, progress: Duration, adjusted: Countdown? }
+
+// How far a revision's time has got, and the time that an undo would carry on.
+pub data Progress { revision: Int, elapsed: Duration, if_undone: Duration }
 
 // What began a revision. `other` is a load, a change of time, or anything that was saved before
 // staff could undo. An undo keeps how far the revision that it carries on had got at the advance.
@@ -29,12 +36,15 @@ pub type Classroom {
   // The revision's time counts from this. It's when the revision began, except that an undo carries
   // on the time of the one before the advance.
   pub readonly started_at: Moment = Moment.epoch(),
-  // The revision's time when a warning last appeared or expired, which is saved before devices
-  // hear.
+  // The revision's time at the latest save. That's no earlier than when a warning last appeared or
+  // expired, which is saved before devices hear.
   pub readonly progress: Duration = 0s,
   // This began at `started_at`. It's none until staff change the current step's time.
   pub readonly adjusted: Countdown? = none,
   pub readonly begun_by: Cause = :other,
+  // The time that an undo would have carried on at the latest save since the advance, or else zero.
+  // It can't be worked out from `progress`, since a change of date may move just one of the two.
+  pub readonly progress_if_undone: Duration = 0s,
 }
   // An advance always leaves a step to go back to.
   claim if @begun_by is :advance(_) { @plan is some(plan) and plan.index > 0 }
@@ -86,12 +96,48 @@ fn Classroom.begin_revision(edit self, cause: Cause, adjusted: Countdown?, now: 
   @progress = 0s
   @adjusted = adjusted
   @begun_by = cause
+  @progress_if_undone = 0s
 }
 
-pub fn Classroom.record_progress(edit self, elapsed: Duration) {
-  claim identical(self, Classroom { ..old self, progress: max(old @progress, elapsed) })
+// This does nothing if another revision has begun since `progress` was read.
+pub fn Classroom.record_progress(edit self, progress: Progress) {
+  spec is_current = progress.revision == old @revision
 
-  if elapsed > @progress { @progress = elapsed }
+  claim identical(self, Classroom {
+    ..old self,
+    progress: if is_current { max(old @progress, progress.elapsed) } else { old @progress },
+    progress_if_undone: if is_current and old @begun_by is :advance(_) {
+      max(old @progress_if_undone, progress.if_undone)
+    } else {
+      old @progress_if_undone
+    },
+  })
+
+  if progress.revision != @revision { return }
+  @progress = max(@progress, progress.elapsed)
+  if @begun_by is :advance(_) {
+    @progress_if_undone = max(@progress_if_undone, progress.if_undone)
+  }
+}
+
+// There's nothing to lose in a step that has no end, is paused or was saved after it ran out.
+fn has_unsaved_time(countdown: Countdown?, saved: Duration, elapsed: Duration) -> Bool {
+  elapsed - saved >= max_unsaved_time
+    and countdown is some(running)
+    and running.ms_left(elapsed.ms()) < running.ms_left(saved.ms())
+}
+
+// Whether `progress` should be saved, for the current step or the one that an undo would go back
+// to.
+pub fn Classroom.is_behind(self, progress: Progress) -> Bool {
+  if has_unsaved_time(@countdown(), @progress, progress.elapsed) { return true }
+  :advance(earlier) = @begun_by else return false
+  plan = @plan else return false
+  has_unsaved_time(
+    earlier.adjusted else plan.steps[plan.index - 1].planned_countdown(),
+    max(earlier.progress, @progress_if_undone),
+    progress.if_undone,
+  )
 }
 
 // Replaces the schedule, and begins the step that the plan names.
@@ -104,6 +150,7 @@ pub fn Classroom.load(edit self, seen_revision: Int, take plan: Plan, now: Momen
       and @progress == 0s
       and @adjusted is none
       and @begun_by is :other
+      and @progress_if_undone == 0s
   }
 
   claim if fails { identical(self, old self) }
@@ -129,6 +176,7 @@ pub fn Classroom.advance(
     @revision == old @revision + 1
       and @started_at == now
       and @progress == 0s
+      and @progress_if_undone == 0s
       and @adjusted is none
       and old @plan is some(before)
       and @plan is some(after)
@@ -150,7 +198,7 @@ pub fn Classroom.advance(
   if plan.index + 1 == plan.steps.size { fail Refusal.last_step }
   if shown_for < settling_time { fail Refusal.too_soon }
   plan.index += 1
-  @record_progress(elapsed)
+  @progress = max(@progress, elapsed)
   @begin_revision(:advance(@timing()), adjusted: none, now: now)
 }
 
@@ -204,6 +252,7 @@ pub fn Classroom.undo(edit self, seen_revision: Int, elapsed: Duration, shown_fo
       and @adjusted == earlier.adjusted
       and @progress == max(earlier.progress, elapsed)
       and @begun_by == :undo(earlier.progress)
+      and @progress_if_undone == 0s
   }
 
   if seen_revision != @revision { fail Refusal.stale }
@@ -216,6 +265,7 @@ pub fn Classroom.undo(edit self, seen_revision: Int, elapsed: Duration, shown_fo
   @progress = max(earlier.progress, elapsed)
   @adjusted = earlier.adjusted
   @begun_by = :undo(earlier.progress)
+  @progress_if_undone = 0s
 }
 
 // However many undos arrive, and whichever revisions they name, the class goes back just one step.
@@ -299,7 +349,7 @@ pub fn Classroom.adjust(
     @revision == old @revision + 1 and @plan == old @plan and @started_at == now and @progress == 0s
   }
 
-  claim if succeeds { @begun_by is :other }
+  claim if succeeds { @begun_by is :other and @progress_if_undone == 0s }
 
   claim if succeeds {
     @view(0).timer is some(after) and match adjustment {

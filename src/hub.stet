@@ -6,7 +6,8 @@ import net
 import tasks
 import unix { Process }
 import ./access { Access, Pass, Role }
-import ./classroom { Classroom, Refusal, View }
+import ./autosave
+import ./classroom { Classroom, Progress, Refusal, View }
 import ./countdown { Adjustment }
 import ./protocol { Command, Goodbye, Message }
 import ./screen { Screen, WarningId }
@@ -54,6 +55,10 @@ type Hub {
 
 // Serves clients until the task is canceled.
 pub fn run(listener: net.Conn, access: Access) {
+  autosave.run_beside(request_save => run_rounds(listener, access, request_save))
+}
+
+fn run_rounds(listener: net.Conn, access: Access, request_save: fn(Progress)) {
   // A view only goes to a client that has signed in, and is the one that was just worked out.
   claim before Hub.send(hub, id, message) {
     if message is :view(sent) {
@@ -78,10 +83,12 @@ pub fn run(listener: net.Conn, access: Access) {
       continue  // Time has passed, so the view may be out of date.
     }
 
+    progress = hub.stopwatch.progress(now)
+    if state.read(room => room.is_behind(progress)) { request_save(progress) }
+
     hub.stopwatch.mark_shown(hub.listening_time())
     hub.update_clients(view)
-    timeout = hub.next_round(now) - uptime()
-    tasks.limit_waits(timeout, () => hub.connections.wait_and_accept([listener.id()]))
+    hub.wait_for_events(listener, hub.next_round(now) - uptime())
     while hub.connections.next() is some(event) { hub.handle(take event) }
   }
 }
@@ -129,8 +136,8 @@ fn Hub.save_progress(edit self, now: Uptime) {
   claim never uses Classroom.adjust
 
   @drop_unconfirmed_clients()  // Any warning that they were sent is over.
-  elapsed = @stopwatch.elapsed(now)
-  _ = @save(room => room.record_progress(elapsed))  // The class goes on if this fails.
+  progress = @stopwatch.progress(now)
+  _ = @save(room => room.record_progress(progress))  // The class goes on if this fails.
 }
 
 // When the round that updated the clients at `now` has to be followed by another.
@@ -141,6 +148,14 @@ fn Hub.next_round(self, now: Uptime) -> Uptime {
 }
 
 // ## Receiving
+
+fn Hub.wait_for_events(edit self, listener: net.Conn, timeout: Duration) {
+  began_at = Clock.monotonic()
+  tasks.limit_waits(timeout, () => @connections.wait_and_accept([listener.id()]))
+
+  // After every few saves, the store holds the whole server up while it tidies its files.
+  @time_saving += max(Clock.monotonic() - began_at - max_wait, 0s)
+}
 
 fn Hub.handle(edit self, take event: conns.Event<ClientId>) {
   match take event {

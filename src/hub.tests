@@ -75,7 +75,7 @@ type Model {
   shown_ms: Int = 0,
   step_shown_ms: Int = 0,
   started_by_date_ms: Int = 0,  // This moves whenever the date does.
-  resume_from_ms: Int = 0,      // the revision's time when a warning last appeared or expired
+  resume_from_ms: Int = 0,      // the revision's time at the latest save
   // The warnings that were skipped, came before a pause or an advance that was undone, or were
   // showing when the power failed.
   withheld: List<Text> = [],
@@ -153,11 +153,28 @@ fn Model.change_time(edit self, command: TimeCommand, seconds: Int, now_ms: Int)
   @begin_revision(left_ms, now_ms)
 }
 
+fn Model.save(edit self, at_ms: Int) {
+  @resume_from_ms = at_ms - @started_ms
+  for edit earlier in @unpressed { earlier.resume_from_ms = at_ms - earlier.started_ms }
+}
+
+// Whether the timer has moved since a save that was 15 seconds ago or more.
+fn Model.is_due_a_save(self, now_ms: Int) -> Bool {
+  saved_ms = @started_ms + @resume_from_ms
+  now_ms - saved_ms >= 15_000 and @left_ms(now_ms) != @left_ms(saved_ms)
+}
+
+fn Model.save_if_due(edit self, now_ms: Int) {
+  if @is_due_a_save(now_ms) or @unpressed.any(it => it.is_due_a_save(now_ms)) { @save(now_ms) }
+}
+
 // Notes what appeared or expired in the turn that has just passed.
 fn Model.finish_turn(edit self, now_ms: Int) {
   for at_ms in now_ms - turn_ms + 50..=now_ms by 50 {
-    if @showing(at_ms) != @showing(at_ms - 1) { @resume_from_ms = at_ms - @started_ms }
+    if @showing(at_ms) != @showing(at_ms - 1) { @save(at_ms) }
   }
+
+  @save_if_due(now_ms)
 }
 
 fn Model.move_date(edit self, by_ms: Int, now_ms: Int) {
@@ -169,24 +186,23 @@ fn Model.move_date(edit self, by_ms: Int, now_ms: Int) {
   before = @showing(now_ms)
   @started_by_date_ms -= by_ms
   @started_ms = min(@started_ms, @started_by_date_ms)
-  if @showing(now_ms) != before { @resume_from_ms = now_ms - @started_ms }
+  if @showing(now_ms) != before { @save(now_ms) }
+  @save_if_due(now_ms)
 }
 
 fn Model.restart(edit self, stopped_ms: Int, date_moved_ms: Int, now_ms: Int) {
   if @showing(stopped_ms).warning is some(warning) { @withheld.push(warning) }
   for edit earlier in @unpressed {
-    // Whatever is known to have passed since the advance counts for the earlier step too.
-    known_ms = @started_by_date_ms - earlier.started_by_date_ms + @resume_from_ms
     earlier.started_by_date_ms -= date_moved_ms
-    earlier.started_ms =
-      min(now_ms - max(earlier.resume_from_ms, known_ms), earlier.started_by_date_ms)
+    earlier.started_ms = min(now_ms - earlier.resume_from_ms, earlier.started_by_date_ms)
   }
 
   @started_by_date_ms -= date_moved_ms
   @started_ms = min(now_ms - @resume_from_ms, @started_by_date_ms)
   @shown_ms = now_ms
   @step_shown_ms = now_ms
-  if @showing(now_ms).warning is not none { @resume_from_ms = now_ms - @started_ms }
+  if @showing(now_ms).warning is not none { @save(now_ms) }
+  @save_if_due(now_ms)
 }
 
 fn Model.showing(self, now_ms: Int) -> Showing {

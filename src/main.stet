@@ -10,13 +10,14 @@ import sockets
 import system
 import server/saved_state
 import ./access { Access }
+import ./autosave
 import ./hub
 import ./state { database }
 
 // The hub's claims about what's saved and sent can't be got around.
 claim never uses saved_state.Database.change except [state.change]
-claim never uses state.change except [hub.Hub.run_command, hub.Hub.save_progress]
-claim never uses state.change except [hub.Hub.save]
+claim never uses state.change except [hub.Hub.run_command, hub.Hub.save_progress, autosave.save]
+claim never uses state.change except [hub.Hub.save, autosave.save]
 claim never uses conns.Conns.send except [hub.Hub.send]
 
 const shutdown_timeout = 5s

@@ -1768,6 +1768,59 @@ test "a slow disk and a warning that's unconfirmed don't stop time being saved, 
   })
 }
 
+test "the class goes on while its time can't be saved, and that's saved once the disk works" {
+  with_lesson(lesson => {
+    lesson.move_date(5s, -1h)
+    set_disk_fault(each(:full, :error))
+    expect lesson.view_on_joining(20s) == circle_view(580_000)
+    expect lesson.views_by(100s).is_empty()
+    set_disk_fault(:ok)
+    lesson.run_until(200s)
+    lesson.restart_at(200s)
+    expect 399_000 <= ms_left_in(lesson.view_on_joining(201s)) <= 429_000
+  })
+}
+
+// Every few saves the store tidies its files, which holds the whole server up for several syncs.
+test "however slowly the time is saved, a device that pings is neither dropped nor sent a view" {
+  with_lesson(lesson => {
+    set_disk_fault(:slow(each(3s, 7s, 20s, 40s)))
+    while checkpoint().at < lesson.started_at + 200_000 {
+      wait(4s)
+      expect write_bytes("sam", "ping\n", 5m).bytes().utf8_lossy() == "pong\n"
+    }
+  })
+}
+
+test "a command that arrives while the time is being saved waits for that, and keeps its own time" {
+  with_lesson(lesson => {
+    set_disk_fault(:slow(3s))
+    _ = lesson.command(17s, "extend 1 60")  // The time is saved from 15 or 16 s on.
+    expect lesson.view_on_joining(22s) == circle_view(638_000, 2)
+    set_disk_fault(:ok)
+    lesson.restart_at(23s)
+    expect lesson.view_on_joining(25s) == circle_view(635_000, 2)
+  })
+}
+
+test "nothing more is saved once no timer is running, and one that ran out stays at zero" {
+  with_lesson(lesson => {
+    lesson.move_date(1s, -1h)
+    (command, revision, shown) = each(
+      ("pause 1", 2, paused_view(598_000, 2)),
+      ("end_in 1 40", 2, circle_view(0, 2)),
+      ("end_in 1 40\nadvance 2", 3, view(3, play)),
+    )
+    expect lesson.command(2s, command).ends_with("ok {revision}")
+    lesson.run_until(72s)
+    write_count = count_writes_containing("Circle")
+    lesson.run_until(200s)
+    expect count_writes_containing("Circle") == write_count > 0
+    lesson.restart_at(200s)
+    expect lesson.view_on_joining(201s) == shown
+  })
+}
+
 // ## Clients that misbehave
 
 test "a client that pings stays connected, and a silent one is dropped" {

@@ -51,9 +51,9 @@ pub State is saved_state.Stored {
     kept_progress = tx.keeps_rule(
       "a revision's progress starts at zero and never goes back",
       if is_same_revision {
-        room.progress >= was.progress
+        room.progress >= was.progress and room.progress_if_undone >= was.progress_if_undone
       } else {
-        room.progress == 0s or room.begun_by is :undo(_)
+        (room.progress == 0s or room.begun_by is :undo(_)) and room.progress_if_undone == 0s
       },
     )
     proved require kept_progress

@@ -1,5 +1,6 @@
 // A rule that allows too much is proved too, so each one is shown changes that it has to refuse.
 import server/saved_state { fake_tx, run_rules }
+import ./classroom { Progress }
 import ./countdown
 import ./protocol
 
@@ -17,7 +18,12 @@ fn room_with(
   plan = protocol.parse_plan("\{\"steps\":[{step},{step}],\"index\":{index}}")
   var room = Classroom.new()
   for revision in 0..load_count { room.load(revision, plan, started_at) }
-  room.record_progress(progress)
+  room.saved(progress)
+}
+
+fn Classroom.saved(take self, elapsed: Duration, if_undone: Duration = 0s) -> Classroom {
+  var room = self
+  room.record_progress(Progress { revision: room.revision, elapsed, if_undone })
   room
 }
 
@@ -65,6 +71,14 @@ test "a save can't change the schedule, the step or its start under the same rev
 test "a save can't rewind a step's progress, or carry it into the next step" {
   room = each(room_with(progress: 4s), room_with(2, progress: 5s))
   expect broken_rule(room_with(progress: 5s), room)
+    == "a revision's progress starts at zero and never goes back"
+}
+
+test "a save can't rewind the time that an undo would carry on, or begin a revision with any" {
+  advanced = room_with(index: 0).advanced()
+  expect broken_rule(advanced, advanced.saved(0s, 30s)) is none
+  was = each(advanced.saved(0s, 31s), room_with(index: 0))
+  expect broken_rule(was, advanced.saved(0s, 30s))
     == "a revision's progress starts at zero and never goes back"
 }
 

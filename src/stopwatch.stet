@@ -1,7 +1,7 @@
 // Times the current revision. Neither clock would do alone, since each could bring back a warning
 // that has expired: the date can be set back, and the steady clock starts again with the machine.
 // So this goes by whichever has counted more.
-import ./classroom { Classroom, View }
+import ./classroom { Classroom, Progress, View }
 
 // A reading of the steady clock: the time since the machine started, including any that it spent
 // asleep, which a MonotonicTime leaves out.
@@ -44,19 +44,23 @@ pub fn Stopwatch.new(room: Classroom, now: Uptime) -> Stopwatch {
   claim result.tally.counted_from == now and result.interrupted is none
   claim result.shown_at is none and result.step_shown_at is none
 
-  // An undo would carry on from no earlier than the advance, or than the date at the latest save.
+  // An undo would carry on from no earlier than was saved for it, or than the date at that save.
   claim if room.begun_by is :advance(earlier) {
     result.if_undone.started_at == earlier.started_at
       and result.if_undone.counted_from == now
-      and result.elapsed_if_undone(now)
-        == max(earlier.progress, (room.started_at + room.progress) - earlier.started_at)
+      and result.elapsed_if_undone(now) == max(
+        max(earlier.progress, room.progress_if_undone),
+        (room.started_at + room.progress) - earlier.started_at,
+      )
   }
 
   tally = Tally(room.started_at, room.progress, now)
   var if_undone = tally
   if room.begun_by is :advance(earlier) {
-    if_undone = Tally(earlier.started_at, earlier.progress, now)
-    if_undone.catch_up(now, room.started_at + room.progress)  // That much is known to have passed.
+    if_undone = Tally(earlier.started_at, max(earlier.progress, room.progress_if_undone), now)
+
+    // That much is known to have passed, even in a folder that has no `progress_if_undone`.
+    if_undone.catch_up(now, room.started_at + room.progress)
   }
 
   Stopwatch { revision: room.revision, tally, if_undone }
@@ -127,6 +131,10 @@ pub fn Stopwatch.elapsed(self, now: Uptime) -> Duration { @tally.elapsed(now) }
 
 // The time that the revision would start from if staff undid an advance now.
 pub fn Stopwatch.elapsed_if_undone(self, now: Uptime) -> Duration { @if_undone.elapsed(now) }
+
+pub fn Stopwatch.progress(self, now: Uptime) -> Progress {
+  Progress { revision: @revision, elapsed: @elapsed(now), if_undone: @elapsed_if_undone(now) }
+}
 
 // Left alone, a stopwatch neither stands still nor runs fast.
 pub proof fn keeps_pace(watch: Stopwatch, now: Uptime, later: Uptime) {
