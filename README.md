@@ -97,14 +97,15 @@ Most of the proofs are about the functions that decide what to do. That the even
 
 **Keeping time**
 - Running time keeps pace with the machine's time since boot. It jumps only when the date says that more has passed, and then by exactly that much. Setting the date back never rewinds it while the server runs.
-- A restart carries on from the time that was last saved. An undo after a restart carries on the earlier step from no earlier than the advance.
+- A restart carries on from the time that was last saved. An undo after a restart carries on the earlier step from no earlier than the advance, or than was saved for it since.
+- The server decides to save whenever a restart could leave a timer with more than it had 15 seconds before, for the current step and for the one that an undo would go back to. That the save is then made in time is only tested.
 
 **What's saved,** which is also checked at every save
 - The revision stays the same or goes up by one.
 - Only a new revision can change the schedule, the step, its end, when its time counts from, or what an undo would go back to.
 - A change of time leaves the schedule and the step alone.
 - An advance moves one step, and saves the timing of the step that it ends. An undo goes back one step, to that timing.
-- The time that a revision has run never goes down. It starts at zero, or after an undo at no less than it was at the advance.
+- The time that a revision has run never goes down, and nor does the time that an undo would carry on. A revision's time starts at zero, or after an undo at no less than it was at the advance.
 
 **The event loop**
 - A command saves nothing unless its client has signed in as staff, which takes a token from the staff list. The server never loads, advances, undoes or changes a step's time by itself.

@@ -209,6 +209,32 @@ pub fn restart_replays_nothing(
   watch.view(saved, now).warning?.index != shown.index
 }
 
+// Whenever the loop asks for no save, a restart would leave a timer with no more time than it had
+// 15 seconds before, whatever the date says. That goes for the current step, and the one that an
+// undo would go back to. This is here for its claim, and nothing calls it.
+pub fn restart_loses_little(
+  take room: Classroom,
+  reached: Progress,
+  now: Uptime,
+  date: Moment,
+) -> Bool {
+  claim result
+
+  if room.is_behind(reached) { return true }
+  var watch = Stopwatch.resume(room, now)
+  watch.catch_up(now, date)
+  if watch.view(room, now).timer is some(resumed)
+      and room.view((reached.elapsed - 15s).ms()).timer is some(allowed)
+      and resumed.ms_left > allowed.ms_left {
+    return false
+  }
+
+  room.undo(room.revision, watch.elapsed_if_undone(now), 1s) catch _ { return true }
+  undone = watch.next(room, now).view(room, now).timer else return true
+  room.view((reached.if_undone - 15s).ms()).timer is some(allowed)
+    and undone.ms_left <= allowed.ms_left
+}
+
 // Devices show the step, the timer and the warning that they would if an undone advance had never
 // been made, except for a warning that was showing at the press. `at` has the steady clock as the
 // advance is read, as it has been saved, and the same for the undo. Between the two, and then
