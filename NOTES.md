@@ -19,7 +19,7 @@
 13. A frozen server neither gives a step time nor takes any away.
 14. With a working disk, a restart loses at most 30 seconds of the time that the server was running.
 
-The owner accepts the limits that README.md gives for these: time spent down with a wrong date, a date set forward, a failing disk, and a press that arrives late.
+The owner accepts the limits that README.md gives for these: time spent down with a wrong date, a date set forward, a failing disk, a press or a view that arrives late, and a stuck warning while the server is frozen.
 
 ## Other rules
 - Only staff end a step, even when its time has run out.

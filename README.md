@@ -37,6 +37,8 @@ Every message is one line of UTF-8.
 
 If several views arrive together, a device should show only the last. It counts the timer down to zero by itself, unless that's paused. It should take a warning down after the warning's `ms_left` or when its connection ends, and reconnect if a ping goes unanswered.
 
+**After more than a second in which it couldn't read, as in sleep, a device must discard what's waiting and reconnect.** The server can't know when a device reads, so what's waiting may be a warning that has ended or a timer that's out of date.
+
 **A revision** goes up by one whenever a step begins, or staff change its time or undo an advance. A tablet sends the one that was on its screen at the press, so it's safe to send the same command again after a lost reply. It should ignore an advance or an undo in the first second after its step changes, and a change of time in the first second after its revision does. The server refuses those too, but can only go by when they arrive.
 
 **A schedule** is JSON, as in the example above. It has 1 to 200 `steps`, and an optional `index` of the step to begin, from 0. A step has a `name` and a `picture`, and may have a planned length in `seconds` (up to a day) and up to 10 `warnings`, earliest first. A warning's `seconds_before` is from 1 to its step's `seconds`, or to a day if those are missing or 0. A name or a text may take 200 bytes, and a picture 1,000.
@@ -124,11 +126,14 @@ The proofs take the word of Stet's libraries for the store, the sockets and comp
 - **Races** among presses, undos, loads and changes of time from several tablets.
 - **That what's saved survives** crashes and bad disks, so that a restart never goes back a step, or loses an undo or a change of time. An undo or a load that was `unconfirmed` may still take effect at a restart.
 - **That a reset keeps a warning from arriving.** On real sockets, a warning that's stuck in the server's operating system is discarded when it expires, its step ends, is paused or is undone, or the server is stopped or killed.
+- **That a device which reconnects on waking** shows no old warning or timer, on real sockets.
 - **Reading tokens and lines, and writing replies,** with the limits on a schedule's sizes, SECONDS, a line's length and a client's silence tried on both sides of each edge. The built server is run with the largest schedule and 500 clients.
 - **That a stranger's replies don't depend on the schedule,** and that no token is logged or saved.
 
-## Where a warning can still be late
-- The server can't recall one that has already left its machine.
+## Where a warning or a timer can still be late
+- The server can't recall a warning that has already left its machine.
+- A view that's delayed leaves the device's timer out by that delay until the next view.
+- A server that's frozen, or held up by a very slow disk, can't discard a warning that's stuck in its operating system, so that warning can arrive after it has expired.
 - If the disk fails to save that a warning was shown, and the server restarts with the date set back before another save succeeds, that warning can show again after it has expired.
 - Only the date can say how long the server was down. If it has been set back since the revision began, or the one that an undo carries on, a restart may lose the time spent down, and up to 30 seconds from before it stopped, or more if the disk was failing or took seconds to sync. The warnings that hadn't yet been shown then come late.
 

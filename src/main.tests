@@ -1821,6 +1821,16 @@ test "nothing more is saved once no timer is running, and one that ran out stays
   })
 }
 
+test "a device that reconnects on waking shows the new step, and not the warning that it missed" {
+  with_lesson(lesson => {
+    expect lesson.views_by(479s).is_empty()
+    expect lesson.command(482s, "advance 1") == "ok 2"
+    wait_until(lesson.started_at + 485_000)
+    expect rejoin_as_student("sam") == view(2, play)
+    expect lesson.views_by(545s).is_empty()
+  })
+}
+
 // ## Clients that misbehave
 
 test "a client that pings stays connected, and a silent one is dropped" {

@@ -2,6 +2,7 @@
 // What has reached a device's operating system can still be read after a reset, which a scene's
 // network doesn't allow.
 import json
+import net
 import settings
 import tasks
 import ./harness { Client, staff_token, start_server, stop_server, student_token }
@@ -11,9 +12,11 @@ const schedule = `{"steps":[{"name":"Circle","picture":"circle.png","seconds":12
   + `"warnings":[{"seconds_before":120,"text":"Two minutes"}]},`
   + `{"name":"Play","picture":"play.png"}]}`
 
-// Returns the first view that a device shows, as README.md tells it to, after it couldn't read.
-fn wake(take device: Client) -> Text {
-  var woken = device
+// As README.md says, a device that couldn't read for over a second discards what's waiting and
+// reconnects. Returns the first view that it then shows.
+fn wake(take device: Client, port: net.Port) -> Text {
+  _ = take device
+  var woken = Client(port, "student {student_token}")
   woken.next_line()
 }
 
@@ -35,7 +38,7 @@ fn main() {
   teacher.socket.add("advance 1\n")
   teacher.expect_line("ok 2")
   teacher.expect_line(`view {"revision":2,`)
-  shown = wake(device)
+  shown = wake(device, port)
   if not shown.contains("Play") or shown.contains("warning") { panic("it showed {shown}") }
 
   // Another sleeps through a change of time, and for two seconds after it.
@@ -45,7 +48,7 @@ fn main() {
   teacher.socket.add("end_in 2 20\n")
   teacher.expect_line("ok 3")
   _ = tasks.sleep(2s)
-  timed = wake(classmate)
+  timed = wake(classmate, port)
   ms_left = json.parse(timed.trim_prefix("view ")).at("timer").at("ms_left").int()
   if ms_left > 18_000 { panic("it showed {timed}") }
   stop_server(server)
