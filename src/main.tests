@@ -2003,3 +2003,31 @@ test "whoever fills the room, it's only their own connections that are turned aw
     expect goodbyes == ["bye full\n", "bye full\n"]
   })
 }
+
+// ## Dead connections
+
+fn own_token(device: Int) -> Text { "device-{device}-token-0123456789" }
+fn own_sign_in(device: Int) -> Text { "student {own_token(device)}\n" }
+
+// Devices 0 to 500 each have a name of their own.
+fn with_named_devices(scenario: fn()) {
+  with_punctual_server(() => {
+    kill()
+    start(["STUDENT_TOKENS={List.filled_by(501, i => "device-{i}:{own_token(i)}").join(",")}"])
+    scenario()
+  })
+}
+
+fn has_ended(connection: Str) -> Bool { write_bytes(connection, "", 200ms).is_closed() }
+
+test "500 devices that went silent all get back in, and a 501st name is the one turned away" {
+  set_time_limit(120s)
+  with_named_devices(() => {
+    expect tasks.map_index(500, i => send("old-{i}", own_sign_in(i))).all(it => it == empty_view)
+    wait(3s)
+    expect tasks.map_index(500, i => send("new-{i}", own_sign_in(i))).all(it => it == empty_view)
+    expect tasks.map_index(500, i => has_ended("old-{i}")).all(it => it)
+    expect last_words("extra", own_sign_in(500)) == "bye full\n"
+    expect tasks.map_index(500, i => send("new-{i}", "ping\n")).all(it => it == "pong\n")
+  })
+}
