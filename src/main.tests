@@ -2031,3 +2031,32 @@ test "500 devices that went silent all get back in, and a 501st name is the one 
     expect tasks.map_index(500, i => send("new-{i}", "ping\n")).all(it => it == "pong\n")
   })
 }
+
+type DroppedCount = Int where 1 <= it <= 500
+type SignInDelayMs = Int where 0 <= it <= 4_000
+
+// Those that drop all connect again before any of them signs in. The rest have been just as quiet.
+test "however many of 500 devices drop, and however they return, none is kept out or sent away" (
+  dropped_counts: [DroppedCount; 2],
+  delay_ms: SignInDelayMs,
+  is_last_first: Bool,
+) {
+  set_time_limit(120s)
+  with_named_devices(() => {
+    var live = List.filled_by(500, i => "first-{i}")
+    _ = tasks.map_index(500, i => send(live[i], own_sign_in(i)))
+    for outage, count in dropped_counts {
+      for i in 0..count { live[i] = "after-{outage}-{i}" }
+      _ = tasks.map_index(count, i => write_bytes(live[i], "", 1ms))
+      wait(Duration.from_ms(delay_ms))
+      replies = tasks.map_index(count, turn => {
+        i = if is_last_first { count - 1 - turn } else { turn }
+        send(live[i], own_sign_in(i))
+      })
+
+      expect replies.count(it => it == empty_view) == count
+    }
+
+    expect tasks.map(live, it => send(it, "ping\n")).count(it => it == "pong\n") == 500
+  })
+}
