@@ -18,6 +18,7 @@
 12. When two staff undo together, or a tablet sends its undo again, the class goes back just one step.
 13. A frozen server neither gives a step time nor takes any away.
 14. With a working disk, a restart loses at most 30 seconds of the time that the server was running.
+15. With at most 500 devices, each with its own name, a dead connection never keeps one out.
 
 The owner accepts the limits that README.md gives for these: time spent down with a wrong date, a date set forward, a failing disk, a press or a view that arrives late, and a stuck warning while the server is frozen.
 

@@ -68,7 +68,7 @@ Each of these ends the warning that's showing. Warnings follow the time left, so
 
 `invalid` comes before any refusal, and a refusal gives the first of those reasons that applies.
 
-**The server closes a connection** after `bye bad_token`, `bye not_allowed`, `bye bad_line`, `bye too_long` (1 KiB, or 1 MiB for staff) or `bye full`. There's room for 500 clients. If more sign in, the name with the most connections loses its newest, so give each device a name and a token of its own. Another 100 can always be waiting to sign in, and past that the oldest makes way.
+**The server closes a connection** after `bye bad_token`, `bye not_allowed`, `bye bad_line`, `bye too_long` (1 KiB, or 1 MiB for staff) or `bye full`. There's room for 500 clients. When a sign-in makes more, the server looks at the names with the most connections. If that's two or more each, whichever of their connections has been silent longest is sent away, the oldest on a tie. If every name has just one, the newcomer is. So give each device a name and a token of its own, and its dead connections won't keep it out. Another 500 can always be waiting to sign in, and past that the oldest makes way. The server needs to be allowed 1,100 open files for all of those.
 
 **It resets a connection** that's silent for 15 seconds, stops reading, or hasn't confirmed a warning by the time it expires or staff end its step, go back from it or change its time. That discards the warning, which TCP would otherwise deliver late. A reset also takes the place of a `bye` if a warning is unconfirmed, or if a crowd is being sent away.
 
@@ -122,7 +122,7 @@ The proofs take the word of Stet's libraries for the store, the sockets and comp
 - **That a step's time counts sleep and time spent down,** before an undo too, and that a slow save neither gets a client dropped nor lets an early press count.
 - **That a restart loses at most 30 seconds of running time,** with the date set back, a slow disk or a warning that's unconfirmed, and that no device is reset or sent a view for the saves that see to it.
 - **That a freeze counts once,** tried at every reading of a clock during each of staff's commands.
-- **That the class can't be kept out** by a crowd of strangers, by one name's connections, or by a log that nobody reads.
+- **That the class can't be kept out** by a crowd of strangers, by one name's connections, by its own dead connections when all 500 devices return at once, or by a log that nobody reads.
 - **Races** among presses, undos, loads and changes of time from several tablets.
 - **That what's saved survives** crashes and bad disks, so that a restart never goes back a step, or loses an undo or a change of time. An undo or a load that was `unconfirmed` may still take effect at a restart.
 - **That a reset keeps a warning from arriving.** On real sockets, a warning that's stuck in the server's operating system is discarded when it expires, its step ends, is paused or is undone, or the server is stopped or killed.

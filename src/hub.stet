@@ -11,14 +11,18 @@ import ./classroom { Classroom, Progress, Refusal, View }
 import ./countdown { Adjustment }
 import ./protocol { Command, Goodbye, Message }
 import ./screen { Screen, WarningId }
+import ./seating { Seat }
 import ./state { Change }
 import ./stopwatch { Stopwatch, Uptime }
 
 const sign_in_timeout = 5s
 const silence_timeout = 15s  // Clients ping every 5 seconds.
 const max_clients = 500
-const doorway_size = 100  // clients that can wait to sign in, even when the room is full
-const max_closing = 50    // connections that are given time to hear a goodbye
+const max_closing = 50  // connections that are given time to hear a goodbye
+
+// This many can wait to sign in. The room may be full of dead connections, with every device back
+// at the door at once.
+const doorway_size = max_clients
 
 // The loop runs at least this often, to notice a silent client, a sleep or a date that has jumped.
 const max_wait = 1s
@@ -177,25 +181,22 @@ fn Hub.accept(edit self, take socket: net.Conn) {
 
   // The oldest stranger makes way, so that strangers can't keep the class out.
   strangers = @clients.filter_map((id, it) => if it.pass is none { id } else { none })
-  if @clients.size > max_clients and strangers.size > doorway_size {
+  if strangers.size > doorway_size {
     @dismiss(strangers.min() else panic("there are strangers"), :full)
   }
 }
 
-// If too many have signed in, whoever has the most connections loses their newest. So one device
-// can't keep the others out.
-fn Hub.make_room(edit self) {
+// If too many have signed in, one of them is sent away. That's never an owner's only connection,
+// unless it's the newcomer's.
+fn Hub.make_room(edit self, newcomer: ClientId) {
   if @clients.count((_, client) => client.pass is not none) <= max_clients { return }
 
-  var ids_by_owner = Map<(Role, Text), List<ClientId>>()
-  for id, client in @clients {
-    pass = client.pass else continue
-    ids_by_owner.get_or_insert((pass.role, pass.name), []).push(id)
-  }
+  seats = @clients.filter_map((id, client) => {
+    pass = try client.pass
+    Seat { id, owner: (pass.role, pass.name), heard_at: client.deadline - silence_timeout }
+  })
 
-  (_, newest) = ids_by_owner.filter_map((_, ids) => (ids.size, try ids.max())).max()
-    else panic("some have signed in")
-  @dismiss(newest, :full)
+  @dismiss(seating.find_spare(seats)?.id else newcomer, :full)
 }
 
 // Runs each line that these bytes complete, unless an earlier one ends the connection.
@@ -215,11 +216,11 @@ fn Hub.receive(edit self, id: ClientId, bytes: [u8]) {
 
     // A bad line ends the connection, since the client may be speaking some other protocol.
     command = protocol.parse(replace(edit client.input, [])) else return @dismiss(id, :bad_line)
-    @run_command(id, command)
+    @run_command(id, command, now)
   }
 }
 
-fn Hub.run_command(edit self, id: ClientId, command: Command) {
+fn Hub.run_command(edit self, id: ClientId, command: Command, heard_at: MonotonicTime) {
   // Nothing is saved for a client that hasn't signed in as staff.
   claim before state.change(_) { (old self).clients.get(id)?.pass?.role == :staff }
 
@@ -235,7 +236,8 @@ fn Hub.run_command(edit self, id: ClientId, command: Command) {
     :sign_in(role, token) => {
       pass = @access.admit(client.socket, role, token) else return @dismiss(id, :bad_token)
       client.pass = pass
-      @make_room()
+      client.deadline = heard_at + silence_timeout
+      @make_room(id)
     }
     :load(revision, plan_json) => @send(id, @load(revision, plan_json))
     :advance(revision) => @send(id, @advance(revision))

@@ -1945,10 +1945,10 @@ test "a client that stops reading is dropped, and holds nobody else up" {
 test "strangers can't keep the class out" {
   with_server(() => {
     _ = join_as_student("sam")
-    _ = tasks.map_index(499, i => receive("stranger-{i}"))
+    _ = tasks.map_index(500, i => receive("stranger-{i}"))
     expect join_as_staff("teacher") == empty_view
     expect send("sam", "ping\n") == "pong\n"
-    goodbyes = tasks.map_index(499, i => receive("stranger-{i}")).filter(it => it != "")
+    goodbyes = tasks.map_index(500, i => receive("stranger-{i}")).filter(it => it != "")
     expect goodbyes == ["bye full\n"]
   })
 }
@@ -1992,7 +1992,7 @@ test "whoever fills the room, it's only their own connections that are turned aw
     for i, sign_in in others { expect send("early-{i}", sign_in) == empty_view }
     replies = tasks.map_index(498, i => send("greedy-{i}", greedy))
     expect replies.all(it => it == empty_view)
-    expect last_words("greedy-again", greedy) == "bye full\n"
+    expect send("greedy-again", greedy) == empty_view
 
     for i, sign_in in others { expect send("late-{i}", sign_in) == empty_view }
     for i in 0..others.size {
@@ -2000,7 +2000,7 @@ test "whoever fills the room, it's only their own connections that are turned aw
     }
 
     goodbyes = tasks.map_index(498, i => receive("greedy-{i}")).filter(it => it != "")
-    expect goodbyes == ["bye full\n", "bye full\n"]
+    expect goodbyes == ["bye full\n"; 3]
   })
 }
 
@@ -2025,10 +2025,43 @@ test "500 devices that went silent all get back in, and a 501st name is the one 
   with_named_devices(() => {
     expect tasks.map_index(500, i => send("old-{i}", own_sign_in(i))).all(it => it == empty_view)
     wait(3s)
+
+    // They connect first.
+    if each(true, false) { _ = tasks.map_index(500, i => receive("new-{i}")) }
     expect tasks.map_index(500, i => send("new-{i}", own_sign_in(i))).all(it => it == empty_view)
     expect tasks.map_index(500, i => has_ended("old-{i}")).all(it => it)
     expect last_words("extra", own_sign_in(500)) == "bye full\n"
     expect tasks.map_index(500, i => send("new-{i}", "ping\n")).all(it => it == "pong\n")
+  })
+}
+
+test "of the names with the most connections, the one that's been silent longest makes way" {
+  set_time_limit(120s)
+  with_named_devices(() => {
+    _ = tasks.map_index(492, i => send("only-{i}", own_sign_in(i)))
+    for (name, device) in [("a1", 492), ("a2", 492), ("b1", 493), ("c1", 494), ("b2", 493)] {
+      _ = send(name, own_sign_in(device))
+    }
+
+    for (name, device) in [("c2", 494), ("b3", 493), ("c3", 494)] {
+      _ = send(name, own_sign_in(device))
+    }
+
+    _ = send("b1", "ping\n")
+    for device, name in ["c1", "b2", "a1"] {
+      expect send("late-{device}", own_sign_in(495 + device)) == empty_view
+      expect last_words(name, "") == "bye full\n"
+    }
+  })
+}
+
+test "if every name has one connection, the last to sign in is turned away, whenever it connected" {
+  set_time_limit(120s)
+  with_named_devices(() => {
+    _ = receive("slow")
+    _ = tasks.map_index(500, i => send("prompt-{i}", own_sign_in(i)))
+    expect last_words("slow", own_sign_in(500)) == "bye full\n"
+    expect tasks.map_index(500, i => send("prompt-{i}", "ping\n")).all(it => it == "pong\n")
   })
 }
 

@@ -7,12 +7,21 @@ import tasks
 pub const staff_token = "staff-token-0123456789"
 pub const student_token = "student-token-0123456789"
 
+// The built server also knows this many devices that each have a name of their own.
+const named_device_count = 501
+
+pub fn own_token(device: Int) -> Text { "device-{device}-token-0123456789" }
+
 pub type Client { pub socket: net.Conn, lines: streams.LineReader }
 
+pub fn Client.connect(port: net.Port) -> Client {
+  Client { socket: net.connect("127.0.0.1", port), lines: streams.LineReader.new(1 << 16) }
+}
+
 pub fn Client.new(port: net.Port, sign_in: Str) -> Client {
-  socket = net.connect("127.0.0.1", port)
-  socket.add("{sign_in}\n")
-  Client { socket, lines: streams.LineReader.new(1 << 16) }
+  client = Client.connect(port)
+  client.socket.add("{sign_in}\n")
+  client
 }
 
 pub fn Client.next_line(edit self) -> Text {
@@ -33,13 +42,14 @@ pub fn start_server(
 ) -> exec.Child {
   program = Env.get("PROGRAM") else panic("PROGRAM isn't set")
   command = exec.any_program(program, ["--listen", "127.0.0.1:{port}", "--data", folder])
+  named_devices = List.filled_by(named_device_count, i => "device-{i}:{own_token(i)}").join(",")
   options = exec.Start {
     output: :pipe,
     error: log,
     limits,
     env: [
       exec.Variable { name: "STAFF_TOKENS", value: "lee:{staff_token}" },
-      exec.Variable { name: "STUDENT_TOKENS", value: "sam:{student_token}" },
+      exec.Variable { name: "STUDENT_TOKENS", value: "sam:{student_token},{named_devices}" },
     ],
   }
 

@@ -2,7 +2,7 @@
 // Tests of behavior, races and failures are in src/.
 import settings
 import tasks
-import ./harness { Client, staff_token, start_server, stop_server, student_token }
+import ./harness { Client, own_token, staff_token, start_server, stop_server, student_token }
 
 // No warning comes due during this run.
 fn largest_schedule() -> Text {
@@ -34,12 +34,10 @@ fn main() {
   tablets[0].socket.add("load 0 {largest_schedule()}\n")
   tablets[0].expect_line("ok 1")
 
-  for _ in 0..495 { devices.push(Client(port, "student {student_token}")) }
+  for i in 0..495 { devices.push(Client(port, "student {own_token(i)}")) }
   first_view = `view {"revision":1,"step":{"index":198,"count":200,`
   for edit tablet in tablets { tablet.expect_line(first_view) }
   for edit device in devices { device.expect_line(first_view) }
-  var one_too_many = Client(port, "student {student_token}")
-  one_too_many.expect_line("bye full")
 
   var revision = 1
   for command in [
