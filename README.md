@@ -113,6 +113,7 @@ Most of the proofs are about the functions that decide what to do. That the even
 - A command saves nothing unless its client has signed in as staff, which takes a token from the staff list. The server never loads, advances, undoes or changes a step's time by itself.
 - A view is only sent to a client that has signed in, and it's the latest one that the loop worked out.
 - Before the loop begins a save that it waits for, it stops serving every client with an unconfirmed warning. That its connection is reset then, and that the others stay, is only tested.
+- When too many have signed in, the connection that's chosen to make way is the one described above. Its name has another, and none that has been silent for longer. That the loop gives that choice the right names and times, and turns the newcomer away if there's no such connection, is only tested.
 - A change is only answered with `ok` once its save has reported success. That a failed save is reported as one is only tested.
 
 The proofs take the word of Stet's libraries for the store, the sockets and comparing tokens. A schedule's sizes and its starting index are checked as it's read.
