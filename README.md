@@ -78,7 +78,7 @@ Most of the proofs are about the functions that decide what to do. That the even
 **What devices show**
 - A view shows the current step's name and picture, and its index is within the schedule.
 - A view has a timer exactly when its step has an end. It runs down from the planned length or from what staff set, stops at zero, and stands still during a pause, whatever the clocks say.
-- A view has a warning exactly when one of the current step's is due and hasn't expired. There are two exceptions: a restart ends the warning that was showing, and an undo doesn't bring back the one that the advance took down. If the server restarted between an advance and its undo, it's only tested that the earlier step's remaining warnings still come.
+- A view has a warning exactly when one of the current step's is due and hasn't expired. There are two exceptions: a restart ends the warning that was showing, and an undo doesn't bring back the one that the advance took down. The earlier step's other warnings still come, even if the server restarted between the advance and its undo.
 - A warning shows only in the 30 seconds after the time left ran down to its `seconds_before`, and never during a pause.
 - The server works out exactly when a warning will next appear or expire.
 - It decides to reset a device over a warning exactly when that warning is over and the device hasn't confirmed it.

@@ -1469,6 +1469,17 @@ test "a restart ends a warning that an undo showed, whatever the date says" {
   })
 }
 
+test "a restart that ends the mistaken step's warning hides none of the earlier step's" {
+  with_lesson_of(timed_play_plan(70), lesson => {
+    expect lesson.command(100s, "advance 1") == "ok 2"
+    expect lesson.views_by(111s).last() == tidy_up_view(2)
+    lesson.run_until(115s)
+    lesson.restart_at(115s)
+    expect lesson.command(120s, "undo 2") == "ok 3"
+    expect lesson.view_on_joining(485s) == two_minutes_view(25_000, 3)
+  })
+}
+
 test "with the date set back, a restart resumes the earlier step from the latest save" {
   with_lesson_of(timed_play_plan(70), lesson => {
     expect lesson.command(100s, "advance 1") == "ok 2"

@@ -71,8 +71,10 @@ pub fn Stopwatch.new(room: Classroom, now: Uptime) -> Stopwatch {
 pub fn Stopwatch.next(self, room: Classroom, now: Uptime) -> Stopwatch {
   claim match room.begun_by {
     :advance(_) => identical(result, Stopwatch { ..Stopwatch(room, now), if_undone: @tally })
-    :undo(_) =>
-      result.revision == room.revision and result.tally == @if_undone and result.shown_at is none
+    :undo(advanced_at) => result.revision == room.revision
+      and result.tally == @if_undone
+      and result.shown_at is none
+      and result.interrupted == room.view(advanced_at.ms()).warning?.index
     :other => identical(Stopwatch { ..result, step_shown_at: none }, Stopwatch(room, now))
   }
 
@@ -293,4 +295,32 @@ pub fn undoing_replays_nothing(
   watch.catch_up(now, dates.1)
   room.undo(room.revision, watch.elapsed_if_undone(now), 1s) catch _ { return false }
   watch.next(room, now).view(room, now).warning?.index != shown.index
+}
+
+// After an undo, every warning of the earlier step is shown when it's due, except one that the
+// advance took down. That holds even if the server restarts in between, whatever the mistaken step
+// had got to by then. This is here for its claim, and nothing calls it.
+pub fn undoing_loses_no_warning(
+  unpressed: Classroom,
+  advanced_at: Duration,
+  saved: Progress,
+  at: (Uptime, Uptime, Uptime),     // the restart, the undo, and any look at the view after it
+  dates: (Moment, Moment, Moment),  // the advance, the undo, and that look
+) -> Bool {
+  require advanced_at >= unpressed.progress
+  claim result
+
+  var room = unpressed
+  taken_down = room.view(advanced_at.ms()).warning?.index
+  room.advance(room.revision, advanced_at, 1s, dates.0) catch _ { return true }
+  room.record_progress(saved)
+
+  var watch = Stopwatch.resume(room, at.0)
+  watch.catch_up(at.1, dates.1)
+  room.undo(room.revision, watch.elapsed_if_undone(at.1), 1s) catch _ { return false }
+  watch = watch.next(room, at.1)
+  watch.catch_up(at.2, dates.2)
+
+  due = unpressed.view(watch.elapsed(at.2).ms()).warning
+  due?.index == taken_down or watch.view(room, at.2).warning == due
 }
