@@ -1,7 +1,7 @@
 # Notes
 
 ## Open questions about the spec
-- **Should an undo bring back the warning that the mistaken advance took down?** It doesn't. Devices would still be showing it if the press had never been made, but it expired when the advance was accepted, and rule 2 says that it's never shown again. The alternative is an exception to rule 2, so that a student sees it go and then return for the rest of its 30 seconds.
+None.
 
 ## Rules that must always hold
 1. A device that connects or reconnects is shown exactly the current step.
