@@ -20,7 +20,7 @@ None.
 14. With a working disk, a restart loses at most 30 seconds of the time that the server was running.
 15. With at most 500 devices, each with its own name, a dead connection never keeps one out.
 
-The owner accepts the limits that README.md gives for these: time spent down with a wrong date, a date set forward, a failing disk, a press or a view that arrives late, and a stuck warning while the server is frozen.
+The owner accepts the limits on these that README.md and the lines below give: time spent down with a wrong date, a date set forward, a failing disk, a press or a view that arrives late, and a stuck warning while the server is frozen.
 
 ## Other rules
 - Only staff end a step, even when its time has run out.
@@ -34,7 +34,7 @@ The owner accepts the limits that README.md gives for these: time spent down wit
 - A warning is shown even if the disk won't save that it was.
 - Presses made while looking at the same revision count once, however late they arrive. So do two advances, or two changes of time, that arrive less than a second apart. An advance may follow a change of time at once. An undo waits for a second after its advance, and an advance or a change of time for a second after an undo.
 - A new step or a change of time counts from when the server reads the command, and not from when it has been saved.
-- While a change, or the start or end of a warning, is being saved, the server answers nobody. A slow disk delays what devices show, and never makes it wrong. That time doesn't count toward a client's time to sign in, its silence, or the second that a step or a revision has to be shown for.
+- While a change, or the start or end of a warning, is being saved, the server answers nobody. A slow disk delays what devices show, and never makes it wrong. That time doesn't count toward a client's time to sign in, its silence, or the second that a step or a revision has to be shown for. Nor does all but a second of any other time for which an idle server is held up, as by a freeze or by the store tidying its files.
 - Unless it's paused, a step's time keeps running while the server is down or its machine is asleep, and setting the date back doesn't rewind it. If the date has been set back since the revision began, time spent down isn't fully counted, and the remaining warnings come late. A restart resumes from no earlier than the latest save.
 - An undo carries on the earlier revision's time, so for that step it's a date set back since that revision began that counts.
 - A running timer is saved when a warning appears or expires, and whenever it has gone 15 seconds without a save. So is the one that an undo would go back to. The 15-second saves reset no device and send no view, and the server goes on answering during one, unless another save is waiting behind it or the store is tidying its files. One that fails is logged, and tried again after 5 seconds.

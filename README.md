@@ -134,7 +134,7 @@ The proofs take the word of Stet's libraries for the store, the sockets and comp
 ## Where a warning or a timer can still be late
 - The server can't recall a warning that has already left its machine.
 - A view that's delayed leaves the device's timer out by that delay until the next view.
-- A server that's frozen, or held up by a very slow disk, can't discard a warning that's stuck in its operating system, so that warning can arrive after it has expired.
+- A server that's frozen, or held up by a very slow disk, can't discard a warning that it was about to send or that's stuck in its operating system, so that warning can arrive after it has expired.
 - If the disk fails to save that a warning was shown, and the server restarts with the date set back before another save succeeds, that warning can show again after it has expired.
 - Only the date can say how long the server was down. If it has been set back since the revision began, or the one that an undo carries on, a restart may lose the time spent down, and up to 30 seconds from before it stopped, or more if the disk was failing or took seconds to sync. The warnings that hadn't yet been shown then come late.
 
