@@ -1,85 +1,28 @@
 // These tests run the real main on a simulated network, disk and clock.
 import concurrency_check { Call, Timing }
-import fake_net
 import json
-import sim
 import tasks
 import unix { FakeProcess, Process }
 import server/scenarios {
   checkpoint, close, count_writes_containing, kill, move_clock, power_loss, send_sigterm,
   set_disk_fault, start, wait, write_bytes,
 }
-import ./freezer { FreezableClocks, Freezer, Freezes }
+import ./scenes/helpers/freezer { Freezer, Freezes }
+import ./scenes/helpers/lesson { Lesson, wait_until, with_lesson, with_lesson_of }
+import ./scenes/helpers/schedules {
+  lesson_plan, morning, timed_morning, timed_play_plan, undo_plan,
+}
+import ./scenes/helpers/server {
+  begin_day, classmate_token, join_as_staff, join_as_student, last_words, press,
+  put_machine_to_sleep, receive, rejoin_as_student, reply_to, send, staff_token, student_token,
+  with_punctual_server, with_server,
+}
+import ./scenes/helpers/views {
+  circle, circle_view, empty_view, first_join_ms, ms_left_in, play, recess, save_ms, snack, timer,
+  view, warning,
+}
 
 with scenarios, Process = FakeProcess.new(), Freezer = Freezes.new()
-
-const staff_token = "staff-token-0123456789"
-const student_token = "student-token-0123456789"
-const classmate_token = "classmate-token-0123456789"
-
-const morning = `{"steps":[`
-  + `{"name":"Circle","picture":"circle.png"},`
-  + `{"name":"Snack","picture":"snack.png"},`
-  + `{"name":"Recess","picture":"recess.png"}]}`
-
-const circle = `"step":{"index":0,"count":3,"name":"Circle","picture":"circle.png"}`
-const snack = `"step":{"index":1,"count":3,"name":"Snack","picture":"snack.png"}`
-const recess = `"step":{"index":2,"count":3,"name":"Recess","picture":"recess.png"}`
-
-// The line that shows these members of a view.
-fn view(revision: Int, members: Str) -> Text { "view \{\"revision\":{revision},{members}}\n" }
-
-const empty_view = `view {"revision":0}` + "\n"
-
-fn freezable_main() -> u8 {
-  with Clock = FreezableClocks {}, Process = FreezableClocks {} { main() }
-}
-
-fn with_server(scenario: fn()) {
-  scenarios.run(
-    freezable_main,
-    settings: [
-      "--listen",
-      "127.0.0.1:8090",
-      "--data",
-      "data",
-      "STAFF_TOKENS=lee:{staff_token}",
-      "STUDENT_TOKENS=sam:{student_token},kit:{classmate_token}",
-    ],
-    scenario,
-  )
-}
-
-// Sends text on the named connection, which stays open, and returns what comes back. That takes
-// 100 ms, or 200 ms if nothing comes.
-fn send(connection: Str, text: Str) -> Text {
-  write_bytes(connection, text, 200ms).bytes().utf8_lossy()
-}
-
-fn receive(connection: Str) -> Text { send(connection, "") }
-
-// These sign in on a new connection, and return the first view.
-fn join_as_staff(connection: Str) -> Text { send(connection, "staff {staff_token}\n") }
-fn join_as_student(connection: Str) -> Text { send(connection, "student {student_token}\n") }
-
-// For a device whose connection has ended, as it does in a restart.
-fn rejoin_as_student(connection: Str) -> Text {
-  close(connection)
-  join_as_student(connection)
-}
-
-// Connects "teacher", who loads the first schedule.
-fn begin_day(schedule: Str) {
-  _ = join_as_staff("teacher")
-  expect send("teacher", "load 0 {schedule}\n").starts_with("ok 1\n")
-}
-
-// Sends text that should end the connection, and returns all that came back.
-fn last_words(connection: Str, text: Str) -> Text {
-  reply = write_bytes(connection, text, 1s)
-  expect reply.is_closed()
-  reply.bytes().utf8_lossy()
-}
 
 test "a schedule that's loaded reaches every device, and one that connects later" {
   with_server(() => {
@@ -305,14 +248,6 @@ test "staff can go back by loading the schedule at an earlier step" {
   })
 }
 
-// Sends a command, and returns the reply without the views around it.
-fn reply_to(tablet: Str, command: Str) -> Text {
-  lines = send(tablet, "{command}\n").lines()
-  lines.filter(line => not line.starts_with("view ")).join("\n")
-}
-
-fn press(tablet: Str, revision: Int) -> Text { reply_to(tablet, "advance {revision}") }
-
 // Whether a press gets its reply from a class that takes one press at a time. The class is on the
 // step numbered `current`, of three, and each has been shown for long enough.
 fn fits_one_at_a_time(edit current: Int, call: Call<Int, Text>) -> Bool {
@@ -489,45 +424,10 @@ test "a step that's shown after a failed save and a crash survives a power failu
 
 // ## Warnings
 
-// Circle has a warning from its 2nd second to its 5th, and another from then to its 8th.
-const timed_morning = morning.replace(
-  `"circle.png"`,
-  `"circle.png","seconds":8,"warnings":[`
-    + `{"seconds_before":6,"text":"Snack soon"},{"seconds_before":3,"text":"Tidy up"}]`,
-)
-
-// How long the simulated disk takes to save that a warning is about to be shown.
-const save_ms = 2
-
-// How long a server has been running when it hears the first device after a restart.
-const first_join_ms = 59
-
-fn timer(ms_left: Int, paused: Bool = false) -> Text {
-  "\"timer\":\{\"ms_left\":{ms_left},\"paused\":{paused}}"
-}
-
-fn warning(index: Int, text: Str, ms_left: Int) -> Text {
-  "\"warning\":\{\"index\":{index},\"text\":\"{text}\",\"ms_left\":{ms_left}}"
-}
-
-// Circle with no warning, and this much of its time left.
-fn circle_view(ms_left: Int, revision: Int = 1) -> Text {
-  view(revision, "{circle},{timer(ms_left)}")
-}
-
 // The first warning expires 3 seconds before Circle's end, and the second at its end.
 fn warning_view(index: Int, text: Str, ms_left: Int) -> Text {
   step_ms_left = if index == 0 { ms_left + 3_000 } else { ms_left }
   view(1, "{circle},{warning(index, text, ms_left)},{timer(step_ms_left)}")
-}
-
-// For a test that expects exact times, so that no task resumes late and the network takes no time.
-fn with_punctual_server(scenario: fn()) {
-  sim.set_max_delay(0ms)
-  with_server(() => {
-    fake_net.Network.set_faults(fake_net.no_faults)
-    scenario()
-  })
 }
 
 // Returns a clock reading from when the step began.
@@ -537,8 +437,6 @@ fn begin_timed_day() -> Int {
   _ = send("teacher", "load 0 {timed_morning}\n")
   started_at
 }
-
-fn wait_until(at_ms: Int) { wait(Duration.from_ms(at_ms - checkpoint().at)) }
 
 test "a connected device is sent each warning when it's due, and then a view without one" {
   with_punctual_server(() => {
@@ -831,12 +729,6 @@ test "a warning is still shown if the disk is full, and its expiry is saved once
   })
 }
 
-// The date moves on while a machine sleeps, and the steady clock doesn't.
-fn put_machine_to_sleep(time: Duration) {
-  Process.time_asleep += time
-  move_clock(time)
-}
-
 test "a warning that expired while the machine was asleep is gone, even if the date was set back" {
   with_punctual_server(() => {
     wait_until(begin_timed_day() + 3_000)
@@ -931,79 +823,10 @@ test "a step's timer is right as it's sent, stops at zero, and causes no view by
 
 // ## Changing a step's time
 
-const lesson_plan = `{"steps":[{"name":"Circle","picture":"circle.png","seconds":600,"warnings":[`
-  + `{"seconds_before":120,"text":"Two minutes"},{"seconds_before":60,"text":"One minute"}]},`
-  + `{"name":"Play","picture":"play.png","warnings":[{"seconds_before":60,"text":"Tidy up"}]},`
-  + `{"name":"Snack","picture":"snack.png","seconds":300}]}`
-
-const play = `"step":{"index":1,"count":3,"name":"Play","picture":"play.png"}`
-
 // Circle as one of its warnings appears, which is just after that has been saved.
 fn warned_view(revision: Int, index: Int) -> Text {
   (text, ms_left) = if index == 0 { ("Two minutes", 120_000) } else { ("One minute", 60_000) }
   view(revision, "{circle},{warning(index, text, 30_000 - save_ms)},{timer(ms_left - save_ms)}")
-}
-
-// A class that follows `lesson_plan` or one with the same Circle, with a device that pings and
-// confirms its warnings. Times count from when the plan was loaded.
-type Lesson { started_at: Int, views: List<Text> = [] }
-
-fn with_lesson(scenario: fn(edit Lesson)) { with_lesson_of(lesson_plan, scenario) }
-
-fn with_lesson_of(plan: Str, scenario: fn(edit Lesson)) {
-  with_punctual_server(() => {
-    _ = join_as_staff("teacher")
-    _ = join_as_student("sam")
-    var lesson = Lesson { started_at: checkpoint().at }
-    _ = send("teacher", "load 0 {plan}\n")
-    close("teacher")
-    expect receive("sam") == circle_view(600_000 - save_ms)
-    scenario(edit lesson)
-  })
-}
-
-fn Lesson.listen(edit self) {
-  heard = send("sam", "ping\n")
-  expect heard.contains("pong\n")
-  for line in heard.lines() {
-    shown = json.parse(line.strip_prefix("view ") else continue)
-    @views.push("{line}\n")
-    index = shown.at("warning").at("index").as_int() else continue
-    _ = send("sam", "seen {shown.at("revision").int()} {index}\n")
-  }
-}
-
-fn Lesson.run_until(edit self, time: Duration) {
-  until = @started_at + time.ms()
-  while checkpoint().at + 5_000 < until {
-    wait(4s)
-    @listen()
-  }
-
-  wait_until(until)
-}
-
-// The views that the device has been sent by this time, since the last call.
-fn Lesson.views_by(edit self, time: Duration) -> List<Text> {
-  @run_until(time)
-  @listen()
-  replace(edit @views, [])
-}
-
-// A tablet connects at this time and sends a command. Returns the reply.
-fn Lesson.command(edit self, time: Duration, command: Str) -> Text {
-  @run_until(time)
-  reply = reply_to("tablet", "staff {staff_token}\n{command}")
-  close("tablet")
-  reply
-}
-
-// What a device is shown if it connects at this time.
-fn Lesson.view_on_joining(edit self, time: Duration) -> Text {
-  @run_until(time)
-  first_view = join_as_student("visitor")
-  close("visitor")
-  first_view
 }
 
 test "a step that's ended early gives the warning for its new time at once, and the next in turn" {
@@ -1202,10 +1025,6 @@ test "a change of time needs a schedule, the current revision and seconds that a
   })
 }
 
-fn ms_left_in(line: Str) -> Int {
-  json.parse(line.trim_prefix("view ")).at("timer").at("ms_left").int()
-}
-
 // Pauses Circle as revision 2, connects "sam", and returns the time left. A simulation reorders
 // tasks, so it can't be known to the millisecond when the server will read a command.
 fn begin_paused_day() -> Int {
@@ -1282,15 +1101,6 @@ test "a pause that can't be saved leaves the time running, and can be tried agai
 
 // ## Undoing an advance
 
-const undo_plan = lesson_plan.replace(
-  `"seconds":300`,
-  `"seconds":300,"warnings":[{"seconds_before":290,"text":"Wash hands"}]`,
-)
-
-fn timed_play_plan(seconds: Int) -> Text {
-  undo_plan.replace(`"play.png"`, "\"play.png\",\"seconds\":{seconds}")
-}
-
 fn snack_view(ms_left: Int, revision: Int) -> Text {
   view(
     revision,
@@ -1301,14 +1111,6 @@ fn snack_view(ms_left: Int, revision: Int) -> Text {
 // Circle with this much of its first warning left.
 fn two_minutes_view(ms_left: Int, revision: Int) -> Text {
   view(revision, "{circle},{warning(0, "Two minutes", ms_left)},{timer(90_000 + ms_left)}")
-}
-
-// The server is killed now, and started again at this time.
-fn Lesson.restart_at(edit self, time: Duration) {
-  kill()
-  wait_until(@started_at + time.ms())
-  start([])
-  _ = rejoin_as_student("sam")
 }
 
 test "an undo finds the earlier step's time still running, and its warnings come on time" {
@@ -1661,13 +1463,6 @@ test "a freeze at any instant of any command counts once, even if the date is se
     expect ms_left_in(lesson.view_on_joining(35s))
       == ms_left - if case is :pause { 0 } else { 5_000 }
   })
-}
-
-// The lesson's times stay true times.
-fn Lesson.move_date(edit self, time: Duration, by: Duration) {
-  @run_until(time)
-  move_clock(by)
-  @started_at += by.ms()
 }
 
 test "with the date set back, a restart loses at most 30 seconds of the step that an undo finds" {
