@@ -1,6 +1,5 @@
 // These tests run the real main on a simulated network, disk and clock.
 import concurrency_check { Call, Timing }
-import json
 import tasks
 import unix { FakeProcess, Process }
 import server/scenarios {
@@ -18,8 +17,8 @@ import ./scenes/helpers/server {
   with_punctual_server, with_server,
 }
 import ./scenes/helpers/views {
-  circle, circle_view, empty_view, first_join_ms, ms_left_in, play, recess, save_ms, snack, timer,
-  view, warning,
+  circle, empty_view, first_join_ms, late_snack, ms_left_in, play, recess, save_ms, snack, timer,
+  view, warning, warning_text_in,
 }
 
 with scenarios, Process = FakeProcess.new(), Freezer = Freezes.new()
@@ -424,12 +423,6 @@ test "a step that's shown after a failed save and a crash survives a power failu
 
 // ## Warnings
 
-// The first warning expires 3 seconds before Circle's end, and the second at its end.
-fn warning_view(index: Int, text: Str, ms_left: Int) -> Text {
-  step_ms_left = if index == 0 { ms_left + 3_000 } else { ms_left }
-  view(1, "{circle},{warning(index, text, ms_left)},{timer(step_ms_left)}")
-}
-
 // Returns a clock reading from when the step began.
 fn begin_timed_day() -> Int {
   _ = join_as_staff("teacher")
@@ -442,15 +435,17 @@ test "a connected device is sent each warning when it's due, and then a view wit
   with_punctual_server(() => {
     started_at = begin_timed_day()
     wait_until(started_at + 500)
-    expect join_as_student("sam") == circle_view(7_500)
+    expect join_as_student("sam") == view(1, circle, timer(7_500))
     wait_until(started_at + 2_000)
-    expect receive("sam") == warning_view(0, "Snack soon", 3_000 - save_ms)
+    expect receive("sam")
+      == view(1, circle, timer(6_000 - save_ms), warning(0, "Snack soon", 3_000 - save_ms))
     _ = send("sam", "seen 1 0\n")
     wait_until(started_at + 5_000)
-    expect receive("sam") == warning_view(1, "Tidy up", 3_000 - save_ms)
+    expect receive("sam")
+      == view(1, circle, timer(3_000 - save_ms), warning(1, "Tidy up", 3_000 - save_ms))
     _ = send("sam", "seen 1 1\n")
     wait_until(started_at + 8_000)
-    expect receive("sam") == circle_view(0)
+    expect receive("sam") == view(1, circle, timer(0))
   })
 }
 
@@ -458,9 +453,9 @@ test "a device that connects late gets only what's left of the warning that's du
   with_punctual_server(() => {
     started_at = begin_timed_day()
     wait_until(started_at + 7_000)
-    expect join_as_student("sam") == warning_view(1, "Tidy up", 1_000)
+    expect join_as_student("sam") == view(1, circle, timer(1_000), warning(1, "Tidy up", 1_000))
     wait_until(started_at + 8_000)
-    expect join_as_student("kit") == circle_view(0)
+    expect join_as_student("kit") == view(1, circle, timer(0))
   })
 }
 
@@ -478,7 +473,7 @@ test "advancing early cancels the step's warnings" {
 test "a device that confirmed a warning stays connected when its step ends" {
   with_punctual_server(() => {
     wait_until(begin_timed_day() + 3_000)
-    expect join_as_student("sam") == warning_view(0, "Snack soon", 2_000)
+    expect join_as_student("sam") == view(1, circle, timer(5_000), warning(0, "Snack soon", 2_000))
     _ = send("sam", "seen 1 0\n")
     _ = press("teacher", 1)
     expect receive("sam") == view(2, snack)
@@ -489,7 +484,7 @@ test "a warning that isn't confirmed in time ends the connection" {
   with_punctual_server(() => {
     started_at = begin_timed_day()
     wait_until(started_at + 3_000)
-    expect join_as_student("sam") == warning_view(0, "Snack soon", 2_000)
+    expect join_as_student("sam") == view(1, circle, timer(5_000), warning(0, "Snack soon", 2_000))
     _ = send("sam", each("", "seen 1 1\n", "seen 0 0\n"))
     if each(true, false) { _ = press("teacher", 1) } else { wait_until(started_at + 5_000) }
     expect last_words("sam", "") == ""
@@ -510,7 +505,7 @@ test "a step's time keeps running while the server is down" {
     wait_until(started_at + 5_000)
     start([])
     wait_until(started_at + 7_000)
-    expect join_as_student("sam") == warning_view(1, "Tidy up", 1_000)
+    expect join_as_student("sam") == view(1, circle, timer(1_000), warning(1, "Tidy up", 1_000))
   })
 }
 
@@ -518,7 +513,7 @@ test "setting the date back doesn't bring a warning back" {
   with_punctual_server(() => {
     wait_until(begin_timed_day() + 9_000)
     move_clock(-6s)
-    expect join_as_student("sam") == circle_view(0)
+    expect join_as_student("sam") == view(1, circle, timer(0))
   })
 }
 
@@ -533,7 +528,7 @@ test "restarting with the date set back doesn't bring a warning back" {
     move_clock(each(-3s, -6s, -1h))
     start([])
     elapsed_ms = max(saved_ms + first_join_ms, checkpoint().at - started_at)
-    expect join_as_student("sam") == circle_view(max(8_000 - elapsed_ms, 0))
+    expect join_as_student("sam") == view(1, circle, timer(max(8_000 - elapsed_ms, 0)))
     wait(9s)
     expect receive("sam") == ""
   })
@@ -543,7 +538,7 @@ test "a warning that expired while the server was down isn't shown again, whatev
   with_punctual_server(() => {
     started_at = begin_timed_day()
     wait_until(started_at + 7_000)
-    expect join_as_student("sam") == warning_view(1, "Tidy up", 1_000)
+    expect join_as_student("sam") == view(1, circle, timer(1_000), warning(1, "Tidy up", 1_000))
     power_loss()
     wait(10s)
     move_clock(each(-10s, -12s, -14s, -1h))
@@ -551,7 +546,7 @@ test "a warning that expired while the server was down isn't shown again, whatev
 
     // The time resumes from the warning's start, unless the date says that more has passed.
     elapsed_ms = max(5_000 + first_join_ms, checkpoint().at - started_at)
-    expect join_as_student("kit") == circle_view(8_000 - elapsed_ms)
+    expect join_as_student("kit") == view(1, circle, timer(8_000 - elapsed_ms))
     wait(9s)
     expect receive("kit") == ""
   })
@@ -565,7 +560,7 @@ test "time spent down is counted in a step that began just after the date was se
     kill()
     wait(9s)
     start([])
-    expect join_as_student("sam") == circle_view(0, revision: 2)
+    expect join_as_student("sam") == view(2, circle, timer(0))
     wait(3s)
     expect receive("sam") == ""
   })
@@ -581,12 +576,6 @@ table warning_after(seconds: Int) -> Str? {
   else  => none
 }
 
-// The warning that a device is shown if it connects now.
-fn warning_on_joining(connection: Str) -> Text? {
-  line = join_as_student(connection)
-  json.parse(line.trim_prefix("view ")).root().at("warning").at("text").as_text()
-}
-
 test "whatever the date did before a step began, a restart finds the step's true time" (
   move: DateMoveSeconds,
   down: AwaySeconds,
@@ -599,7 +588,7 @@ test "whatever the date did before a step began, a restart finds the step's true
     kill()
     wait_until(started_at + down * 1_000 + 200)
     start([])
-    expect warning_on_joining("sam") == warning_after(down)
+    expect warning_text_in(join_as_student("sam")) == warning_after(down)
   })
 }
 
@@ -625,9 +614,10 @@ test "a restart ends the warning that was showing, and the next one comes on tim
     kill()
     start([])
     wait_until(started_at + 4_000)
-    expect join_as_student("sam") == circle_view(4_000)
+    expect join_as_student("sam") == view(1, circle, timer(4_000))
     wait_until(started_at + 5_000)
-    expect receive("sam") == warning_view(1, "Tidy up", 3_000 - save_ms)
+    expect receive("sam")
+      == view(1, circle, timer(3_000 - save_ms), warning(1, "Tidy up", 3_000 - save_ms))
   })
 }
 
@@ -659,7 +649,7 @@ test "a press in a step's first second doesn't count, even if a slow save holds 
     wait_until(started_at + 2_100)
     _ = press("teacher", 1)
     wait_until(started_at + 10_000)
-    expect join_as_student("sam") == circle_view(0)
+    expect join_as_student("sam") == view(1, circle, timer(0))
   })
 }
 
@@ -678,7 +668,7 @@ test "however slow the disk is, a press within a second of a step's first view d
     wait(Duration.from_ms(delay_ms))
     _ = press("teacher", 1)
     wait(12s)
-    expect join_as_student("sam") == circle_view(0)
+    expect join_as_student("sam") == view(1, circle, timer(0))
   })
 }
 
@@ -686,7 +676,7 @@ test "a slow disk doesn't hold up the reset that discards an expired warning" {
   with_punctual_server(() => {
     started_at = begin_timed_day()
     wait_until(started_at + 3_000)
-    expect join_as_student("sam") == warning_view(0, "Snack soon", 2_000)
+    expect join_as_student("sam") == view(1, circle, timer(5_000), warning(0, "Snack soon", 2_000))
     set_disk_fault(:slow(2s))
     wait_until(started_at + 5_000)
     expect last_words("sam", "") == ""
@@ -697,7 +687,7 @@ test "a warning that's still on its way isn't left to expire while a command is 
   with_punctual_server(() => {
     started_at = begin_timed_day()
     wait_until(started_at + 3_000)
-    expect join_as_student("sam") == warning_view(0, "Snack soon", 2_000)
+    expect join_as_student("sam") == view(1, circle, timer(5_000), warning(0, "Snack soon", 2_000))
     set_disk_fault(:slow(6s))
     _ = send("teacher", each("advance 1\n", "load 1 {morning}\n", "pause 1\n"))
     wait_until(started_at + 5_000)
@@ -708,7 +698,7 @@ test "a warning that's still on its way isn't left to expire while a command is 
 test "a command that's refused doesn't disconnect a device that has yet to confirm" {
   with_punctual_server(() => {
     wait_until(begin_timed_day() + 3_000)
-    expect join_as_student("sam") == warning_view(0, "Snack soon", 2_000)
+    expect join_as_student("sam") == view(1, circle, timer(5_000), warning(0, "Snack soon", 2_000))
     expect reply_to("teacher", each("advance 0", "load 0 {morning}", "pause 0")) == "refused stale"
     expect send("sam", "ping\n") == "pong\n"
   })
@@ -719,24 +709,24 @@ test "a warning is still shown if the disk is full, and its expiry is saved once
     started_at = begin_timed_day()
     set_disk_fault(:full)
     wait_until(started_at + 6_000)
-    expect join_as_student("sam") == warning_view(1, "Tidy up", 2_000)
+    expect join_as_student("sam") == view(1, circle, timer(2_000), warning(1, "Tidy up", 2_000))
     set_disk_fault(:ok)
     wait_until(started_at + 8_100)
     power_loss()
     move_clock(-2s)
     start([])
-    expect join_as_student("kit") == circle_view(0)
+    expect join_as_student("kit") == view(1, circle, timer(0))
   })
 }
 
 test "a warning that expired while the machine was asleep is gone, even if the date was set back" {
   with_punctual_server(() => {
     wait_until(begin_timed_day() + 3_000)
-    expect join_as_student("sam") == warning_view(0, "Snack soon", 2_000)
+    expect join_as_student("sam") == view(1, circle, timer(5_000), warning(0, "Snack soon", 2_000))
     close("sam")
     move_clock(-1h)
     put_machine_to_sleep(10m)
-    expect join_as_student("sam") == circle_view(0)
+    expect join_as_student("sam") == view(1, circle, timer(0))
   })
 }
 
@@ -765,7 +755,7 @@ test "a step's time is all that has passed, awake or asleep, however the date is
       }
 
       // All of these looks take less than a second together.
-      expect warning_on_joining("sam-{index}") == warning_after(seconds)
+      expect warning_text_in(join_as_student("sam-{index}")) == warning_after(seconds)
     }
   })
 }
@@ -784,11 +774,11 @@ test "a warning that expired while the machine was asleep is taken down within a
   with_punctual_server(() => {
     started_at = begin_timed_day()
     wait_until(started_at + 2_100)
-    expect join_as_student("sam") == warning_view(0, "Snack soon", 2_900)
+    expect join_as_student("sam") == view(1, circle, timer(5_900), warning(0, "Snack soon", 2_900))
     _ = send("sam", "seen 1 0\n")
     move_clock(1h)
     wait(800ms)
-    expect receive("sam") == circle_view(0)
+    expect receive("sam") == view(1, circle, timer(0))
   })
 }
 
@@ -798,12 +788,13 @@ test "a step that begins with a warning takes just one save" {
     schedule = timed_morning.replace(":6,", ":8,")
     started_at = checkpoint().at
     expect send("teacher", "load 0 {schedule}\n")
-      == "ok 1\n" + warning_view(0, "Snack soon", 5_000 - save_ms)
+      == "ok 1\n"
+        + view(1, circle, timer(8_000 - save_ms), warning(0, "Snack soon", 5_000 - save_ms))
 
     power_loss()
     start([])
     wait_until(started_at + 500)
-    expect join_as_student("sam") == circle_view(7_500)
+    expect join_as_student("sam") == view(1, circle, timer(7_500))
   })
 }
 
@@ -812,32 +803,27 @@ test "a step's timer is right as it's sent, stops at zero, and causes no view by
     _ = join_as_staff("teacher")
     started_at = checkpoint().at
     schedule = morning.replace(`"circle.png"`, `"circle.png","seconds":5`)
-    expect send("teacher", "load 0 {schedule}\n") == "ok 1\n" + circle_view(5_000 - save_ms)
+    expect send("teacher", "load 0 {schedule}\n")
+      == "ok 1\n" + view(1, circle, timer(5_000 - save_ms))
     wait_until(started_at + 4_999)
-    expect join_as_student("sam") == circle_view(1)
+    expect join_as_student("sam") == view(1, circle, timer(1))
     wait_until(started_at + 7_000)
-    expect join_as_student("kit") == circle_view(0)
+    expect join_as_student("kit") == view(1, circle, timer(0))
     expect receive("teacher") == "" and receive("sam") == ""
   })
 }
 
 // ## Changing a step's time
 
-// Circle as one of its warnings appears, which is just after that has been saved.
-fn warned_view(revision: Int, index: Int) -> Text {
-  (text, ms_left) = if index == 0 { ("Two minutes", 120_000) } else { ("One minute", 60_000) }
-  view(revision, "{circle},{warning(index, text, 30_000 - save_ms)},{timer(ms_left - save_ms)}")
-}
-
 test "a step that's ended early gives the warning for its new time at once, and the next in turn" {
   with_lesson(lesson => {
     expect lesson.command(100s, "end_in 1 120") == "ok 2"
-    expect lesson.view_on_joining(300s) == circle_view(0, 2)
+    expect lesson.view_on_joining(300s) == view(2, circle, timer(0))
     expect lesson.views_by(301s) == [
-      warned_view(2, 0),
-      circle_view(90_000 - save_ms, 2),
-      warned_view(2, 1),
-      circle_view(30_000 - save_ms, 2),
+      view(2, circle, timer(120_000 - save_ms), warning(0, "Two minutes", 30_000 - save_ms)),
+      view(2, circle, timer(90_000 - save_ms)),
+      view(2, circle, timer(60_000 - save_ms), warning(1, "One minute", 30_000 - save_ms)),
+      view(2, circle, timer(30_000 - save_ms)),
     ]
   })
 }
@@ -845,33 +831,36 @@ test "a step that's ended early gives the warning for its new time at once, and 
 test "a warning for more than the new time left is skipped" {
   with_lesson(lesson => {
     expect lesson.command(100s, "end_in 1 110") == "ok 2"
-    expect lesson.view_on_joining(105s) == circle_view(105_000, 2)
-    expect lesson.views_by(151s) == [circle_view(110_000 - save_ms, 2), warned_view(2, 1)]
+    expect lesson.view_on_joining(105s) == view(2, circle, timer(105_000))
+    expect lesson.views_by(151s) == [
+      view(2, circle, timer(110_000 - save_ms)),
+      view(2, circle, timer(60_000 - save_ms), warning(1, "One minute", 30_000 - save_ms)),
+    ]
   })
-}
-
-// Play as it's given a minute to go.
-fn tidy_up_view(revision: Int) -> Text {
-  view(revision, "{play},{warning(0, "Tidy up", 30_000 - save_ms)},{timer(60_000 - save_ms)}")
 }
 
 test "a step with no planned length gives no warning until staff give it an end" {
   with_lesson(lesson => {
     expect lesson.command(2s, "advance 1") == "ok 2"
     expect lesson.command(100s, "end_in 2 60") == "ok 3"
-    expect lesson.views_by(101s) == [view(2, play), tidy_up_view(3)]
+    expect lesson.views_by(101s) == [
+      view(2, play),
+      view(3, play, timer(60_000 - save_ms), warning(0, "Tidy up", 30_000 - save_ms)),
+    ]
   })
 }
 
 test "extending ends the warning that's showing, and gives it anew before the new end" {
   with_lesson(lesson => {
-    expect lesson.views_by(485s) == [warned_view(1, 0)]
+    expect lesson.views_by(485s)
+      == [view(1, circle, timer(120_000 - save_ms), warning(0, "Two minutes", 30_000 - save_ms))]
     expect join_as_student("kit").contains("Two minutes")
     expect lesson.command(490s, "extend 1 300") == "ok 2"
     expect last_words("kit", "") == ""  // It hadn't confirmed the warning.
-    expect lesson.views_by(779s) == [circle_view(410_000 - save_ms, 2)]
-    expect lesson.views_by(781s) == [warned_view(2, 0)]
-    expect lesson.views_by(811s) == [circle_view(90_000 - save_ms, 2)]
+    expect lesson.views_by(779s) == [view(2, circle, timer(410_000 - save_ms))]
+    expect lesson.views_by(781s)
+      == [view(2, circle, timer(120_000 - save_ms), warning(0, "Two minutes", 30_000 - save_ms))]
+    expect lesson.views_by(811s) == [view(2, circle, timer(90_000 - save_ms))]
   })
 }
 
@@ -879,7 +868,10 @@ test "extending a step whose time has run out counts from zero" {
   with_lesson(lesson => {
     expect lesson.command(2s, "end_in 1 1") == "ok 2"
     expect lesson.command(50s, "extend 2 60") == "ok 3"
-    expect lesson.views_by(51s) == [circle_view(1_000 - save_ms, 2), warned_view(3, 1)]
+    expect lesson.views_by(51s) == [
+      view(2, circle, timer(1_000 - save_ms)),
+      view(3, circle, timer(60_000 - save_ms), warning(1, "One minute", 30_000 - save_ms)),
+    ]
   })
 }
 
@@ -888,7 +880,7 @@ test "a step can be extended to a day, and no further" {
     expect lesson.command(0.5s, "extend 1 86400") == "refused over_a_day"
     expect lesson.command(9.999s, "extend 1 85810") == "refused over_a_day"
     expect lesson.command(11s, "extend 1 85811") == "ok 2"
-    expect lesson.views_by(12s) == [circle_view(86_400_000 - save_ms, 2)]
+    expect lesson.views_by(12s) == [view(2, circle, timer(86_400_000 - save_ms))]
   })
 }
 
@@ -899,7 +891,7 @@ test "two tablets that extend together add the time once, and don't hold up an a
     expect replies.sorted() == ["ok 2", "refused stale"]
     expect lesson.command(100.5s, "extend 2 60\nadvance 1\nadvance 2")
       == "refused too_soon\nrefused stale\nok 3"
-    expect lesson.views_by(101s) == [circle_view(560_000 - save_ms, 2), view(3, play)]
+    expect lesson.views_by(101s) == [view(2, circle, timer(560_000 - save_ms)), view(3, play)]
   })
 }
 
@@ -907,25 +899,27 @@ test "a slow save neither adds time to an extension nor takes any away" {
   with_lesson(lesson => {
     set_disk_fault(:slow(3s))
     _ = lesson.command(10s, "extend 1 60")
-    expect lesson.view_on_joining(14s) == circle_view(646_000, 2)
+    expect lesson.view_on_joining(14s) == view(2, circle, timer(646_000))
   })
-}
-
-fn paused_view(ms_left: Int, revision: Int) -> Text {
-  view(revision, "{circle},{timer(ms_left, paused: true)}")
 }
 
 test "a pause ends its warning for good, and keeps its time through a restart" {
   with_lesson(lesson => {
     expect lesson.command(490s, "pause 1") == "ok 2"
-    expect lesson.views_by(491s) == [warned_view(1, 0), paused_view(110_000, 2)]
+    expect lesson.views_by(491s) == [
+      view(1, circle, timer(120_000 - save_ms), warning(0, "Two minutes", 30_000 - save_ms)),
+      view(2, circle, timer(110_000, paused: true)),
+    ]
     kill()
     start([])
-    expect rejoin_as_student("sam") == paused_view(110_000, 2)
-    expect lesson.view_on_joining(1_000s) == paused_view(110_000, 2)
+    expect rejoin_as_student("sam") == view(2, circle, timer(110_000, paused: true))
+    expect lesson.view_on_joining(1_000s) == view(2, circle, timer(110_000, paused: true))
     expect lesson.command(1_001s, "pause 2") == "refused already_paused"
     expect lesson.command(1_010s, "resume 2") == "ok 3"
-    expect lesson.views_by(1_061s) == [circle_view(110_000 - save_ms, 3), warned_view(3, 1)]
+    expect lesson.views_by(1_061s) == [
+      view(3, circle, timer(110_000 - save_ms)),
+      view(3, circle, timer(60_000 - save_ms), warning(1, "One minute", 30_000 - save_ms)),
+    ]
   })
 }
 
@@ -939,8 +933,8 @@ test "a paused step keeps exactly its time, whatever the date does" {
     }
 
     wait(2s)
-    expect join_as_staff("aide") == paused_view(589_877, 2)
-    expect send("aide", "resume 2\n") == "ok 3\n" + circle_view(589_877 - save_ms, 3)
+    expect join_as_staff("aide") == view(2, circle, timer(589_877, paused: true))
+    expect send("aide", "resume 2\n") == "ok 3\n" + view(3, circle, timer(589_877 - save_ms))
   })
 }
 
@@ -950,7 +944,11 @@ test "a step that's extended while paused stays paused, and warns on resuming" {
     expect lesson.command(700s, "pause 1") == "ok 2"
     expect lesson.command(710s, "extend 2 120") == "ok 3"
     expect lesson.command(720s, "resume 3") == "ok 4"
-    expect lesson.views_by(721s) == [paused_view(0, 2), paused_view(120_000, 3), warned_view(4, 0)]
+    expect lesson.views_by(721s) == [
+      view(2, circle, timer(0, paused: true)),
+      view(3, circle, timer(120_000, paused: true)),
+      view(4, circle, timer(120_000 - save_ms), warning(0, "Two minutes", 30_000 - save_ms)),
+    ]
   })
 }
 
@@ -961,12 +959,11 @@ test "advancing during a pause begins the next step with its own planned time, i
     expect lesson.command(29s, "extend 3 60\npause 3\nresume 3").lines() == ["refused no_timer"; 3]
     expect lesson.command(30s, "end_in 3 60") == "ok 4"
     expect lesson.command(40s, "advance 4") == "ok 5"
-    last_step = `"step":{"index":2,"count":3,"name":"Snack","picture":"snack.png"}`
     expect lesson.views_by(41s) == [
-      paused_view(590_000, 2),
+      view(2, circle, timer(590_000, paused: true)),
       view(3, play),
-      tidy_up_view(4),
-      view(5, "{last_step},{timer(300_000 - save_ms)}"),
+      view(4, play, timer(60_000 - save_ms), warning(0, "Tidy up", 30_000 - save_ms)),
+      view(5, late_snack, timer(300_000 - save_ms)),
     ]
   })
 }
@@ -976,7 +973,8 @@ test "a load or a new end also ends a pause" {
     expect lesson.command(10s, "pause 1") == "ok 2"
     (command, ms_left) = each(("load 2 {lesson_plan}", 600_000), ("end_in 2 200", 200_000))
     expect lesson.command(20s, command) == "ok 3"
-    expect lesson.views_by(21s) == [paused_view(590_000, 2), circle_view(ms_left - save_ms, 3)]
+    expect lesson.views_by(21s)
+      == [view(2, circle, timer(590_000, paused: true)), view(3, circle, timer(ms_left - save_ms))]
   })
 }
 
@@ -987,7 +985,7 @@ test "a change of time that fails changes nothing" {
     expect lesson.command(8.4s, "resume 1") == "refused not_paused"
     expect lesson.command(8.6s, "end_in 1 soon") == "bye bad_line"
     expect last_words("sam", "pause 1\n") == "bye not_allowed\n"
-    expect lesson.view_on_joining(10s) == circle_view(590_000)
+    expect lesson.view_on_joining(10s) == view(1, circle, timer(590_000))
   })
 }
 
@@ -998,7 +996,7 @@ test "a change of time waits for its revision's first second, and an advance for
     expect lesson.command(2.003s, "end_in 2 200") == "refused too_soon"
     expect lesson.command(2.2s, "end_in 2 200\nadvance 2\nadvance 3") == "ok 3\nrefused stale\nok 4"
     expect lesson.command(2.5s, "advance 4\nend_in 4 60") == "refused too_soon\nrefused too_soon"
-    expect lesson.views_by(3s) == [circle_view(300_000 - save_ms, 2), view(4, play)]
+    expect lesson.views_by(3s) == [view(2, circle, timer(300_000 - save_ms)), view(4, play)]
   })
 }
 
@@ -1010,8 +1008,9 @@ test "a changed time keeps running through a restart, whose first second takes n
     start([])
     _ = rejoin_as_student("sam")
     expect lesson.command(20.8s, each("advance 2", "end_in 2 60")) == "refused too_soon"
-    expect lesson.view_on_joining(25s) == circle_view(105_000, 2)
-    expect lesson.views_by(71s) == [warned_view(2, 1)]
+    expect lesson.view_on_joining(25s) == view(2, circle, timer(105_000))
+    expect lesson.views_by(71s)
+      == [view(2, circle, timer(60_000 - save_ms), warning(1, "One minute", 30_000 - save_ms))]
   })
 }
 
@@ -1062,10 +1061,10 @@ test "when changes of time race, just one takes effect, even if each tablet send
     (_, set_ms, is_paused) = rivals[winner]
     heard = receive("sam")
     if is_paused {
-      expect heard == paused_view(set_ms, 3)
+      expect heard == view(3, circle, timer(set_ms, paused: true))
     } else {
       ms_left = ms_left_in(heard)
-      expect heard == circle_view(ms_left, 3) and set_ms - race_ms <= ms_left <= set_ms
+      expect heard == view(3, circle, timer(ms_left)) and set_ms - race_ms <= ms_left <= set_ms
     }
   })
 }
@@ -1074,13 +1073,14 @@ test "when changes of time race, just one takes effect, even if each tablet send
 test "whatever fails, an extension that was shown is kept, and a repeated one adds its time once" {
   with_server(() => {
     kept_ms = begin_paused_day()
-    extended = paused_view(kept_ms + 60_000, 3)
+    extended = view(3, circle, timer(kept_ms + 60_000, paused: true))
     heard = simulate(() => send("teacher", "extend 2 60\n") + receive("sam"))
 
     wait(5s)  // A slow sync may still be under way.
     now_showing = join_as_staff("aide")
     was_told = heard.contains("ok 3") or heard.contains(extended)
-    expect now_showing == extended or (now_showing == paused_view(kept_ms, 2) and not was_told)
+    expect now_showing == extended
+      or (now_showing == view(2, circle, timer(kept_ms, paused: true)) and not was_told)
 
     wait(1s)
     _ = reply_to("aide", "extend 2 60")
@@ -1092,34 +1092,23 @@ test "a pause that can't be saved leaves the time running, and can be tried agai
   with_lesson(lesson => {
     set_disk_fault(:full)
     expect lesson.command(10s, "pause 1") == "unconfirmed"
-    expect lesson.view_on_joining(11s) == circle_view(589_000)
+    expect lesson.view_on_joining(11s) == view(1, circle, timer(589_000))
     set_disk_fault(:ok)
     expect lesson.command(20s, "pause 1") == "ok 2"
-    expect lesson.views_by(21s) == [paused_view(580_000, 2)]
+    expect lesson.views_by(21s) == [view(2, circle, timer(580_000, paused: true))]
   })
 }
 
 // ## Undoing an advance
 
-fn snack_view(ms_left: Int, revision: Int) -> Text {
-  view(
-    revision,
-    `"step":{"index":2,"count":3,"name":"Snack","picture":"snack.png"},` + timer(ms_left),
-  )
-}
-
-// Circle with this much of its first warning left.
-fn two_minutes_view(ms_left: Int, revision: Int) -> Text {
-  view(revision, "{circle},{warning(0, "Two minutes", ms_left)},{timer(90_000 + ms_left)}")
-}
-
 test "an undo finds the earlier step's time still running, and its warnings come on time" {
   with_lesson_of(undo_plan, lesson => {
     expect lesson.command(100s, "advance 1") == "ok 2"
     expect lesson.command(110s, "undo 2") == "ok 3"
-    expect lesson.views_by(479s) == [view(2, play), circle_view(490_000 - save_ms, 3)]
-    expect lesson.views_by(481s) == [warned_view(3, 0)]
-    expect lesson.views_by(511s) == [circle_view(90_000 - save_ms, 3)]  // It wasn't reset.
+    expect lesson.views_by(479s) == [view(2, play), view(3, circle, timer(490_000 - save_ms))]
+    expect lesson.views_by(481s)
+      == [view(3, circle, timer(120_000 - save_ms), warning(0, "Two minutes", 30_000 - save_ms))]
+    expect lesson.views_by(511s) == [view(3, circle, timer(90_000 - save_ms))]  // It wasn't reset.
   })
 }
 
@@ -1129,9 +1118,9 @@ test "after an undo, a warning that came due since the advance shows for what's 
     expect lesson.command(490s, "undo 2") == "ok 3"
     expect lesson.views_by(541s) == [
       view(2, play),
-      two_minutes_view(20_000 - save_ms, 3),
-      circle_view(90_000 - save_ms, 3),
-      warned_view(3, 1),
+      view(3, circle, timer(110_000 - save_ms), warning(0, "Two minutes", 20_000 - save_ms)),
+      view(3, circle, timer(90_000 - save_ms)),
+      view(3, circle, timer(60_000 - save_ms), warning(1, "One minute", 30_000 - save_ms)),
     ]
   })
 }
@@ -1140,8 +1129,11 @@ test "after an undo, a warning that passed since the advance isn't shown" {
   with_lesson_of(undo_plan, lesson => {
     expect lesson.command(470s, "advance 1") == "ok 2"
     expect lesson.command(520s, "undo 2") == "ok 3"
-    expect lesson.views_by(541s)
-      == [view(2, play), circle_view(80_000 - save_ms, 3), warned_view(3, 1)]
+    expect lesson.views_by(541s) == [
+      view(2, play),
+      view(3, circle, timer(80_000 - save_ms)),
+      view(3, circle, timer(60_000 - save_ms), warning(1, "One minute", 30_000 - save_ms)),
+    ]
   })
 }
 
@@ -1149,21 +1141,25 @@ test "an undo has no deadline, even once the earlier step's time has run out" {
   with_lesson_of(undo_plan, lesson => {
     expect lesson.command(470s, "advance 1") == "ok 2"
     expect lesson.command(700s, "undo 2") == "ok 3"
-    expect lesson.views_by(740s) == [view(2, play), circle_view(0, 3)]
+    expect lesson.views_by(740s) == [view(2, play), view(3, circle, timer(0))]
   })
 }
 
 test "an undo doesn't bring back the warning that the advance took down" {
   with_lesson_of(undo_plan, lesson => {
     expect lesson.command(485s, "advance 1") == "ok 2"
-    expect lesson.views_by(486s) == [warned_view(1, 0), view(2, play)]
+    expect lesson.views_by(486s) == [
+      view(1, circle, timer(120_000 - save_ms), warning(0, "Two minutes", 30_000 - save_ms)),
+      view(2, play),
+    ]
     if each(true, false) { lesson.restart_at(487s) }
     expect lesson.command(490s, "undo 2") == "ok 3"
-    expect lesson.view_on_joining(495s) == circle_view(105_000, 3)
-    expect lesson.views_by(496s) == [circle_view(110_000 - save_ms, 3)]
+    expect lesson.view_on_joining(495s) == view(3, circle, timer(105_000))
+    expect lesson.views_by(496s) == [view(3, circle, timer(110_000 - save_ms))]
     if each(true, false) { lesson.restart_at(497s) }
-    expect lesson.view_on_joining(500s) == circle_view(100_000, 3)
-    expect lesson.views_by(541s) == [warned_view(3, 1)]
+    expect lesson.view_on_joining(500s) == view(3, circle, timer(100_000))
+    expect lesson.views_by(541s)
+      == [view(3, circle, timer(60_000 - save_ms), warning(1, "One minute", 30_000 - save_ms))]
   })
 }
 
@@ -1174,11 +1170,11 @@ test "an undo finds a paused step still paused, with the same time left" {
     expect lesson.command(200s, "undo 3") == "ok 4"
     expect lesson.command(210s, "resume 4") == "ok 5"
     expect lesson.views_by(591s) == [
-      paused_view(500_000, 2),
+      view(2, circle, timer(500_000, paused: true)),
       view(3, play),
-      paused_view(500_000, 4),
-      circle_view(500_000 - save_ms, 5),
-      warned_view(5, 0),
+      view(4, circle, timer(500_000, paused: true)),
+      view(5, circle, timer(500_000 - save_ms)),
+      view(5, circle, timer(120_000 - save_ms), warning(0, "Two minutes", 30_000 - save_ms)),
     ]
   })
 }
@@ -1187,15 +1183,16 @@ test "an undo keeps the end that staff gave, through a restart before it and one
   with_lesson_of(undo_plan, lesson => {
     expect lesson.command(100s, "end_in 1 200") == "ok 2"
     expect lesson.command(110s, "advance 2") == "ok 3"
-    expect lesson.views_by(120s) == [circle_view(200_000 - save_ms, 2), view(3, play)]
+    expect lesson.views_by(120s) == [view(2, circle, timer(200_000 - save_ms)), view(3, play)]
     lesson.restart_at(130s)
     expect lesson.command(130.5s, "undo 3") == "refused too_soon"
     expect lesson.view_on_joining(131s) == view(3, play)
     expect lesson.command(150s, "undo 3") == "ok 4"
-    expect lesson.views_by(159s) == [circle_view(150_000 - save_ms, 4)]
+    expect lesson.views_by(159s) == [view(4, circle, timer(150_000 - save_ms))]
     lesson.restart_at(160s)
-    expect lesson.view_on_joining(170s) == circle_view(130_000, 4)
-    expect lesson.views_by(181s) == [warned_view(4, 0)]
+    expect lesson.view_on_joining(170s) == view(4, circle, timer(130_000))
+    expect lesson.views_by(181s)
+      == [view(4, circle, timer(120_000 - save_ms), warning(0, "Two minutes", 30_000 - save_ms))]
   })
 }
 
@@ -1203,17 +1200,18 @@ test "an undo ends the mistaken step's warning, goes back once, and lets that st
   with_lesson_of(undo_plan, lesson => {
     expect lesson.command(10s, "advance 1") == "ok 2"
     expect lesson.command(20s, "advance 2") == "ok 3"
-    expect lesson.views_by(29s) == [view(2, play), snack_view(300_000 - save_ms, 3)]
-    warned = lesson.views_by(31s)
-    expect warned.size == 1 and join_as_student("kit").contains("Wash hands")
+    expect lesson.views_by(29s) == [view(2, play), view(3, late_snack, timer(300_000 - save_ms))]
+    wash_hands = warning(0, "Wash hands", 30_000 - save_ms)
+    expect lesson.views_by(31s) == [view(3, late_snack, timer(290_000 - save_ms), wash_hands)]
+    expect join_as_student("kit").contains("Wash hands")
     expect lesson.command(35s, "undo 3") == "ok 4"
     expect last_words("kit", "") == ""  // It hadn't confirmed the warning.
     expect lesson.command(40s, "undo 4") == "refused nothing_to_undo"
     expect lesson.command(50s, "advance 4") == "ok 5"
     expect lesson.views_by(61s) == [
       view(4, play),
-      snack_view(300_000 - save_ms, 5),
-      warned[0].replace(`"revision":3`, `"revision":5`),
+      view(5, late_snack, timer(300_000 - save_ms)),
+      view(5, late_snack, timer(290_000 - save_ms), wash_hands),
     ]
   })
 }
@@ -1227,7 +1225,7 @@ test "two tablets that undo together go back once, and the second on each side o
     expect replies.sorted() == ["ok 3", "refused stale"]
     expect lesson.command(105.5s, "advance 3\npause 3\nadvance 1\nundo 3")
       == "refused too_soon\nrefused too_soon\nrefused stale\nrefused nothing_to_undo"
-    expect lesson.views_by(106s) == [view(2, play), circle_view(495_000 - save_ms, 3)]
+    expect lesson.views_by(106s) == [view(2, play), view(3, circle, timer(495_000 - save_ms))]
   })
 }
 
@@ -1239,7 +1237,7 @@ test "only an advance can be undone, and only by staff" {
     expect lesson.command(40s, "undo 3") == "refused nothing_to_undo"
     expect lesson.command(40.2s, "undo") == "bye bad_line"
     expect last_words("sam", "undo 3\n") == "bye not_allowed\n"
-    expect lesson.view_on_joining(41s) == view(3, "{play},{timer(79_000)}")
+    expect lesson.view_on_joining(41s) == view(3, play, timer(79_000))
   })
 }
 
@@ -1260,12 +1258,13 @@ test "a restart ends a warning that an undo showed, whatever the date says" {
     expect lesson.views_by(475s) == [view(2, play)]
     lesson.restart_at(485s)
     expect lesson.command(490s, "undo 2") == "ok 3"
-    expect lesson.views_by(491s) == [two_minutes_view(20_000 - save_ms, 3)]
+    expect lesson.views_by(491s)
+      == [view(3, circle, timer(110_000 - save_ms), warning(0, "Two minutes", 20_000 - save_ms))]
     power_loss()
     move_clock(each(0s, -15s, -1h))
     start([])
     elapsed_ms = max(490_000 + first_join_ms, checkpoint().at - lesson.started_at)
-    expect join_as_student("kit") == circle_view(600_000 - elapsed_ms, 3)
+    expect join_as_student("kit") == view(3, circle, timer(600_000 - elapsed_ms))
     wait(12s)
     expect receive("kit") == ""
   })
@@ -1274,11 +1273,13 @@ test "a restart ends a warning that an undo showed, whatever the date says" {
 test "a restart that ends the mistaken step's warning hides none of the earlier step's" {
   with_lesson_of(timed_play_plan(70), lesson => {
     expect lesson.command(100s, "advance 1") == "ok 2"
-    expect lesson.views_by(111s).last() == tidy_up_view(2)
+    expect lesson.views_by(111s).last()
+      == view(2, play, timer(60_000 - save_ms), warning(0, "Tidy up", 30_000 - save_ms))
     lesson.run_until(115s)
     lesson.restart_at(115s)
     expect lesson.command(120s, "undo 2") == "ok 3"
-    expect lesson.view_on_joining(485s) == two_minutes_view(25_000, 3)
+    expect lesson.view_on_joining(485s)
+      == view(3, circle, timer(115_000), warning(0, "Two minutes", 25_000))
   })
 }
 
@@ -1294,7 +1295,7 @@ test "with the date set back, a restart resumes the earlier step from the latest
     wait(2s)
     expect reply_to("aide", "staff {staff_token}\nundo 2") == "ok 3"
     wait_until(started_at + 5_000)
-    expect join_as_student("kit") == circle_view(595_000 - saved_ms - first_join_ms, 3)
+    expect join_as_student("kit") == view(3, circle, timer(595_000 - saved_ms - first_join_ms))
   })
 }
 
@@ -1315,7 +1316,7 @@ test "an undone advance neither gives nor takes time, however slow the disk or w
     }
 
     elapsed_ms = checkpoint().at + behind.ms() - started_at
-    expect join_as_student("sam") == circle_view(600_000 - elapsed_ms, 3)
+    expect join_as_student("sam") == view(3, circle, timer(600_000 - elapsed_ms))
   })
 }
 
@@ -1326,7 +1327,7 @@ test "a date that jumps forward before an undo moves the earlier step's time too
     _ = send("sam", "ping\n")
     move_clock(-100s)  // Setting it back again doesn't rewind that.
     expect lesson.command(20s, "undo 2") == "ok 3"
-    expect lesson.view_on_joining(21s) == circle_view(479_000, 3)
+    expect lesson.view_on_joining(21s) == view(3, circle, timer(479_000))
   })
 }
 
@@ -1338,7 +1339,7 @@ test "an undo that can't be saved isn't shown, and loses no time when it's tried
     expect lesson.view_on_joining(21s) == view(2, play)
     set_disk_fault(:ok)
     expect lesson.command(30s, "undo 2") == "ok 3"
-    expect lesson.views_by(31s) == [view(2, play), circle_view(570_000 - save_ms, 3)]
+    expect lesson.views_by(31s) == [view(2, play), view(3, circle, timer(570_000 - save_ms))]
   })
 }
 
@@ -1416,9 +1417,10 @@ test "a freeze among a device's pings counts once" {
       for _ in 0..3 { expect send("sam", "ping\n") == "pong\n" }
     })
 
-    expect lesson.view_on_joining(30s) == circle_view(570_000)
+    expect lesson.view_on_joining(30s) == view(1, circle, timer(570_000))
     expect lesson.views_by(479s).is_empty()
-    expect lesson.views_by(481s) == [warned_view(1, 0)]
+    expect lesson.views_by(481s)
+      == [view(1, circle, timer(120_000 - save_ms), warning(0, "Two minutes", 30_000 - save_ms))]
   })
 }
 
@@ -1496,7 +1498,7 @@ test "if the date is put right while the server is down, a restart finds the tru
     wait_until(lesson.started_at + 210_000)
     start([])
     wait_until(lesson.started_at + 211_000)
-    expect join_as_student("kit") == circle_view(389_000)
+    expect join_as_student("kit") == view(1, circle, timer(389_000))
   })
 }
 
@@ -1558,7 +1560,8 @@ test "whatever the date does, each restart loses at most 30 seconds of running t
 test "a slow disk and a warning that's unconfirmed don't stop time being saved, or cost a reset" {
   with_lesson(lesson => {
     lesson.move_date(50s, -1h)
-    expect lesson.views_by(481s) == [warned_view(1, 0)]
+    expect lesson.views_by(481s)
+      == [view(1, circle, timer(120_000 - save_ms), warning(0, "Two minutes", 30_000 - save_ms))]
     set_disk_fault(:slow(3s))
     expect join_as_student("kit").contains("Two minutes")
     for second in 482..510 {
@@ -1578,7 +1581,7 @@ test "the class goes on while its time can't be saved, and that's saved once the
   with_lesson(lesson => {
     lesson.move_date(5s, -1h)
     set_disk_fault(each(:full, :error))
-    expect lesson.view_on_joining(20s) == circle_view(580_000)
+    expect lesson.view_on_joining(20s) == view(1, circle, timer(580_000))
     expect lesson.views_by(100s).is_empty()
     set_disk_fault(:ok)
     lesson.run_until(200s)
@@ -1602,10 +1605,10 @@ test "a command that arrives while the time is being saved waits for that, and k
   with_lesson(lesson => {
     set_disk_fault(:slow(3s))
     _ = lesson.command(17s, "extend 1 60")  // The time is saved from 15 or 16 s on.
-    expect lesson.view_on_joining(22s) == circle_view(638_000, 2)
+    expect lesson.view_on_joining(22s) == view(2, circle, timer(638_000))
     set_disk_fault(:ok)
     lesson.restart_at(23s)
-    expect lesson.view_on_joining(25s) == circle_view(635_000, 2)
+    expect lesson.view_on_joining(25s) == view(2, circle, timer(635_000))
   })
 }
 
@@ -1613,8 +1616,8 @@ test "nothing more is saved once no timer is running, and one that ran out stays
   with_lesson(lesson => {
     lesson.move_date(1s, -1h)
     (command, revision, shown) = each(
-      ("pause 1", 2, paused_view(598_000, 2)),
-      ("end_in 1 40", 2, circle_view(0, 2)),
+      ("pause 1", 2, view(2, circle, timer(598_000, paused: true))),
+      ("end_in 1 40", 2, view(2, circle, timer(0))),
       ("end_in 1 40\nadvance 2", 3, view(3, play)),
     )
     expect lesson.command(2s, command).ends_with("ok {revision}")

@@ -6,7 +6,7 @@ import ./server {
   join_as_staff, join_as_student, receive, rejoin_as_student, reply_to, send, staff_token,
   with_punctual_server,
 }
-import ./views { circle_view, save_ms }
+import ./views { circle, save_ms, timer, view }
 
 // A class that follows `lesson_plan` or one with the same Circle, with a device that pings and
 // confirms its warnings. Times count from when the plan was loaded.
@@ -21,7 +21,7 @@ pub fn with_lesson_of(plan: Str, scenario: fn(edit Lesson)) {
     var lesson = Lesson { started_at: checkpoint().at }
     _ = send("teacher", "load 0 {plan}\n")
     close("teacher")
-    expect receive("sam") == circle_view(600_000 - save_ms)
+    expect receive("sam") == view(1, circle, timer(600_000 - save_ms))
     scenario(edit lesson)
   })
 }

@@ -1,12 +1,7 @@
 // The views that the scenes expect, and what they read from one.
 import json
 
-pub const circle = `"step":{"index":0,"count":3,"name":"Circle","picture":"circle.png"}`
-pub const snack = `"step":{"index":1,"count":3,"name":"Snack","picture":"snack.png"}`
-pub const recess = `"step":{"index":2,"count":3,"name":"Recess","picture":"recess.png"}`
-pub const play = `"step":{"index":1,"count":3,"name":"Play","picture":"play.png"}`
-
-// How long the simulated disk takes to save that a warning is about to be shown.
+// How long the simulated disk takes to save. A view that waits for a save has that much less left.
 pub const save_ms = 2
 
 // How long a server has been running when it hears the first device after a restart.
@@ -14,8 +9,26 @@ pub const first_join_ms = 59
 
 pub const empty_view = `view {"revision":0}` + "\n"
 
-// The line that shows these members of a view.
-pub fn view(revision: Int, members: Str) -> Text { "view \{\"revision\":{revision},{members}}\n" }
+// The line for a view, as in `view(1, circle, timer(5_000), warning(0, "Snack soon", 2_000))`.
+pub fn view(revision: Int, step_json: Str, timer_json: Str = "", warning_json: Str = "") -> Text {
+  members = [step_json, warning_json, timer_json].filter(it => it != "").join(",")
+  "view \{\"revision\":{revision},{members}}\n"
+}
+
+pub fn step(index: Int, count: Int, name: Str) -> Text {
+  "\"step\":\{\"index\":{index},\"count\":{count},"
+    + "\"name\":\"{name}\",\"picture\":\"{name.lower_ascii()}.png\"}"
+}
+
+pub const circle = step(0, 3, "Circle")
+
+// These follow Circle in a morning.
+pub const snack = step(1, 3, "Snack")
+pub const recess = step(2, 3, "Recess")
+
+// These follow it in a lesson.
+pub const play = step(1, 3, "Play")
+pub const late_snack = step(2, 3, "Snack")
 
 pub fn timer(ms_left: Int, paused: Bool = false) -> Text {
   "\"timer\":\{\"ms_left\":{ms_left},\"paused\":{paused}}"
@@ -25,11 +38,10 @@ pub fn warning(index: Int, text: Str, ms_left: Int) -> Text {
   "\"warning\":\{\"index\":{index},\"text\":\"{text}\",\"ms_left\":{ms_left}}"
 }
 
-// Circle with no warning, and this much of its time left.
-pub fn circle_view(ms_left: Int, revision: Int = 1) -> Text {
-  view(revision, "{circle},{timer(ms_left)}")
-}
-
 pub fn ms_left_in(line: Str) -> Int {
   json.parse(line.trim_prefix("view ")).at("timer").at("ms_left").int()
+}
+
+pub fn warning_text_in(line: Str) -> Text? {
+  json.parse(line.trim_prefix("view ")).at("warning").at("text").as_text()
 }
