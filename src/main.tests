@@ -7,7 +7,7 @@ import server/scenarios {
   set_disk_fault, start, wait, write_bytes,
 }
 import ./scenes/helpers/freezer { Freezer, Freezes }
-import ./scenes/helpers/lesson { Lesson, wait_until, with_lesson, with_lesson_of }
+import ./scenes/helpers/lesson { Lesson, with_lesson, with_watched_lesson }
 import ./scenes/helpers/schedules {
   lesson_plan, morning, timed_morning, timed_play_plan, undo_plan,
 }
@@ -423,56 +423,45 @@ test "a step that's shown after a failed save and a crash survives a power failu
 
 // ## Warnings
 
-// Returns a clock reading from when the step began.
-fn begin_timed_day() -> Int {
-  _ = join_as_staff("teacher")
-  started_at = checkpoint().at
-  _ = send("teacher", "load 0 {timed_morning}\n")
-  started_at
-}
-
 test "a connected device is sent each warning when it's due, and then a view without one" {
-  with_punctual_server(() => {
-    started_at = begin_timed_day()
-    wait_until(started_at + 500)
+  with_lesson(timed_morning, lesson => {
+    lesson.wait_until(0.5s)
     expect join_as_student("sam") == view(1, circle, timer(7_500))
-    wait_until(started_at + 2_000)
+    lesson.wait_until(2s)
     expect receive("sam")
       == view(1, circle, timer(6_000 - save_ms), warning(0, "Snack soon", 3_000 - save_ms))
     _ = send("sam", "seen 1 0\n")
-    wait_until(started_at + 5_000)
+    lesson.wait_until(5s)
     expect receive("sam")
       == view(1, circle, timer(3_000 - save_ms), warning(1, "Tidy up", 3_000 - save_ms))
     _ = send("sam", "seen 1 1\n")
-    wait_until(started_at + 8_000)
+    lesson.wait_until(8s)
     expect receive("sam") == view(1, circle, timer(0))
   })
 }
 
 test "a device that connects late gets only what's left of the warning that's due" {
-  with_punctual_server(() => {
-    started_at = begin_timed_day()
-    wait_until(started_at + 7_000)
+  with_lesson(timed_morning, lesson => {
+    lesson.wait_until(7s)
     expect join_as_student("sam") == view(1, circle, timer(1_000), warning(1, "Tidy up", 1_000))
-    wait_until(started_at + 8_000)
+    lesson.wait_until(8s)
     expect join_as_student("kit") == view(1, circle, timer(0))
   })
 }
 
 test "advancing early cancels the step's warnings" {
-  with_punctual_server(() => {
-    started_at = begin_timed_day()
+  with_lesson(timed_morning, lesson => {
     _ = join_as_student("sam")
     wait(1s)
     _ = send("teacher", "advance 1\n")
-    wait_until(started_at + 9_000)
+    lesson.wait_until(9s)
     expect receive("sam") == view(2, snack)
   })
 }
 
 test "a device that confirmed a warning stays connected when its step ends" {
-  with_punctual_server(() => {
-    wait_until(begin_timed_day() + 3_000)
+  with_lesson(timed_morning, lesson => {
+    lesson.wait_until(3s)
     expect join_as_student("sam") == view(1, circle, timer(5_000), warning(0, "Snack soon", 2_000))
     _ = send("sam", "seen 1 0\n")
     _ = press("teacher", 1)
@@ -481,53 +470,49 @@ test "a device that confirmed a warning stays connected when its step ends" {
 }
 
 test "a warning that isn't confirmed in time ends the connection" {
-  with_punctual_server(() => {
-    started_at = begin_timed_day()
-    wait_until(started_at + 3_000)
+  with_lesson(timed_morning, lesson => {
+    lesson.wait_until(3s)
     expect join_as_student("sam") == view(1, circle, timer(5_000), warning(0, "Snack soon", 2_000))
     _ = send("sam", each("", "seen 1 1\n", "seen 0 0\n"))
-    if each(true, false) { _ = press("teacher", 1) } else { wait_until(started_at + 5_000) }
+    if each(true, false) { _ = press("teacher", 1) } else { lesson.wait_until(5s) }
     expect last_words("sam", "") == ""
   })
 }
 
 test "a device that connects just as its step ends isn't sent that step's warning" {
-  with_punctual_server(() => {
-    wait_until(begin_timed_day() + 3_000)
+  with_lesson(timed_morning, lesson => {
+    lesson.wait_until(3s)
     expect send("aide", "staff {staff_token}\nadvance 1\n") == "ok 2\n" + view(2, snack)
   })
 }
 
 test "a step's time keeps running while the server is down" {
-  with_punctual_server(() => {
-    started_at = begin_timed_day()
+  with_lesson(timed_morning, lesson => {
     power_loss()
-    wait_until(started_at + 5_000)
+    lesson.wait_until(5s)
     start([])
-    wait_until(started_at + 7_000)
+    lesson.wait_until(7s)
     expect join_as_student("sam") == view(1, circle, timer(1_000), warning(1, "Tidy up", 1_000))
   })
 }
 
 test "setting the date back doesn't bring a warning back" {
-  with_punctual_server(() => {
-    wait_until(begin_timed_day() + 9_000)
+  with_lesson(timed_morning, lesson => {
+    lesson.wait_until(9s)
     move_clock(-6s)
     expect join_as_student("sam") == view(1, circle, timer(0))
   })
 }
 
 test "restarting with the date set back doesn't bring a warning back" {
-  with_punctual_server(() => {
-    started_at = begin_timed_day()
-
+  with_lesson(timed_morning, lesson => {
     // The power fails just before the last warning's expiry has been saved, or well after.
-    (stopped_ms, saved_ms) = each((8_001, 5_000), (9_100, 8_000))
-    wait_until(started_at + stopped_ms)
+    (stopped_at, saved_ms) = each((8.001s, 5_000), (9.1s, 8_000))
+    lesson.wait_until(stopped_at)
     power_loss()
     move_clock(each(-3s, -6s, -1h))
     start([])
-    elapsed_ms = max(saved_ms + first_join_ms, checkpoint().at - started_at)
+    elapsed_ms = max(saved_ms + first_join_ms, lesson.elapsed_ms())
     expect join_as_student("sam") == view(1, circle, timer(max(8_000 - elapsed_ms, 0)))
     wait(9s)
     expect receive("sam") == ""
@@ -535,9 +520,8 @@ test "restarting with the date set back doesn't bring a warning back" {
 }
 
 test "a warning that expired while the server was down isn't shown again, whatever the date says" {
-  with_punctual_server(() => {
-    started_at = begin_timed_day()
-    wait_until(started_at + 7_000)
+  with_lesson(timed_morning, lesson => {
+    lesson.wait_until(7s)
     expect join_as_student("sam") == view(1, circle, timer(1_000), warning(1, "Tidy up", 1_000))
     power_loss()
     wait(10s)
@@ -545,7 +529,7 @@ test "a warning that expired while the server was down isn't shown again, whatev
     start([])
 
     // The time resumes from the warning's start, unless the date says that more has passed.
-    elapsed_ms = max(5_000 + first_join_ms, checkpoint().at - started_at)
+    elapsed_ms = max(5_000 + first_join_ms, lesson.elapsed_ms())
     expect join_as_student("kit") == view(1, circle, timer(8_000 - elapsed_ms))
     wait(9s)
     expect receive("kit") == ""
@@ -583,50 +567,47 @@ test "whatever the date did before a step began, a restart finds the step's true
   with_punctual_server(() => {
     begin_day(morning)
     move_clock(Duration.from_seconds(move))
-    started_at = checkpoint().at
+    lesson = Lesson()
     _ = send("teacher", "load 1 {timed_morning}\n")
     kill()
-    wait_until(started_at + down * 1_000 + 200)
+    lesson.wait_until(Duration.from_seconds(down) + 200ms)
     start([])
     expect warning_text_in(join_as_student("sam")) == warning_after(down)
   })
 }
 
 test "a device hears a warning once, whether the power fails before, during or after its save" {
-  with_punctual_server(() => {
-    started_at = begin_timed_day()
+  with_lesson(timed_morning, lesson => {
     _ = join_as_student("sam")
     set_disk_fault(:slow(1s), optional: true)
-    wait_until(started_at + each(1_500, 2_200, 4_200))
+    lesson.wait_until(each(1.5s, 2.2s, 4.2s))
     heard = receive("sam")
     power_loss()
     set_disk_fault(:ok)
-    move_clock(Duration.from_ms(started_at + 2_500 - checkpoint().at))
+    move_clock(Duration.from_ms(2_500 - lesson.elapsed_ms()))
     start([])
     expect (heard + join_as_student("kit")).count("Snack soon") == 1
   })
 }
 
 test "a restart ends the warning that was showing, and the next one comes on time" {
-  with_punctual_server(() => {
-    started_at = begin_timed_day()
-    wait_until(started_at + 3_000)
+  with_lesson(timed_morning, lesson => {
+    lesson.wait_until(3s)
     kill()
     start([])
-    wait_until(started_at + 4_000)
+    lesson.wait_until(4s)
     expect join_as_student("sam") == view(1, circle, timer(4_000))
-    wait_until(started_at + 5_000)
+    lesson.wait_until(5s)
     expect receive("sam")
       == view(1, circle, timer(3_000 - save_ms), warning(1, "Tidy up", 3_000 - save_ms))
   })
 }
 
 test "a warning waits for a slow disk, and isn't sent if it's over by then" {
-  with_punctual_server(() => {
-    started_at = begin_timed_day()
+  with_lesson(timed_morning, lesson => {
     _ = join_as_student("sam")
     set_disk_fault(:slow(3.5s))
-    wait_until(started_at + 13_000)
+    lesson.wait_until(13s)
     expect receive("sam") == ""
     expect send("sam", "ping\n") == "pong\n"
   })
@@ -645,10 +626,14 @@ test "a step has to be shown for a second before a press counts, even if its war
 test "a press in a step's first second doesn't count, even if a slow save holds it up" {
   with_punctual_server(() => {
     set_disk_fault(:slow(1.5s))
-    started_at = begin_timed_day()  // The step is shown after 1.5 s, and its warning is due at 2.
-    wait_until(started_at + 2_100)
+    _ = join_as_staff("teacher")
+    lesson = Lesson()
+
+    // The step is shown after 1.5 s, and its warning is due at 2.
+    _ = send("teacher", "load 0 {timed_morning}\n")
+    lesson.wait_until(2.1s)
     _ = press("teacher", 1)
-    wait_until(started_at + 10_000)
+    lesson.wait_until(10s)
     expect join_as_student("sam") == view(1, circle, timer(0))
   })
 }
@@ -673,31 +658,29 @@ test "however slow the disk is, a press within a second of a step's first view d
 }
 
 test "a slow disk doesn't hold up the reset that discards an expired warning" {
-  with_punctual_server(() => {
-    started_at = begin_timed_day()
-    wait_until(started_at + 3_000)
+  with_lesson(timed_morning, lesson => {
+    lesson.wait_until(3s)
     expect join_as_student("sam") == view(1, circle, timer(5_000), warning(0, "Snack soon", 2_000))
     set_disk_fault(:slow(2s))
-    wait_until(started_at + 5_000)
+    lesson.wait_until(5s)
     expect last_words("sam", "") == ""
   })
 }
 
 test "a warning that's still on its way isn't left to expire while a command is saved slowly" {
-  with_punctual_server(() => {
-    started_at = begin_timed_day()
-    wait_until(started_at + 3_000)
+  with_lesson(timed_morning, lesson => {
+    lesson.wait_until(3s)
     expect join_as_student("sam") == view(1, circle, timer(5_000), warning(0, "Snack soon", 2_000))
     set_disk_fault(:slow(6s))
     _ = send("teacher", each("advance 1\n", "load 1 {morning}\n", "pause 1\n"))
-    wait_until(started_at + 5_000)
+    lesson.wait_until(5s)
     expect last_words("sam", "") == ""
   })
 }
 
 test "a command that's refused doesn't disconnect a device that has yet to confirm" {
-  with_punctual_server(() => {
-    wait_until(begin_timed_day() + 3_000)
+  with_lesson(timed_morning, lesson => {
+    lesson.wait_until(3s)
     expect join_as_student("sam") == view(1, circle, timer(5_000), warning(0, "Snack soon", 2_000))
     expect reply_to("teacher", each("advance 0", "load 0 {morning}", "pause 0")) == "refused stale"
     expect send("sam", "ping\n") == "pong\n"
@@ -705,13 +688,12 @@ test "a command that's refused doesn't disconnect a device that has yet to confi
 }
 
 test "a warning is still shown if the disk is full, and its expiry is saved once there's room" {
-  with_punctual_server(() => {
-    started_at = begin_timed_day()
+  with_lesson(timed_morning, lesson => {
     set_disk_fault(:full)
-    wait_until(started_at + 6_000)
+    lesson.wait_until(6s)
     expect join_as_student("sam") == view(1, circle, timer(2_000), warning(1, "Tidy up", 2_000))
     set_disk_fault(:ok)
-    wait_until(started_at + 8_100)
+    lesson.wait_until(8.1s)
     power_loss()
     move_clock(-2s)
     start([])
@@ -720,8 +702,8 @@ test "a warning is still shown if the disk is full, and its expiry is saved once
 }
 
 test "a warning that expired while the machine was asleep is gone, even if the date was set back" {
-  with_punctual_server(() => {
-    wait_until(begin_timed_day() + 3_000)
+  with_lesson(timed_morning, lesson => {
+    lesson.wait_until(3s)
     expect join_as_student("sam") == view(1, circle, timer(5_000), warning(0, "Snack soon", 2_000))
     close("sam")
     move_clock(-1h)
@@ -738,8 +720,7 @@ type Happening = awake(SpellSeconds) | asleep(SpellSeconds) | date_set_back(SetB
 test "a step's time is all that has passed, awake or asleep, however the date is set back" (
   happenings: [Happening; 5],
 ) {
-  with_punctual_server(() => {
-    _ = begin_timed_day()
+  with_lesson(timed_morning, _ => {
     var seconds = 0
     for index, happening in happenings {
       match happening {
@@ -761,19 +742,17 @@ test "a step's time is all that has passed, awake or asleep, however the date is
 }
 
 test "warnings that passed while the machine was asleep aren't shown" {
-  with_punctual_server(() => {
-    started_at = begin_timed_day()
+  with_lesson(timed_morning, lesson => {
     _ = join_as_student("sam")
     move_clock(1h)
-    wait_until(started_at + 9_000)
+    lesson.wait_until(9s)
     expect receive("sam") == ""
   })
 }
 
 test "a warning that expired while the machine was asleep is taken down within a second" {
-  with_punctual_server(() => {
-    started_at = begin_timed_day()
-    wait_until(started_at + 2_100)
+  with_lesson(timed_morning, lesson => {
+    lesson.wait_until(2.1s)
     expect join_as_student("sam") == view(1, circle, timer(5_900), warning(0, "Snack soon", 2_900))
     _ = send("sam", "seen 1 0\n")
     move_clock(1h)
@@ -786,14 +765,14 @@ test "a step that begins with a warning takes just one save" {
   with_punctual_server(() => {
     _ = join_as_staff("teacher")
     schedule = timed_morning.replace(":6,", ":8,")
-    started_at = checkpoint().at
+    lesson = Lesson()
     expect send("teacher", "load 0 {schedule}\n")
       == "ok 1\n"
         + view(1, circle, timer(8_000 - save_ms), warning(0, "Snack soon", 5_000 - save_ms))
 
     power_loss()
     start([])
-    wait_until(started_at + 500)
+    lesson.wait_until(0.5s)
     expect join_as_student("sam") == view(1, circle, timer(7_500))
   })
 }
@@ -801,13 +780,13 @@ test "a step that begins with a warning takes just one save" {
 test "a step's timer is right as it's sent, stops at zero, and causes no view by itself" {
   with_punctual_server(() => {
     _ = join_as_staff("teacher")
-    started_at = checkpoint().at
+    lesson = Lesson()
     schedule = morning.replace(`"circle.png"`, `"circle.png","seconds":5`)
     expect send("teacher", "load 0 {schedule}\n")
       == "ok 1\n" + view(1, circle, timer(5_000 - save_ms))
-    wait_until(started_at + 4_999)
+    lesson.wait_until(4.999s)
     expect join_as_student("sam") == view(1, circle, timer(1))
-    wait_until(started_at + 7_000)
+    lesson.wait_until(7s)
     expect join_as_student("kit") == view(1, circle, timer(0))
     expect receive("teacher") == "" and receive("sam") == ""
   })
@@ -816,7 +795,7 @@ test "a step's timer is right as it's sent, stops at zero, and causes no view by
 // ## Changing a step's time
 
 test "a step that's ended early gives the warning for its new time at once, and the next in turn" {
-  with_lesson(lesson => {
+  with_watched_lesson(lesson_plan, lesson => {
     expect lesson.command(100s, "end_in 1 120") == "ok 2"
     expect lesson.view_on_joining(300s) == view(2, circle, timer(0))
     expect lesson.views_by(301s) == [
@@ -829,7 +808,7 @@ test "a step that's ended early gives the warning for its new time at once, and 
 }
 
 test "a warning for more than the new time left is skipped" {
-  with_lesson(lesson => {
+  with_watched_lesson(lesson_plan, lesson => {
     expect lesson.command(100s, "end_in 1 110") == "ok 2"
     expect lesson.view_on_joining(105s) == view(2, circle, timer(105_000))
     expect lesson.views_by(151s) == [
@@ -840,7 +819,7 @@ test "a warning for more than the new time left is skipped" {
 }
 
 test "a step with no planned length gives no warning until staff give it an end" {
-  with_lesson(lesson => {
+  with_watched_lesson(lesson_plan, lesson => {
     expect lesson.command(2s, "advance 1") == "ok 2"
     expect lesson.command(100s, "end_in 2 60") == "ok 3"
     expect lesson.views_by(101s) == [
@@ -851,7 +830,7 @@ test "a step with no planned length gives no warning until staff give it an end"
 }
 
 test "extending ends the warning that's showing, and gives it anew before the new end" {
-  with_lesson(lesson => {
+  with_watched_lesson(lesson_plan, lesson => {
     expect lesson.views_by(485s)
       == [view(1, circle, timer(120_000 - save_ms), warning(0, "Two minutes", 30_000 - save_ms))]
     expect join_as_student("kit").contains("Two minutes")
@@ -865,7 +844,7 @@ test "extending ends the warning that's showing, and gives it anew before the ne
 }
 
 test "extending a step whose time has run out counts from zero" {
-  with_lesson(lesson => {
+  with_watched_lesson(lesson_plan, lesson => {
     expect lesson.command(2s, "end_in 1 1") == "ok 2"
     expect lesson.command(50s, "extend 2 60") == "ok 3"
     expect lesson.views_by(51s) == [
@@ -876,7 +855,7 @@ test "extending a step whose time has run out counts from zero" {
 }
 
 test "a step can be extended to a day, and no further" {
-  with_lesson(lesson => {
+  with_watched_lesson(lesson_plan, lesson => {
     expect lesson.command(0.5s, "extend 1 86400") == "refused over_a_day"
     expect lesson.command(9.999s, "extend 1 85810") == "refused over_a_day"
     expect lesson.command(11s, "extend 1 85811") == "ok 2"
@@ -885,7 +864,7 @@ test "a step can be extended to a day, and no further" {
 }
 
 test "two tablets that extend together add the time once, and don't hold up an advance" {
-  with_lesson(lesson => {
+  with_watched_lesson(lesson_plan, lesson => {
     lesson.run_until(100s)
     replies = tasks.map(["teacher", "aide"], it => reply_to(it, "staff {staff_token}\nextend 1 60"))
     expect replies.sorted() == ["ok 2", "refused stale"]
@@ -896,7 +875,7 @@ test "two tablets that extend together add the time once, and don't hold up an a
 }
 
 test "a slow save neither adds time to an extension nor takes any away" {
-  with_lesson(lesson => {
+  with_watched_lesson(lesson_plan, lesson => {
     set_disk_fault(:slow(3s))
     _ = lesson.command(10s, "extend 1 60")
     expect lesson.view_on_joining(14s) == view(2, circle, timer(646_000))
@@ -904,7 +883,7 @@ test "a slow save neither adds time to an extension nor takes any away" {
 }
 
 test "a pause ends its warning for good, and keeps its time through a restart" {
-  with_lesson(lesson => {
+  with_watched_lesson(lesson_plan, lesson => {
     expect lesson.command(490s, "pause 1") == "ok 2"
     expect lesson.views_by(491s) == [
       view(1, circle, timer(120_000 - save_ms), warning(0, "Two minutes", 30_000 - save_ms)),
@@ -924,7 +903,7 @@ test "a pause ends its warning for good, and keeps its time through a restart" {
 }
 
 test "a paused step keeps exactly its time, whatever the date does" {
-  with_lesson(lesson => {
+  with_watched_lesson(lesson_plan, lesson => {
     expect lesson.command(10.123s, "pause 1") == "ok 2"
     move_clock(each(-24h, -5s, 5s, 24h))
     if each(true, false) {
@@ -939,7 +918,7 @@ test "a paused step keeps exactly its time, whatever the date does" {
 }
 
 test "a step that's extended while paused stays paused, and warns on resuming" {
-  with_lesson(lesson => {
+  with_watched_lesson(lesson_plan, lesson => {
     _ = lesson.views_by(699s)
     expect lesson.command(700s, "pause 1") == "ok 2"
     expect lesson.command(710s, "extend 2 120") == "ok 3"
@@ -953,7 +932,7 @@ test "a step that's extended while paused stays paused, and warns on resuming" {
 }
 
 test "advancing during a pause begins the next step with its own planned time, if it has any" {
-  with_lesson(lesson => {
+  with_watched_lesson(lesson_plan, lesson => {
     expect lesson.command(10s, "pause 1") == "ok 2"
     expect lesson.command(20s, "advance 2") == "ok 3"
     expect lesson.command(29s, "extend 3 60\npause 3\nresume 3").lines() == ["refused no_timer"; 3]
@@ -969,7 +948,7 @@ test "advancing during a pause begins the next step with its own planned time, i
 }
 
 test "a load or a new end also ends a pause" {
-  with_lesson(lesson => {
+  with_watched_lesson(lesson_plan, lesson => {
     expect lesson.command(10s, "pause 1") == "ok 2"
     (command, ms_left) = each(("load 2 {lesson_plan}", 600_000), ("end_in 2 200", 200_000))
     expect lesson.command(20s, command) == "ok 3"
@@ -979,7 +958,7 @@ test "a load or a new end also ends a pause" {
 }
 
 test "a change of time that fails changes nothing" {
-  with_lesson(lesson => {
+  with_watched_lesson(lesson_plan, lesson => {
     expect lesson.command(8s, each("end_in 1 0", "extend 7 86401")).starts_with("invalid \"")
     expect lesson.command(8.2s, "extend 1 85900") == "refused over_a_day"
     expect lesson.command(8.4s, "resume 1") == "refused not_paused"
@@ -990,7 +969,7 @@ test "a change of time that fails changes nothing" {
 }
 
 test "a change of time waits for its revision's first second, and an advance for its step's" {
-  with_lesson(lesson => {
+  with_watched_lesson(lesson_plan, lesson => {
     expect lesson.command(0.9s, "end_in 1 300") == "refused too_soon"
     expect lesson.command(1.002s, "end_in 1 300") == "ok 2"
     expect lesson.command(2.003s, "end_in 2 200") == "refused too_soon"
@@ -1001,7 +980,7 @@ test "a change of time waits for its revision's first second, and an advance for
 }
 
 test "a changed time keeps running through a restart, whose first second takes no press" {
-  with_lesson(lesson => {
+  with_watched_lesson(lesson_plan, lesson => {
     expect lesson.command(10s, "end_in 1 120") == "ok 2"
     power_loss()
     wait(10s)
@@ -1046,13 +1025,13 @@ test "when changes of time race, just one takes effect, even if each tablet send
     ]
     for (command, _, _) in rivals { _ = join_as_staff(command) }
 
-    began_at = checkpoint().at
+    race = Lesson()
     calls = simulate(only: [], () => tasks.map(rivals, ((command, _, _)) => {
       timing = Timing { gaps: [0s, 0s, 1ms, 150ms] }
       concurrency_check.call(command, timing, it => reply_to(it, it))
     }))
 
-    race_ms = checkpoint().at - began_at
+    race_ms = race.elapsed_ms()
     winner = calls.find_where(call => call.result == "ok 3") else panic("none was accepted")
     expect calls.count(call => call.result == "refused stale") == 3
     wait(2s)
@@ -1089,7 +1068,7 @@ test "whatever fails, an extension that was shown is kept, and a repeated one ad
 }
 
 test "a pause that can't be saved leaves the time running, and can be tried again" {
-  with_lesson(lesson => {
+  with_watched_lesson(lesson_plan, lesson => {
     set_disk_fault(:full)
     expect lesson.command(10s, "pause 1") == "unconfirmed"
     expect lesson.view_on_joining(11s) == view(1, circle, timer(589_000))
@@ -1102,7 +1081,7 @@ test "a pause that can't be saved leaves the time running, and can be tried agai
 // ## Undoing an advance
 
 test "an undo finds the earlier step's time still running, and its warnings come on time" {
-  with_lesson_of(undo_plan, lesson => {
+  with_watched_lesson(undo_plan, lesson => {
     expect lesson.command(100s, "advance 1") == "ok 2"
     expect lesson.command(110s, "undo 2") == "ok 3"
     expect lesson.views_by(479s) == [view(2, play), view(3, circle, timer(490_000 - save_ms))]
@@ -1113,7 +1092,7 @@ test "an undo finds the earlier step's time still running, and its warnings come
 }
 
 test "after an undo, a warning that came due since the advance shows for what's left of it" {
-  with_lesson_of(undo_plan, lesson => {
+  with_watched_lesson(undo_plan, lesson => {
     expect lesson.command(470s, "advance 1") == "ok 2"
     expect lesson.command(490s, "undo 2") == "ok 3"
     expect lesson.views_by(541s) == [
@@ -1126,7 +1105,7 @@ test "after an undo, a warning that came due since the advance shows for what's 
 }
 
 test "after an undo, a warning that passed since the advance isn't shown" {
-  with_lesson_of(undo_plan, lesson => {
+  with_watched_lesson(undo_plan, lesson => {
     expect lesson.command(470s, "advance 1") == "ok 2"
     expect lesson.command(520s, "undo 2") == "ok 3"
     expect lesson.views_by(541s) == [
@@ -1138,7 +1117,7 @@ test "after an undo, a warning that passed since the advance isn't shown" {
 }
 
 test "an undo has no deadline, even once the earlier step's time has run out" {
-  with_lesson_of(undo_plan, lesson => {
+  with_watched_lesson(undo_plan, lesson => {
     expect lesson.command(470s, "advance 1") == "ok 2"
     expect lesson.command(700s, "undo 2") == "ok 3"
     expect lesson.views_by(740s) == [view(2, play), view(3, circle, timer(0))]
@@ -1146,7 +1125,7 @@ test "an undo has no deadline, even once the earlier step's time has run out" {
 }
 
 test "an undo doesn't bring back the warning that the advance took down" {
-  with_lesson_of(undo_plan, lesson => {
+  with_watched_lesson(undo_plan, lesson => {
     expect lesson.command(485s, "advance 1") == "ok 2"
     expect lesson.views_by(486s) == [
       view(1, circle, timer(120_000 - save_ms), warning(0, "Two minutes", 30_000 - save_ms)),
@@ -1164,7 +1143,7 @@ test "an undo doesn't bring back the warning that the advance took down" {
 }
 
 test "an undo finds a paused step still paused, with the same time left" {
-  with_lesson_of(undo_plan, lesson => {
+  with_watched_lesson(undo_plan, lesson => {
     expect lesson.command(100s, "pause 1") == "ok 2"
     expect lesson.command(110s, "advance 2") == "ok 3"
     expect lesson.command(200s, "undo 3") == "ok 4"
@@ -1180,7 +1159,7 @@ test "an undo finds a paused step still paused, with the same time left" {
 }
 
 test "an undo keeps the end that staff gave, through a restart before it and one after" {
-  with_lesson_of(undo_plan, lesson => {
+  with_watched_lesson(undo_plan, lesson => {
     expect lesson.command(100s, "end_in 1 200") == "ok 2"
     expect lesson.command(110s, "advance 2") == "ok 3"
     expect lesson.views_by(120s) == [view(2, circle, timer(200_000 - save_ms)), view(3, play)]
@@ -1197,7 +1176,7 @@ test "an undo keeps the end that staff gave, through a restart before it and one
 }
 
 test "an undo ends the mistaken step's warning, goes back once, and lets that step begin afresh" {
-  with_lesson_of(undo_plan, lesson => {
+  with_watched_lesson(undo_plan, lesson => {
     expect lesson.command(10s, "advance 1") == "ok 2"
     expect lesson.command(20s, "advance 2") == "ok 3"
     expect lesson.views_by(29s) == [view(2, play), view(3, late_snack, timer(300_000 - save_ms))]
@@ -1217,7 +1196,7 @@ test "an undo ends the mistaken step's warning, goes back once, and lets that st
 }
 
 test "two tablets that undo together go back once, and the second on each side of it takes no press" {
-  with_lesson_of(undo_plan, lesson => {
+  with_watched_lesson(undo_plan, lesson => {
     expect lesson.command(100s, "advance 1") == "ok 2"
     expect lesson.command(100.5s, "undo 2") == "refused too_soon"
     lesson.run_until(105s)
@@ -1230,7 +1209,7 @@ test "two tablets that undo together go back once, and the second on each side o
 }
 
 test "only an advance can be undone, and only by staff" {
-  with_lesson_of(undo_plan, lesson => {
+  with_watched_lesson(undo_plan, lesson => {
     expect lesson.command(10s, "undo 1") == "refused nothing_to_undo"
     expect lesson.command(20s, "advance 1") == "ok 2"
     expect lesson.command(30s, "end_in 2 90") == "ok 3"
@@ -1253,7 +1232,7 @@ test "an undo needs the current revision, a schedule, and no load since the adva
 }
 
 test "a restart ends a warning that an undo showed, whatever the date says" {
-  with_lesson_of(undo_plan, lesson => {
+  with_watched_lesson(undo_plan, lesson => {
     expect lesson.command(470s, "advance 1") == "ok 2"
     expect lesson.views_by(475s) == [view(2, play)]
     lesson.restart_at(485s)
@@ -1263,7 +1242,7 @@ test "a restart ends a warning that an undo showed, whatever the date says" {
     power_loss()
     move_clock(each(0s, -15s, -1h))
     start([])
-    elapsed_ms = max(490_000 + first_join_ms, checkpoint().at - lesson.started_at)
+    elapsed_ms = max(490_000 + first_join_ms, lesson.elapsed_ms())
     expect join_as_student("kit") == view(3, circle, timer(600_000 - elapsed_ms))
     wait(12s)
     expect receive("kit") == ""
@@ -1271,7 +1250,7 @@ test "a restart ends a warning that an undo showed, whatever the date says" {
 }
 
 test "a restart that ends the mistaken step's warning hides none of the earlier step's" {
-  with_lesson_of(timed_play_plan(70), lesson => {
+  with_watched_lesson(timed_play_plan(70), lesson => {
     expect lesson.command(100s, "advance 1") == "ok 2"
     expect lesson.views_by(111s).last()
       == view(2, play, timer(60_000 - save_ms), warning(0, "Tidy up", 30_000 - save_ms))
@@ -1284,27 +1263,24 @@ test "a restart that ends the mistaken step's warning hides none of the earlier 
 }
 
 test "with the date set back, a restart resumes the earlier step from the latest save" {
-  with_lesson_of(timed_play_plan(70), lesson => {
+  with_watched_lesson(timed_play_plan(70), lesson => {
     expect lesson.command(100s, "advance 1") == "ok 2"
     (stopped_at, saved_ms) = each((105s, 100_000), (115s, 110_000))  // Play warns at 110 s.
     lesson.run_until(stopped_at)
     power_loss()
     move_clock(-1h)
     start([])
-    started_at = checkpoint().at
+    after_restart = Lesson()
     wait(2s)
     expect reply_to("aide", "staff {staff_token}\nundo 2") == "ok 3"
-    wait_until(started_at + 5_000)
+    after_restart.wait_until(5s)
     expect join_as_student("kit") == view(3, circle, timer(595_000 - saved_ms - first_join_ms))
   })
 }
 
 // The date is set back, or put right again, before the advance, before the undo and after it.
 test "an undone advance neither gives nor takes time, however slow the disk or wrong the date" {
-  with_punctual_server(() => {
-    _ = join_as_staff("teacher")
-    started_at = checkpoint().at
-    _ = send("teacher", "load 0 {undo_plan}\n")
+  with_lesson(undo_plan, lesson => {
     set_disk_fault(:slow(each(1ms, 1.5s)))
     var behind = 0s
     for turn, command in ["advance 1", "undo 2", "ping"] {
@@ -1315,13 +1291,13 @@ test "an undone advance neither gives nor takes time, however slow the disk or w
       _ = send("tablet-{turn}", "staff {staff_token}\n{command}\n")
     }
 
-    elapsed_ms = checkpoint().at + behind.ms() - started_at
+    elapsed_ms = lesson.elapsed_ms() + behind.ms()
     expect join_as_student("sam") == view(3, circle, timer(600_000 - elapsed_ms))
   })
 }
 
 test "a date that jumps forward before an undo moves the earlier step's time too" {
-  with_lesson_of(undo_plan, lesson => {
+  with_watched_lesson(undo_plan, lesson => {
     expect lesson.command(10s, "advance 1") == "ok 2"
     move_clock(100s)
     _ = send("sam", "ping\n")
@@ -1332,7 +1308,7 @@ test "a date that jumps forward before an undo moves the earlier step's time too
 }
 
 test "an undo that can't be saved isn't shown, and loses no time when it's tried again" {
-  with_lesson_of(undo_plan, lesson => {
+  with_watched_lesson(undo_plan, lesson => {
     expect lesson.command(10s, "advance 1") == "ok 2"
     set_disk_fault(:full)
     expect lesson.command(20s, "undo 2") == "unconfirmed"
@@ -1400,19 +1376,8 @@ test "whatever fails, an undo that was shown is kept, and a repeated one goes ba
 
 // ## Keeping true time
 
-// The server is frozen for 12 seconds during `work`, which begins at 10 s, after this many readings
-// of a clock. Returns false if the work took too few for that, so that the freeze came just after.
-fn Lesson.freeze_during(edit self, readings: Size, date_set_back: Duration, work: fn()) -> Bool {
-  _ = @views_by(9.5s)
-  @run_until(10s)
-  Freezer.plan(readings, 12s, date_set_back)
-  work()
-  @started_at -= 12_000
-  not Freezer.finish()
-}
-
 test "a freeze among a device's pings counts once" {
-  with_lesson(lesson => {
+  with_watched_lesson(lesson_plan, lesson => {
     _ = lesson.freeze_during(each(0..8), 0s, () => {
       for _ in 0..3 { expect send("sam", "ping\n") == "pong\n" }
     })
@@ -1443,7 +1408,7 @@ table Interruption | before: Str | command: Str   | after: Str | if_before: Int 
 
 test "a freeze at any instant of any command counts once, even if the date is set back in it" {
   set_time_limit(120s)
-  with_lesson(lesson => {
+  with_watched_lesson(lesson_plan, lesson => {
     case = each(Interruption.all)
     readings = each(0..=max_readings)
     date_set_back = each(0s, 1h)
@@ -1468,7 +1433,7 @@ test "a freeze at any instant of any command counts once, even if the date is se
 }
 
 test "with the date set back, a restart loses at most 30 seconds of the step that an undo finds" {
-  with_lesson(lesson => {
+  with_watched_lesson(lesson_plan, lesson => {
     lesson.move_date(50s, -1h)
     expect lesson.command(100s, "advance 1") == "ok 2"
     lesson.run_until(520s)
@@ -1480,7 +1445,7 @@ test "with the date set back, a restart loses at most 30 seconds of the step tha
 }
 
 test "with the date set back, a restart loses at most 30 seconds, and no view is sent for that" {
-  with_lesson(lesson => {
+  with_watched_lesson(lesson_plan, lesson => {
     lesson.move_date(50s, -1h)
     expect lesson.views_by(399.5s).is_empty()
     lesson.run_until(400s)
@@ -1490,14 +1455,14 @@ test "with the date set back, a restart loses at most 30 seconds, and no view is
 }
 
 test "if the date is put right while the server is down, a restart finds the true time" {
-  with_lesson(lesson => {
+  with_watched_lesson(lesson_plan, lesson => {
     lesson.move_date(50s, -1h)
     lesson.run_until(200s)
     kill()
     lesson.move_date(201s, 1h)
-    wait_until(lesson.started_at + 210_000)
+    lesson.wait_until(210s)
     start([])
-    wait_until(lesson.started_at + 211_000)
+    lesson.wait_until(211s)
     expect join_as_student("kit") == view(1, circle, timer(389_000))
   })
 }
@@ -1512,7 +1477,7 @@ test "whatever the date does, each restart loses at most 30 seconds of running t
   mishaps: [(QuietMs, Mishap); 6],
   is_play_timed: Bool,
 ) {
-  with_lesson_of(if is_play_timed { timed_play_plan(900) } else { lesson_plan }, lesson => {
+  with_watched_lesson(if is_play_timed { timed_play_plan(900) } else { lesson_plan }, lesson => {
     var time = 0s, behind = 0s, revision = 1, may_lose = 0s
     for (quiet_ms, mishap) in mishaps {
       time += Duration.from_ms(quiet_ms)
@@ -1558,7 +1523,7 @@ test "whatever the date does, each restart loses at most 30 seconds of running t
 }
 
 test "a slow disk and a warning that's unconfirmed don't stop time being saved, or cost a reset" {
-  with_lesson(lesson => {
+  with_watched_lesson(lesson_plan, lesson => {
     lesson.move_date(50s, -1h)
     expect lesson.views_by(481s)
       == [view(1, circle, timer(120_000 - save_ms), warning(0, "Two minutes", 30_000 - save_ms))]
@@ -1578,7 +1543,7 @@ test "a slow disk and a warning that's unconfirmed don't stop time being saved, 
 }
 
 test "the class goes on while its time can't be saved, and that's saved once the disk works" {
-  with_lesson(lesson => {
+  with_watched_lesson(lesson_plan, lesson => {
     lesson.move_date(5s, -1h)
     set_disk_fault(each(:full, :error))
     expect lesson.view_on_joining(20s) == view(1, circle, timer(580_000))
@@ -1592,9 +1557,9 @@ test "the class goes on while its time can't be saved, and that's saved once the
 
 // Every few saves the store tidies its files, which holds the whole server up for several syncs.
 test "however slowly the time is saved, a device that pings is neither dropped nor sent a view" {
-  with_lesson(lesson => {
+  with_watched_lesson(lesson_plan, lesson => {
     set_disk_fault(:slow(each(3s, 7s, 20s, 40s)))
-    while checkpoint().at < lesson.started_at + 200_000 {
+    while lesson.elapsed_ms() < 200_000 {
       wait(4s)
       expect write_bytes("sam", "ping\n", 5m).bytes().utf8_lossy() == "pong\n"
     }
@@ -1602,7 +1567,7 @@ test "however slowly the time is saved, a device that pings is neither dropped n
 }
 
 test "a command that arrives while the time is being saved waits for that, and keeps its own time" {
-  with_lesson(lesson => {
+  with_watched_lesson(lesson_plan, lesson => {
     set_disk_fault(:slow(3s))
     _ = lesson.command(17s, "extend 1 60")  // The time is saved from 15 or 16 s on.
     expect lesson.view_on_joining(22s) == view(2, circle, timer(638_000))
@@ -1613,7 +1578,7 @@ test "a command that arrives while the time is being saved waits for that, and k
 }
 
 test "nothing more is saved once no timer is running, and one that ran out stays at zero" {
-  with_lesson(lesson => {
+  with_watched_lesson(lesson_plan, lesson => {
     lesson.move_date(1s, -1h)
     (command, revision, shown) = each(
       ("pause 1", 2, view(2, circle, timer(598_000, paused: true))),
@@ -1631,10 +1596,10 @@ test "nothing more is saved once no timer is running, and one that ran out stays
 }
 
 test "a device that reconnects on waking shows the new step, and not the warning that it missed" {
-  with_lesson(lesson => {
+  with_watched_lesson(lesson_plan, lesson => {
     expect lesson.views_by(479s).is_empty()
     expect lesson.command(482s, "advance 1") == "ok 2"
-    wait_until(lesson.started_at + 485_000)
+    lesson.wait_until(485s)
     expect rejoin_as_student("sam") == view(2, play)
     expect lesson.views_by(545s).is_empty()
   })
@@ -1666,20 +1631,20 @@ test "a client has five seconds to sign in, however it spends them" {
 // A scene connects at once, and each line takes 1 ms to arrive.
 test "a client can sign in until just before its five seconds are up" {
   with_punctual_server(() => {
-    connected_at = checkpoint().at
+    lesson = Lesson()
     _ = receive("sam")
-    (sent_after_ms, reply) = each((4_998, empty_view), (4_999, ""))
-    wait_until(connected_at + sent_after_ms)
+    (sent_at, reply) = each((4.998s, empty_view), (4.999s, ""))
+    lesson.wait_until(sent_at)
     expect join_as_student("sam") == reply
   })
 }
 
 test "a client can be silent for just under 15 seconds" {
   with_punctual_server(() => {
-    signed_in_at = checkpoint().at
+    lesson = Lesson()
     _ = join_as_student("sam")
-    (silence_ms, reply) = each((14_999, "pong\n"), (15_001, ""))
-    wait_until(signed_in_at + silence_ms)
+    (silence, reply) = each((14.999s, "pong\n"), (15.001s, ""))
+    lesson.wait_until(silence)
     expect send("sam", "ping\n") == reply
   })
 }

@@ -1,24 +1,46 @@
-// Keeps the time in a scene.
+// Keeps the time in a scene that expects exact times. They count from when a schedule was loaded.
 import json
 import server/scenarios { checkpoint, close, kill, move_clock, start, wait }
-import ./schedules { lesson_plan }
+import ./freezer { Freezer }
 import ./server {
   join_as_staff, join_as_student, receive, rejoin_as_student, reply_to, send, staff_token,
   with_punctual_server,
 }
 import ./views { circle, save_ms, timer, view }
 
-// A class that follows `lesson_plan` or one with the same Circle, with a device that pings and
-// confirms its warnings. Times count from when the plan was loaded.
-pub type Lesson { pub started_at: Int, views: List<Text> = [] }
+pub type Lesson {
+  started_at: Int,         // by the scene's date, in milliseconds
+  views: List<Text> = [],  // what "sam" has been sent, in a watched lesson
+}
 
-pub fn with_lesson(scenario: fn(edit Lesson)) { with_lesson_of(lesson_plan, scenario) }
+// For a test that loads its own schedule, or times something else. Times count from now.
+pub fn Lesson.new() -> Lesson { Lesson { started_at: checkpoint().at } }
 
-pub fn with_lesson_of(plan: Str, scenario: fn(edit Lesson)) {
+// "teacher" has loaded `plan`, and is the only one connected.
+pub fn with_lesson(plan: Str, scenario: fn(edit Lesson)) {
+  with_punctual_server(() => {
+    _ = join_as_staff("teacher")
+    var lesson = Lesson()
+    expect reply_to("teacher", "load 0 {plan}") == "ok 1"
+    scenario(edit lesson)
+  })
+}
+
+// This goes by the date, so it's out by any `move_clock`. `move_date` allows for the change.
+pub fn Lesson.elapsed_ms(self) -> Int { checkpoint().at - @started_at }
+
+// Nobody pings meanwhile.
+pub fn Lesson.wait_until(self, time: Duration) { wait(time - Duration.from_ms(@elapsed_ms())) }
+
+// ## A lesson that a device watches
+
+// `plan` begins with a Circle of 600 seconds. The only one connected is "sam", which pings and
+// confirms its warnings whenever one of the methods below lets time pass.
+pub fn with_watched_lesson(plan: Str, scenario: fn(edit Lesson)) {
   with_punctual_server(() => {
     _ = join_as_staff("teacher")
     _ = join_as_student("sam")
-    var lesson = Lesson { started_at: checkpoint().at }
+    var lesson = Lesson()
     _ = send("teacher", "load 0 {plan}\n")
     close("teacher")
     expect receive("sam") == view(1, circle, timer(600_000 - save_ms))
@@ -38,13 +60,12 @@ fn Lesson.listen(edit self) {
 }
 
 pub fn Lesson.run_until(edit self, time: Duration) {
-  until = @started_at + time.ms()
-  while checkpoint().at + 5_000 < until {
+  while @elapsed_ms() + 5_000 < time.ms() {
     wait(4s)
     @listen()
   }
 
-  wait_until(until)
+  @wait_until(time)
 }
 
 // The views that the device has been sent by this time, since the last call.
@@ -73,16 +94,30 @@ pub fn Lesson.view_on_joining(edit self, time: Duration) -> Text {
 // The server is killed now, and started again at this time.
 pub fn Lesson.restart_at(edit self, time: Duration) {
   kill()
-  wait_until(@started_at + time.ms())
+  @wait_until(time)
   start([])
   _ = rejoin_as_student("sam")
 }
 
-// The lesson's times stay true times.
+// Changes the date at this time. The lesson's times stay true times.
 pub fn Lesson.move_date(edit self, time: Duration, by: Duration) {
   @run_until(time)
   move_clock(by)
   @started_at += by.ms()
 }
 
-pub fn wait_until(at_ms: Int) { wait(Duration.from_ms(at_ms - checkpoint().at)) }
+// The server is frozen for 12 seconds during `work`, which begins at 10 s, after this many readings
+// of a clock. Returns false if the work took too few for that, so that the freeze came just after.
+pub fn Lesson.freeze_during(
+  edit self,
+  readings: Size,
+  date_set_back: Duration,
+  work: fn(),
+) -> Bool {
+  _ = @views_by(9.5s)
+  @run_until(10s)
+  Freezer.plan(readings, 12s, date_set_back)
+  work()
+  @started_at -= 12_000
+  not Freezer.finish()
+}
