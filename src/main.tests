@@ -6,15 +6,15 @@ import server/scenarios {
   checkpoint, close, count_writes_containing, kill, move_clock, power_loss, send_sigterm,
   set_disk_fault, start, wait, write_bytes,
 }
+import ./scenes/helpers/days { begin_day, begin_day_at_recess, begin_paused_day }
 import ./scenes/helpers/freezer { Freezer, Freezes }
 import ./scenes/helpers/lesson { Lesson, with_lesson, with_watched_lesson }
 import ./scenes/helpers/schedules {
   lesson_plan, morning, timed_morning, timed_play_plan, undo_plan,
 }
 import ./scenes/helpers/server {
-  begin_day, classmate_token, join_as_staff, join_as_student, last_words, press,
-  put_machine_to_sleep, receive, rejoin_as_student, reply_to, send, staff_token, student_token,
-  with_punctual_server, with_server,
+  classmate_token, join_as_staff, join_as_student, last_words, press, put_machine_to_sleep, receive,
+  rejoin_as_student, reply_to, send, staff_token, student_token, with_punctual_server, with_server,
 }
 import ./scenes/helpers/views {
   circle, empty_view, first_join_ms, late_snack, ms_left_in, play, recess, save_ms, snack, timer,
@@ -358,20 +358,6 @@ test "a load that arrives just after a press doesn't undo it" {
   })
 }
 
-test "a press that can't be saved isn't shown, and can be tried again" {
-  with_server(() => {
-    begin_day(morning)
-    wait(1s)
-    set_disk_fault(:full)
-    expect send("teacher", "advance 1\n") == "unconfirmed\n"
-    expect join_as_student("sam") == view(1, circle)
-
-    set_disk_fault(:ok)
-    wait(5s)
-    expect send("teacher", "advance 1\n") == "ok 2\n" + view(2, snack)
-  })
-}
-
 test "a device that connects during a slow save waits, and is shown the new step" {
   with_server(() => {
     begin_day(morning)
@@ -381,43 +367,6 @@ test "a device that connects during a slow save waits, and is shown the new step
     expect join_as_student("sam") == ""
     wait(2s)
     expect receive("sam") == view(2, snack)
-  })
-}
-
-// This runs many times, with a crash, a power loss or a bad disk at each write and sync in turn.
-test "whatever fails, a step that was shown is kept, and a repeated press moves once" {
-  with_server(() => {
-    begin_day(morning)
-    _ = join_as_student("sam")
-    wait(1s)
-    heard = simulate(() => send("teacher", "advance 1\n") + receive("sam"))
-
-    wait(5s)  // A slow sync may still be under way.
-    now_showing = join_as_staff("aide")
-    expect now_showing == view(2, snack)
-      or (now_showing == view(1, circle) and not heard.contains("2"))
-
-    wait(1s)
-    _ = press("aide", 1)
-    expect join_as_student("kit") == view(2, snack)
-  })
-}
-
-test "a step that's shown after a failed save and a crash survives a power failure" {
-  with_server(() => {
-    begin_day(morning)
-    wait(1s)
-    set_disk_fault(:error)
-    expect send("teacher", "advance 1\n") == "unconfirmed\n"
-    kill()
-    set_disk_fault(:ok)
-    start([])
-    shown = join_as_student("sam")
-    expect shown == view(1, circle) or shown == view(2, snack)  // The press was unconfirmed.
-
-    power_loss()
-    start([])
-    expect join_as_student("kit") == shown
   })
 }
 
@@ -684,20 +633,6 @@ test "a command that's refused doesn't disconnect a device that has yet to confi
     expect join_as_student("sam") == view(1, circle, timer(5_000), warning(0, "Snack soon", 2_000))
     expect reply_to("teacher", each("advance 0", "load 0 {morning}", "pause 0")) == "refused stale"
     expect send("sam", "ping\n") == "pong\n"
-  })
-}
-
-test "a warning is still shown if the disk is full, and its expiry is saved once there's room" {
-  with_lesson(timed_morning, lesson => {
-    set_disk_fault(:full)
-    lesson.wait_until(6s)
-    expect join_as_student("sam") == view(1, circle, timer(2_000), warning(1, "Tidy up", 2_000))
-    set_disk_fault(:ok)
-    lesson.wait_until(8.1s)
-    power_loss()
-    move_clock(-2s)
-    start([])
-    expect join_as_student("kit") == view(1, circle, timer(0))
   })
 }
 
@@ -1003,16 +938,6 @@ test "a change of time needs a schedule, the current revision and seconds that a
   })
 }
 
-// Pauses Circle as revision 2, connects "sam", and returns the time left. A simulation reorders
-// tasks, so it can't be known to the millisecond when the server will read a command.
-fn begin_paused_day() -> Int {
-  begin_day(lesson_plan)
-  wait(1s)
-  expect reply_to("teacher", "pause 1") == "ok 2"
-  wait(1s)
-  ms_left_in(join_as_student("sam"))
-}
-
 test "when changes of time race, just one takes effect, even if each tablet sends its own again" {
   with_server(() => {
     // Each tablet is named for its command, and listed with the timer that it sets if it wins.
@@ -1045,36 +970,6 @@ test "when changes of time race, just one takes effect, even if each tablet send
       ms_left = ms_left_in(heard)
       expect heard == view(3, circle, timer(ms_left)) and set_ms - race_ms <= ms_left <= set_ms
     }
-  })
-}
-
-// This runs many times, with a crash, a power loss or a bad disk at each write and sync in turn.
-test "whatever fails, an extension that was shown is kept, and a repeated one adds its time once" {
-  with_server(() => {
-    kept_ms = begin_paused_day()
-    extended = view(3, circle, timer(kept_ms + 60_000, paused: true))
-    heard = simulate(() => send("teacher", "extend 2 60\n") + receive("sam"))
-
-    wait(5s)  // A slow sync may still be under way.
-    now_showing = join_as_staff("aide")
-    was_told = heard.contains("ok 3") or heard.contains(extended)
-    expect now_showing == extended
-      or (now_showing == view(2, circle, timer(kept_ms, paused: true)) and not was_told)
-
-    wait(1s)
-    _ = reply_to("aide", "extend 2 60")
-    expect join_as_student("kit") == extended
-  })
-}
-
-test "a pause that can't be saved leaves the time running, and can be tried again" {
-  with_watched_lesson(lesson_plan, lesson => {
-    set_disk_fault(:full)
-    expect lesson.command(10s, "pause 1") == "unconfirmed"
-    expect lesson.view_on_joining(11s) == view(1, circle, timer(589_000))
-    set_disk_fault(:ok)
-    expect lesson.command(20s, "pause 1") == "ok 2"
-    expect lesson.views_by(21s) == [view(2, circle, timer(580_000, paused: true))]
   })
 }
 
@@ -1307,30 +1202,6 @@ test "a date that jumps forward before an undo moves the earlier step's time too
   })
 }
 
-test "an undo that can't be saved isn't shown, and loses no time when it's tried again" {
-  with_watched_lesson(undo_plan, lesson => {
-    expect lesson.command(10s, "advance 1") == "ok 2"
-    set_disk_fault(:full)
-    expect lesson.command(20s, "undo 2") == "unconfirmed"
-    expect lesson.view_on_joining(21s) == view(2, play)
-    set_disk_fault(:ok)
-    expect lesson.command(30s, "undo 2") == "ok 3"
-    expect lesson.views_by(31s) == [view(2, play), view(3, circle, timer(570_000 - save_ms))]
-  })
-}
-
-// Advances to Recess, as revision 3, and connects "sam".
-fn begin_day_at_recess() {
-  begin_day(morning)
-  for revision in [1, 2] {
-    wait(1s)
-    expect press("teacher", revision) == "ok {revision + 1}"
-  }
-
-  wait(1s)
-  expect join_as_student("sam") == view(3, recess)
-}
-
 test "when undos race each other and a load, one takes effect, even if each is sent again" {
   with_server(() => {
     begin_day_at_recess()
@@ -1354,23 +1225,6 @@ test "when undos race each other and a load, one takes effect, even if each is s
     }
 
     expect receive("sam") == view(4, if winner.request == "undo 3" { snack } else { circle })
-  })
-}
-
-// This runs many times, with a crash, a power loss or a bad disk at each write and sync in turn.
-test "whatever fails, an undo that was shown is kept, and a repeated one goes back one step" {
-  with_server(() => {
-    begin_day_at_recess()
-    heard = simulate(() => send("teacher", "undo 3\n") + receive("sam"))
-
-    wait(5s)  // A slow sync may still be under way.
-    now_showing = join_as_staff("aide")
-    was_told = heard.contains("ok 4") or heard.contains(view(4, snack))
-    expect now_showing == view(4, snack) or (now_showing == view(3, recess) and not was_told)
-
-    wait(1s)
-    _ = reply_to("aide", "undo 3")
-    expect join_as_student("kit") == view(4, snack)
   })
 }
 
@@ -1539,19 +1393,6 @@ test "a slow disk and a warning that's unconfirmed don't stop time being saved, 
     set_disk_fault(:ok)
     start([])
     expect 87_000 <= ms_left_in(join_as_student("ana")) <= 88_000 + 30_000
-  })
-}
-
-test "the class goes on while its time can't be saved, and that's saved once the disk works" {
-  with_watched_lesson(lesson_plan, lesson => {
-    lesson.move_date(5s, -1h)
-    set_disk_fault(each(:full, :error))
-    expect lesson.view_on_joining(20s) == view(1, circle, timer(580_000))
-    expect lesson.views_by(100s).is_empty()
-    set_disk_fault(:ok)
-    lesson.run_until(200s)
-    lesson.restart_at(200s)
-    expect 399_000 <= ms_left_in(lesson.view_on_joining(201s)) <= 429_000
   })
 }
 

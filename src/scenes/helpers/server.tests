@@ -81,9 +81,3 @@ pub fn rejoin_as_student(connection: Str) -> Text {
   close(connection)
   join_as_student(connection)
 }
-
-// Connects "teacher", who loads the first schedule.
-pub fn begin_day(schedule: Str) {
-  _ = join_as_staff("teacher")
-  expect send("teacher", "load 0 {schedule}\n").starts_with("ok 1\n")
-}
