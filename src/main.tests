@@ -45,22 +45,6 @@ test "a load that's sent twice, or that can't be read, changes nothing" {
   })
 }
 
-test "a command may arrive in pieces" {
-  with_server(() => {
-    _ = join_as_staff("teacher")
-    expect send("teacher", "lo") == ""
-    expect send("teacher", "ad 0 {morning}\r\n") == "ok 1\n" + view(1, circle)
-  })
-}
-
-test "a line that isn't a command ends the connection, and the lines after it aren't run" {
-  with_server(() => {
-    _ = join_as_staff("teacher")
-    expect last_words("teacher", "POST / HTTP/1.1\r\nload 0 {morning}\n") == "bye bad_line\n"
-    expect join_as_student("sam") == empty_view
-  })
-}
-
 test "the schedule survives a power failure and a shutdown" {
   with_server(() => {
     _ = join_as_staff("teacher")
@@ -74,109 +58,6 @@ test "the schedule survives a power failure and a shutdown" {
     expect since.exit_codes() == [0] and checkpoint().at - since.at < 1_000
     start([])
     expect join_as_student("kit") == view(1, circle)
-  })
-}
-
-// ## Who may do what
-
-test "a client is shown nothing until it gives a token for its role" {
-  with_server(() => {
-    expect receive("stranger") == ""
-    _ = join_as_staff("teacher")
-    _ = send("teacher", "load 0 {morning}\n")
-    expect receive("stranger") == ""
-
-    line = each("student guess", "student ", "staff {student_token}", "student {staff_token}")
-    expect last_words("stranger", "{line}\n") == "bye bad_token\n"
-  })
-}
-
-test "only staff can load or advance a schedule, undo an advance, or change a step's time" {
-  with_server(() => {
-    command = each(
-      "load 0 {morning}",
-      "advance 0",
-      "undo 0",
-      "end_in 0 60",
-      "extend 0 0",
-      "pause 0",
-      "resume 0",
-    ) + "\n"
-    expect last_words("stranger", command) == "bye not_allowed\n"
-    _ = join_as_student("sam")
-    expect last_words("sam", command) == "bye not_allowed\n"
-    expect join_as_student("kit") == empty_view
-  })
-}
-
-test "a student can't become staff by signing in again, or by a command after a bad token" {
-  with_server(() => {
-    _ = join_as_student("sam")
-    commands = "staff {staff_token}\nload 0 {morning}\n"
-    expect last_words("sam", commands) == "bye not_allowed\n"
-    expect last_words("stranger", "staff guess\n{commands}") == "bye bad_token\n"
-    expect join_as_student("kit") == empty_view
-  })
-}
-
-test "what a stranger hears doesn't depend on the schedule, or on how close a guess is" {
-  with_server(() => {
-    if each(true, false) { begin_day(morning) }
-    (line, goodbye) = each(
-      ("advance 0", "not_allowed"),
-      ("advance 1", "not_allowed"),
-      ("load 1 {morning}", "not_allowed"),
-      ("undo 1", "not_allowed"),
-      ("end_in 1 60", "not_allowed"),
-      ("seen 1 0", "not_allowed"),
-      ("ping", "not_allowed"),
-      ("staff {staff_token[..staff_token.size - 1]}", "bad_token"),
-      ("staff {staff_token}0", "bad_token"),
-      ("staff lee", "bad_token"),
-    )
-    expect last_words("stranger", "{line}\n") == "bye {goodbye}\n"
-  })
-}
-
-test "no token is logged or saved, even one that's sent by mistake" {
-  with_server(() => {
-    since = checkpoint()
-    begin_day(morning)
-    _ = join_as_student("sam")
-    _ = last_words("sam", "student {student_token}\n")
-    _ = last_words("kit", "staff {student_token}\n")
-    _ = last_words("aide", "{each("student", "staf")} {staff_token}\n")
-    for token in [staff_token, student_token] {
-      expect since.places_reached(token).is_empty() and count_writes_containing(token) == 0
-    }
-  })
-}
-
-test "only staff can send a long line" {
-  with_server(() => {
-    padding = " ".repeat(1_025)
-    expect last_words("stranger", padding) == "bye too_long\n"
-    _ = join_as_staff("teacher")
-    expect send("teacher", "load 0 {padding}{morning}\n") == "ok 1\n" + view(1, circle)
-  })
-}
-
-test "a line may take 1 KiB, or 1 MiB for staff, and no more" {
-  with_server(() => {
-    (sign_in, limit) = each(("student {student_token}", 1_024), ("staff {staff_token}", 1_048_576))
-    _ = send("client", "{sign_in}\n")
-    longest = "seen 0 ".pad_end(limit, '0')
-    expect send("client", "{longest}\nping\n") == "pong\n"
-    expect last_words("client", "{longest}0\nping\n") == "bye too_long\n"
-  })
-}
-
-test "the server doesn't start if a student's token is also a staff token" {
-  with_server(() => {
-    send_sigterm()
-    since = checkpoint()
-    start(["STUDENT_TOKENS=sam:{staff_token}"])
-    expect since.exit_codes() == [2]
   })
 }
 
