@@ -5,6 +5,8 @@ pub const morning = `{"steps":[`
   + `{"name":"Snack","picture":"snack.png"},`
   + `{"name":"Recess","picture":"recess.png"}]}`
 
+pub fn morning_from(index: Int) -> Text { morning.replace("]}", "],\"index\":{index}}") }
+
 // Circle has a warning from its 2nd second to its 5th, and another from then to its 8th.
 pub const timed_morning = morning.replace(
   `"circle.png"`,
