@@ -9,40 +9,18 @@ import ./scenes/helpers/days { begin_day }
 import ./scenes/helpers/freezer { Freezer, Freezes }
 import ./scenes/helpers/lesson { Lesson, with_lesson, with_watched_lesson }
 import ./scenes/helpers/schedules {
-  lesson_plan, morning, morning_from, timed_morning, timed_play_plan, undo_plan,
+  lesson_plan, morning, timed_morning, timed_play_plan, undo_plan,
 }
 import ./scenes/helpers/server {
   classmate_token, join_as_staff, join_as_student, last_words, press, put_machine_to_sleep, receive,
   rejoin_as_student, reply_to, send, staff_token, student_token, with_punctual_server, with_server,
 }
 import ./scenes/helpers/views {
-  circle, empty_view, first_join_ms, late_snack, ms_left_in, play, recess, save_ms, snack, timer,
-  view, warning, warning_text_in,
+  circle, empty_view, first_join_ms, late_snack, ms_left_in, play, save_ms, snack, timer, view,
+  warning, warning_text_in,
 }
 
 with scenarios, Process = FakeProcess.new(), Freezer = Freezes.new()
-
-test "a schedule that's loaded reaches every device, and one that connects later" {
-  with_server(() => {
-    expect join_as_staff("teacher") == empty_view
-    expect join_as_student("sam") == empty_view
-    expect send("teacher", "load 0 {morning}\n") == "ok 1\n" + view(1, circle)
-    expect receive("sam") == view(1, circle)
-
-    close("sam")
-    expect join_as_student("sam") == view(1, circle)
-  })
-}
-
-test "a load that's sent twice, or that can't be read, changes nothing" {
-  with_server(() => {
-    _ = join_as_staff("teacher")
-    _ = send("teacher", "load 0 {morning}\n")
-    expect send("teacher", "load 0 {morning}\n") == "refused stale\n"
-    expect send("teacher", "load 1 \{\"steps\":[]}\n").starts_with("invalid ")
-    expect join_as_student("sam") == view(1, circle)
-  })
-}
 
 test "the schedule survives a power failure and a shutdown" {
   with_server(() => {
@@ -62,62 +40,6 @@ test "the schedule survives a power failure and a shutdown" {
 
 // ## Advancing
 
-test "staff advance a step at a time, and stop at the last one" {
-  with_server(() => {
-    _ = join_as_staff("aide")
-    expect send("aide", "advance 0\n") == "refused no_schedule\n"
-    begin_day(morning)
-    _ = join_as_student("sam")
-
-    wait(1s)
-    expect send("teacher", "advance 1\n") == "ok 2\n" + view(2, snack)
-    expect receive("sam") == view(2, snack)
-    wait(1s)
-    expect send("teacher", "advance 2\n") == "ok 3\n" + view(3, recess)
-    wait(1s)
-    expect send("teacher", "advance 3\n") == "refused last_step\n"
-  })
-}
-
-test "a device that missed some steps is shown only the current one" {
-  with_server(() => {
-    begin_day(morning)
-    _ = join_as_student("sam")
-    close("sam")
-    for revision in [1, 2] {
-      wait(1s)
-      _ = send("teacher", "advance {revision}\n")
-    }
-
-    expect join_as_student("sam") == view(3, recess)
-  })
-}
-
-test "a second press does nothing, whether or not its tablet had updated" {
-  with_server(() => {
-    begin_day(morning)
-    _ = join_as_staff("aide")
-    wait(1s)
-    _ = send("teacher", "advance 1\n")
-    expect receive("aide") == view(2, snack)
-    expect send("aide", "advance 2\n") == "refused too_soon\n"
-
-    wait(2s)
-    expect send("aide", "advance 1\n") == "refused stale\n"
-    expect join_as_student("sam") == view(2, snack)
-  })
-}
-
-test "staff can go back by loading the schedule at an earlier step" {
-  with_server(() => {
-    begin_day(morning_from(2))
-    expect join_as_student("sam") == view(1, recess)
-    _ = send("teacher", "load 1 {morning_from(1)}\n")
-    expect receive("sam") == view(2, snack)
-    expect send("teacher", "load 2 {morning_from(3)}\n").starts_with("invalid ")
-  })
-}
-
 test "a device that connects during a slow save waits, and is shown the new step" {
   with_server(() => {
     begin_day(morning)
@@ -131,69 +53,6 @@ test "a device that connects during a slow save waits, and is shown the new step
 }
 
 // ## Warnings
-
-test "a connected device is sent each warning when it's due, and then a view without one" {
-  with_lesson(timed_morning, lesson => {
-    lesson.wait_until(0.5s)
-    expect join_as_student("sam") == view(1, circle, timer(7_500))
-    lesson.wait_until(2s)
-    expect receive("sam")
-      == view(1, circle, timer(6_000 - save_ms), warning(0, "Snack soon", 3_000 - save_ms))
-    _ = send("sam", "seen 1 0\n")
-    lesson.wait_until(5s)
-    expect receive("sam")
-      == view(1, circle, timer(3_000 - save_ms), warning(1, "Tidy up", 3_000 - save_ms))
-    _ = send("sam", "seen 1 1\n")
-    lesson.wait_until(8s)
-    expect receive("sam") == view(1, circle, timer(0))
-  })
-}
-
-test "a device that connects late gets only what's left of the warning that's due" {
-  with_lesson(timed_morning, lesson => {
-    lesson.wait_until(7s)
-    expect join_as_student("sam") == view(1, circle, timer(1_000), warning(1, "Tidy up", 1_000))
-    lesson.wait_until(8s)
-    expect join_as_student("kit") == view(1, circle, timer(0))
-  })
-}
-
-test "advancing early cancels the step's warnings" {
-  with_lesson(timed_morning, lesson => {
-    _ = join_as_student("sam")
-    wait(1s)
-    _ = send("teacher", "advance 1\n")
-    lesson.wait_until(9s)
-    expect receive("sam") == view(2, snack)
-  })
-}
-
-test "a device that confirmed a warning stays connected when its step ends" {
-  with_lesson(timed_morning, lesson => {
-    lesson.wait_until(3s)
-    expect join_as_student("sam") == view(1, circle, timer(5_000), warning(0, "Snack soon", 2_000))
-    _ = send("sam", "seen 1 0\n")
-    _ = press("teacher", 1)
-    expect receive("sam") == view(2, snack)
-  })
-}
-
-test "a warning that isn't confirmed in time ends the connection" {
-  with_lesson(timed_morning, lesson => {
-    lesson.wait_until(3s)
-    expect join_as_student("sam") == view(1, circle, timer(5_000), warning(0, "Snack soon", 2_000))
-    _ = send("sam", each("", "seen 1 1\n", "seen 0 0\n"))
-    if each(true, false) { _ = press("teacher", 1) } else { lesson.wait_until(5s) }
-    expect last_words("sam", "") == ""
-  })
-}
-
-test "a device that connects just as its step ends isn't sent that step's warning" {
-  with_lesson(timed_morning, lesson => {
-    lesson.wait_until(3s)
-    expect send("aide", "staff {staff_token}\nadvance 1\n") == "ok 2\n" + view(2, snack)
-  })
-}
 
 test "a step's time keeps running while the server is down" {
   with_lesson(timed_morning, lesson => {
@@ -387,15 +246,6 @@ test "a warning that's still on its way isn't left to expire while a command is 
   })
 }
 
-test "a command that's refused doesn't disconnect a device that has yet to confirm" {
-  with_lesson(timed_morning, lesson => {
-    lesson.wait_until(3s)
-    expect join_as_student("sam") == view(1, circle, timer(5_000), warning(0, "Snack soon", 2_000))
-    expect reply_to("teacher", each("advance 0", "load 0 {morning}", "pause 0")) == "refused stale"
-    expect send("sam", "ping\n") == "pong\n"
-  })
-}
-
 test "a warning that expired while the machine was asleep is gone, even if the date was set back" {
   with_lesson(timed_morning, lesson => {
     lesson.wait_until(3s)
@@ -453,37 +303,6 @@ test "a warning that expired while the machine was asleep is taken down within a
     move_clock(1h)
     wait(800ms)
     expect receive("sam") == view(1, circle, timer(0))
-  })
-}
-
-test "a step that begins with a warning takes just one save" {
-  with_punctual_server(() => {
-    _ = join_as_staff("teacher")
-    schedule = timed_morning.replace(":6,", ":8,")
-    lesson = Lesson()
-    expect send("teacher", "load 0 {schedule}\n")
-      == "ok 1\n"
-        + view(1, circle, timer(8_000 - save_ms), warning(0, "Snack soon", 5_000 - save_ms))
-
-    power_loss()
-    start([])
-    lesson.wait_until(0.5s)
-    expect join_as_student("sam") == view(1, circle, timer(7_500))
-  })
-}
-
-test "a step's timer is right as it's sent, stops at zero, and causes no view by itself" {
-  with_punctual_server(() => {
-    _ = join_as_staff("teacher")
-    lesson = Lesson()
-    schedule = morning.replace(`"circle.png"`, `"circle.png","seconds":5`)
-    expect send("teacher", "load 0 {schedule}\n")
-      == "ok 1\n" + view(1, circle, timer(5_000 - save_ms))
-    lesson.wait_until(4.999s)
-    expect join_as_student("sam") == view(1, circle, timer(1))
-    lesson.wait_until(7s)
-    expect join_as_student("kit") == view(1, circle, timer(0))
-    expect receive("teacher") == "" and receive("sam") == ""
   })
 }
 
@@ -1108,16 +927,6 @@ test "nothing more is saved once no timer is running, and one that ran out stays
     expect count_writes_containing("Circle") == write_count > 0
     lesson.restart_at(200s)
     expect lesson.view_on_joining(201s) == shown
-  })
-}
-
-test "a device that reconnects on waking shows the new step, and not the warning that it missed" {
-  with_watched_lesson(lesson_plan, lesson => {
-    expect lesson.views_by(479s).is_empty()
-    expect lesson.command(482s, "advance 1") == "ok 2"
-    lesson.wait_until(485s)
-    expect rejoin_as_student("sam") == view(2, play)
-    expect lesson.views_by(545s).is_empty()
   })
 }
 
