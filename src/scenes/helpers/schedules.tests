@@ -14,6 +14,13 @@ pub const timed_morning = morning.replace(
     + `{"seconds_before":6,"text":"Snack soon"},{"seconds_before":3,"text":"Tidy up"}]`,
 )
 
+// What it should warn of, this far into its first step.
+pub table timed_morning_warning(seconds: Int) -> Str? {
+  2..=4 => "Snack soon"
+  5..=7 => "Tidy up"
+  else  => none
+}
+
 pub const lesson_plan =
   `{"steps":[{"name":"Circle","picture":"circle.png","seconds":600,"warnings":[`
     + `{"seconds_before":120,"text":"Two minutes"},{"seconds_before":60,"text":"One minute"}]},`
