@@ -40,7 +40,7 @@ pub fn with_punctual_server(scenario: fn()) {
   })
 }
 
-// The date moves on while a machine sleeps, and the steady clock doesn't.
+// The date and the uptime both count a sleep. The monotonic clock, which times clients, doesn't.
 pub fn put_machine_to_sleep(time: Duration) {
   Process.time_asleep += time
   move_clock(time)
