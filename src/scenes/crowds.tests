@@ -1,74 +1,15 @@
-// These tests run the real main on a simulated network, disk and clock.
+// Who makes way when there's no more room.
 import tasks
 import unix { FakeProcess, Process }
 import server/scenarios { kill, start, wait, write_bytes }
-import ./scenes/helpers/freezer { Freezer, Freezes }
-import ./scenes/helpers/lesson { Lesson }
-import ./scenes/helpers/schedules { morning }
-import ./scenes/helpers/server {
+import ./helpers/freezer { Freezer, Freezes }
+import ./helpers/server {
   classmate_token, join_as_staff, join_as_student, last_words, receive, send, staff_token,
   student_token, with_punctual_server, with_server,
 }
-import ./scenes/helpers/views { empty_view }
+import ./helpers/views { empty_view }
 
 with scenarios, Process = FakeProcess.new(), Freezer = Freezes.new()
-
-// ## Clients that misbehave
-
-test "a client that pings stays connected, and a silent one is dropped" {
-  with_server(() => {
-    for name in ["sam", "kit"] { _ = join_as_student(name) }
-    for _ in 0..4 {
-      wait(5s)
-      expect send("sam", "ping\n") == "pong\n"
-    }
-
-    expect last_words("kit", "") == ""
-  })
-}
-
-test "a client has five seconds to sign in, however it spends them" {
-  with_server(() => {
-    for _ in 0..4 { expect not write_bytes("stranger", "s", 1s).is_closed() }
-
-    wait(1.5s)
-    expect last_words("stranger", "") == ""
-  })
-}
-
-// A scene connects at once, and each line takes 1 ms to arrive.
-test "a client can sign in until just before its five seconds are up" {
-  with_punctual_server(() => {
-    lesson = Lesson()
-    _ = receive("sam")
-    (sent_at, reply) = each((4.998s, empty_view), (4.999s, ""))
-    lesson.wait_until(sent_at)
-    expect join_as_student("sam") == reply
-  })
-}
-
-test "a client can be silent for just under 15 seconds" {
-  with_punctual_server(() => {
-    lesson = Lesson()
-    _ = join_as_student("sam")
-    (silence, reply) = each((14.999s, "pong\n"), (15.001s, ""))
-    lesson.wait_until(silence)
-    expect send("sam", "ping\n") == reply
-  })
-}
-
-test "a client that stops reading is dropped, and holds nobody else up" {
-  with_server(() => {
-    _ = join_as_student("sam")
-    _ = join_as_staff("teacher")
-    schedule = morning.replace("circle.png", "x".repeat(1_000))
-    for revision in 0..130 {
-      expect send("teacher", "load {revision} {schedule}\n").starts_with("ok ")
-    }
-
-    expect not last_words("sam", "").contains(`"revision":130`)
-  })
-}
 
 test "strangers can't keep the class out" {
   with_server(() => {
@@ -135,6 +76,7 @@ test "whoever fills the room, it's only their own connections that are turned aw
 // ## Dead connections
 
 fn own_token(device: Int) -> Text { "device-{device}-token-0123456789" }
+
 fn own_sign_in(device: Int) -> Text { "student {own_token(device)}\n" }
 
 // Devices 0 to 500 each have a name of their own.
