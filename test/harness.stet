@@ -34,6 +34,13 @@ pub fn Client.expect_line(edit self, start: Str) {
   if not line.starts_with(start) { panic("expected {start}, but got {line}") }
 }
 
+// Views may come first, since the server sends them until it notices that the client has closed.
+pub fn Client.expect_end(edit self) {
+  while tasks.limit_waits(10s, () => @socket.next_line(edit @lines)) {
+    if not @lines.line().starts_with("view ") { panic("the connection didn't end") }
+  }
+}
+
 pub fn start_server(
   port: net.Port,
   folder: Str = "data",

@@ -80,10 +80,14 @@ fn own_token(device: Int) -> Text { "device-{device}-token-0123456789" }
 fn own_sign_in(device: Int) -> Text { "student {own_token(device)}\n" }
 
 // Devices 0 to 500 each have a name of their own.
+fn named_tokens() -> Text {
+  List.filled_by(501, i => "device-{i}:{own_token(i)}").join(",")
+}
+
 fn with_named_devices(scenario: fn()) {
   with_punctual_server(() => {
     kill()
-    start(["STUDENT_TOKENS={List.filled_by(501, i => "device-{i}:{own_token(i)}").join(",")}"])
+    start(["STUDENT_TOKENS={named_tokens()}"])
     scenario()
   })
 }
@@ -132,6 +136,19 @@ test "if every name has one connection, the last to sign in is turned away, when
     _ = tasks.map_index(500, i => send("prompt-{i}", own_sign_in(i)))
     expect last_words("slow", own_sign_in(500)) == "bye full\n"
     expect tasks.map_index(500, i => send("prompt-{i}", "ping\n")).all(it => it == "pong\n")
+  })
+}
+
+test "a student and a member of staff who share a name each keep their one connection" {
+  set_time_limit(120s)
+  with_punctual_server(() => {
+    kill()
+    start(["STUDENT_TOKENS=lee:{student_token},{named_tokens()}"])
+    lees: List<Text> = ["staff {staff_token}\n", "student {student_token}\n"]
+    sign_in = lees + List.filled_by(498, i => own_sign_in(i))
+    expect tasks.map_index(500, i => send("only-{i}", sign_in[i])).all(it => it == empty_view)
+    expect last_words("extra", own_sign_in(500)) == "bye full\n"
+    expect tasks.map_index(500, i => send("only-{i}", "ping\n")).all(it => it == "pong\n")
   })
 }
 

@@ -2,7 +2,8 @@
 import unix { FakeProcess, Process }
 import server/scenarios
 import ./helpers/freezer { Freezer, Freezes }
-import ./helpers/schedules { morning }
+import ./helpers/lesson { with_watched_lesson }
+import ./helpers/schedules { morning, short_plan }
 import ./helpers/server {
   join_as_staff, join_as_student, last_words, send, staff_token, student_token, with_server,
 }
@@ -42,5 +43,22 @@ test "a line may take 1 KiB, or 1 MiB for staff, and no more" {
     longest = "seen 0 ".pad_end(limit, '0')
     expect send("client", "{longest}\nping\n") == "pong\n"
     expect last_words("client", "{longest}0\nping\n") == "bye too_long\n"
+  })
+}
+
+test "a number of thirty digits is a bad line, except in a change of time, where it's stale" {
+  with_watched_lesson(short_plan, lesson => {
+    (command, reply) = each(
+      ("advance N", "bye bad_line"),
+      ("undo N", "bye bad_line"),
+      ("seen N 0", "bye bad_line"),
+      ("seen 1 N", "bye bad_line"),
+      ("load N {short_plan}", "bye bad_line"),
+      ("pause N", "refused stale"),
+      ("resume N", "refused stale"),
+      ("extend N 60", "refused stale"),
+      ("end_in N 60", "refused stale"),
+    )
+    expect lesson.command(10s, command.replace("N", "9".repeat(30))) == reply
   })
 }

@@ -1,21 +1,22 @@
 // What a restart keeps, and what it may lose if the date is wrong.
 import unix { FakeProcess, Process }
 import server/scenarios {
-  checkpoint, count_writes_containing, kill, move_clock, power_loss, send_sigterm, set_disk_fault,
-  start, wait,
+  checkpoint, count_writes_containing, kill, move_clock, power_loss, run_command, send_sigterm,
+  set_disk_fault, start, wait,
 }
 import ./helpers/days { begin_day }
 import ./helpers/freezer { Freezer, Freezes }
 import ./helpers/lesson { Lesson, with_lesson, with_watched_lesson }
 import ./helpers/schedules {
-  lesson_plan, morning, timed_morning, timed_morning_warning, timed_play_plan,
+  lesson_plan, morning, short_plan, timed_morning, timed_morning_warning, timed_play_plan,
 }
 import ./helpers/server {
   join_as_staff, join_as_student, press, receive, rejoin_as_student, send, with_punctual_server,
   with_server,
 }
 import ./helpers/views {
-  circle, first_join_ms, ms_left_in, play, save_ms, timer, view, warning, warning_text_in,
+  circle, circle_of_two, first_join_ms, ms_left_in, play, save_ms, timer, view, warning,
+  warning_text_in,
 }
 
 with scenarios, Process = FakeProcess.new(), Freezer = Freezes.new()
@@ -57,6 +58,22 @@ test "a changed time keeps running through a restart, whose first second takes n
     expect lesson.view_on_joining(25s) == view(2, circle, timer(105_000))
     expect lesson.views_by(71s)
       == [view(2, circle, timer(60_000 - save_ms), warning(1, "One minute", 30_000 - save_ms))]
+  })
+}
+
+test "a restart's first second takes a load, though it takes no advance" {
+  with_watched_lesson(short_plan, lesson => {
+    lesson.run_until(100s)
+    lesson.restart_at(110s)
+    expect lesson.command(110.5s, "advance 1\nload 1 {short_plan}") == "refused too_soon\nok 2"
+    expect lesson.view_on_joining(120.5s) == view(2, circle_of_two, timer(590_000))
+  })
+}
+
+test "a second server on the same data folder exits with 3, and the first goes on" {
+  with_watched_lesson(short_plan, lesson => {
+    expect run_command("--listen 127.0.0.1:8091 --data data").exit_code == 3
+    expect lesson.view_on_joining(100s) == view(1, circle_of_two, timer(500_000))
   })
 }
 

@@ -4,12 +4,14 @@ import server/scenarios { move_clock, power_loss, set_disk_fault, start, wait }
 import ./helpers/days { begin_day }
 import ./helpers/freezer { Freezer, Freezes }
 import ./helpers/lesson { Lesson, with_lesson, with_watched_lesson }
-import ./helpers/schedules { morning, timed_play_plan, undo_plan }
+import ./helpers/schedules { morning, short_plan, timed_play_plan, undo_plan }
 import ./helpers/server {
   join_as_staff, join_as_student, last_words, put_machine_to_sleep, receive, reply_to, send,
   staff_token, with_server,
 }
-import ./helpers/views { circle, first_join_ms, late_snack, play, save_ms, timer, view, warning }
+import ./helpers/views {
+  circle, circle_of_two, first_join_ms, late_snack, play, save_ms, timer, view, warning,
+}
 
 with scenarios, Process = FakeProcess.new(), Freezer = Freezes.new()
 
@@ -88,6 +90,19 @@ test "an undo finds a paused step still paused, with the same time left" {
       view(5, circle, timer(500_000 - save_ms)),
       view(5, circle, timer(120_000 - save_ms), warning(0, "Two minutes", 30_000 - save_ms)),
     ]
+  })
+}
+
+test "an undo finds a step that was extended while paused, and its warning waits for the resume" {
+  with_watched_lesson(short_plan, lesson => {
+    expect lesson.command(700s, "pause 1") == "ok 2"
+    expect lesson.command(710s, "extend 2 120") == "ok 3"
+    expect lesson.command(720s, "advance 3") == "ok 4"
+    expect lesson.command(730s, "undo 4") == "ok 5"
+    expect lesson.view_on_joining(735s) == view(5, circle_of_two, timer(120_000, paused: true))
+    expect lesson.command(740s, "resume 5") == "ok 6"
+    expect lesson.view_on_joining(745s)
+      == view(6, circle_of_two, timer(115_000), warning(0, "Two minutes", 25_000))
   })
 }
 
@@ -226,5 +241,17 @@ test "a date that jumps forward before an undo moves the earlier step's time too
     move_clock(-100s)  // Setting it back again doesn't rewind that.
     expect lesson.command(20s, "undo 2") == "ok 3"
     expect lesson.view_on_joining(21s) == view(3, circle, timer(479_000))
+  })
+}
+
+test "an undo finds a paused step's time left, after a change of date and a restart" {
+  with_watched_lesson(short_plan, lesson => {
+    expect lesson.command(100s, "pause 1") == "ok 2"
+    expect lesson.command(110s, "advance 2") == "ok 3"
+    lesson.move_date(115s, each(1h, -1h))
+    lesson.run_until(120s)
+    lesson.restart_at(130s)
+    expect lesson.command(140s, "undo 3") == "ok 4"
+    expect lesson.view_on_joining(145s) == view(4, circle_of_two, timer(500_000, paused: true))
   })
 }

@@ -2,11 +2,12 @@
 import json
 import server/scenarios { checkpoint, close, kill, move_clock, start, wait }
 import ./freezer { Freezer }
+import ./schedules { short_plan }
 import ./server {
   join_as_staff, join_as_student, receive, rejoin_as_student, reply_to, send, staff_token,
   with_punctual_server,
 }
-import ./views { circle, save_ms, timer, view }
+import ./views { circle, circle_of_two, save_ms, timer, view }
 
 pub type Lesson {
   started_at: Int,         // by the scene's date, in milliseconds
@@ -43,7 +44,8 @@ pub fn with_watched_lesson(plan: Str, scenario: fn(edit Lesson)) {
     var lesson = Lesson()
     _ = send("teacher", "load 0 {plan}\n")
     close("teacher")
-    expect receive("sam") == view(1, circle, timer(600_000 - save_ms))
+    first_step = if plan == short_plan { circle_of_two } else { circle }
+    expect receive("sam") == view(1, first_step, timer(600_000 - save_ms))
     scenario(edit lesson)
   })
 }

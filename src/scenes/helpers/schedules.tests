@@ -35,3 +35,9 @@ pub const undo_plan = lesson_plan.replace(
 pub fn timed_play_plan(seconds: Int) -> Text {
   undo_plan.replace(`"play.png"`, "\"play.png\",\"seconds\":{seconds}")
 }
+
+// The same Circle, and then a Play with no planned length or warnings.
+pub const short_plan =
+  `{"steps":[{"name":"Circle","picture":"circle.png","seconds":600,"warnings":[`
+    + `{"seconds_before":120,"text":"Two minutes"},{"seconds_before":60,"text":"One minute"}]},`
+    + `{"name":"Play","picture":"play.png"}]}`

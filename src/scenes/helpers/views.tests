@@ -15,7 +15,7 @@ pub fn view(revision: Int, step_json: Str, timer_json: Str = "", warning_json: S
   "view \{\"revision\":{revision},{members}}\n"
 }
 
-pub fn step(index: Int, count: Int, name: Str) -> Text {
+fn step(index: Int, count: Int, name: Str) -> Text {
   "\"step\":\{\"index\":{index},\"count\":{count},"
     + "\"name\":\"{name}\",\"picture\":\"{name.lower_ascii()}.png\"}"
 }
@@ -29,6 +29,10 @@ pub const recess = step(2, 3, "Recess")
 // These follow it in a lesson.
 pub const play = step(1, 3, "Play")
 pub const late_snack = step(2, 3, "Snack")
+
+// These are the steps of `short_plan`.
+pub const circle_of_two = step(0, 2, "Circle")
+pub const play_of_two = step(1, 2, "Play")
 
 pub fn timer(ms_left: Int, paused: Bool = false) -> Text {
   "\"timer\":\{\"ms_left\":{ms_left},\"paused\":{paused}}"
