@@ -242,8 +242,8 @@ fn Hub.run_command(edit self, id: ClientId, command: Command, heard_at: Monotoni
     :load(revision, plan_json) => @send(id, @load(revision, plan_json))
     :advance(revision) => @send(id, @advance(revision))
     :undo(revision) => @send(id, @undo(revision))
-    :adjust(revision, some(adjustment)) => @send(id, @adjust(revision, adjustment))
-    :adjust(_, none) =>
+    :adjust(revision, adjustment) => @send(id, @adjust(revision, adjustment))
+    :seconds_out_of_range =>
       @send(id, :invalid("seconds has to be from 1 to {countdown.max_seconds_left}"))
     :seen(warning) => client.screen.confirm(warning)
     :ping => @send(id, :pong)

@@ -16,7 +16,8 @@ pub type Command =
   | load(revision: Int, plan_json: Text)
   | advance(revision: Int)
   | undo(revision: Int)
-  | adjust(revision: Int, adjustment: Adjustment?)  // none if its seconds are out of range
+  | adjust(revision: Int, adjustment: Adjustment)
+  | seconds_out_of_range  // an `end_in` or an `extend`, which doesn't end the connection either
   | seen(WarningId)
   | ping
 
@@ -28,7 +29,7 @@ pub fn Command.is_allowed_for(self, role: Role?) -> Bool {
 
   match self {
     :sign_in(_, _) => role is none
-    :load(_, _) | :advance(_) | :undo(_) | :adjust(_, _) => role == :staff
+    :load(_, _) | :advance(_) | :undo(_) | :adjust(_, _) | :seconds_out_of_range => role == :staff
     :seen(_) | :ping => role is not none
   }
 }
@@ -41,37 +42,39 @@ pub fn parse(line: [u8]) -> Command? {
     "staff" => :sign_in(:staff, try rest)
     "load" => {
       (revision, plan_json) = (try rest).cut(' ')
-      :load(try revision.to_int(), try plan_json)
+      :load(try parse_number(revision), try plan_json)
     }
-    "advance" => :advance(try (try rest).to_int())
-    "undo" => :undo(try (try rest).to_int())
-    "end_in" => {
-      (revision, seconds) = try parse_revision_and_seconds(try rest)
-      :adjust(revision, seconds.map(it => Adjustment.end_in(it)))
-    }
-    "extend" => {
-      (revision, seconds) = try parse_revision_and_seconds(try rest)
-      :adjust(revision, seconds.map(it => Adjustment.extend(it)))
-    }
-    "pause" => :adjust(try parse_whole(try rest), :pause)
-    "resume" => :adjust(try parse_whole(try rest), :resume)
+    "advance" => :advance(try parse_number(try rest))
+    "undo" => :undo(try parse_number(try rest))
+    "end_in" => parse_new_end(try rest, seconds => :end_in(seconds))
+    "extend" => parse_new_end(try rest, seconds => :extend(seconds))
+    "pause" => :adjust(try parse_time_change_number(try rest), :pause)
+    "resume" => :adjust(try parse_time_change_number(try rest), :resume)
     "seen" => {
       (revision, index) = (try rest).cut(' ')
-      :seen(WarningId { revision: try revision.to_int(), index: try (try index).to_int() })
+      :seen(WarningId { revision: try parse_number(revision), index: try parse_number(try index) })
     }
     "ping" if rest is none => :ping
     else => none
   }
 }
 
-fn parse_revision_and_seconds(words: Str) -> (Int, GivenSeconds?)? {
-  (revision, seconds) = words.cut(' ')
-  (try parse_whole(revision), GivenSeconds.of(try parse_whole(try seconds)))
+// Reads the REVISION and SECONDS of an `end_in` or an `extend`.
+fn parse_new_end(words: Str, adjustment: fn(GivenSeconds) -> Adjustment) -> Command? {
+  (revision_word, seconds_word) = words.cut(' ')
+  revision = try parse_time_change_number(revision_word)
+  number = try parse_time_change_number(try seconds_word)
+  seconds = GivenSeconds.of(number) else return :seconds_out_of_range
+  :adjust(revision, adjustment(seconds))
 }
 
-// A number that doesn't fit in an Int is still whole, so it isn't a bad line. It's read as the
-// largest Int, which is neither a revision nor a length of time.
-fn parse_whole(word: Str) -> Int? {
+// The commands are meant to differ over a whole number that doesn't fit in an Int, and clients may
+// rely on either answer. In a `load`, an `advance`, an `undo` or a `seen`, it's a bad line.
+fn parse_number(word: Str) -> Int? { word.to_int() }
+
+// In a change of time, it's read as the largest Int. So the connection stays open, and the reply is
+// that the revision is stale or the seconds are out of range.
+fn parse_time_change_number(word: Str) -> Int? {
   word.parse_int() catch e {
     if e is :malformed { none } else { Int.max_value() }
   }

@@ -8,7 +8,7 @@ test "a change of time takes 1 to 86,400 seconds, and any other whole number is 
   expect parse("extend 7 {seconds}") == :adjust(7, :extend(seconds))
   command = each("end_in", "extend")
   huge = "9".repeat(30)
-  expect parse("{command} 7 {each("0", "-1", "86401", huge, "-{huge}")}") == :adjust(7, none)
+  expect parse("{command} 7 {each("0", "-1", "86401", huge, "-{huge}")}") == :seconds_out_of_range
 }
 
 test "a change of time with a missing or extra word, or a number that isn't whole, is a bad line" {
