@@ -287,19 +287,20 @@ pub fn undos_go_back_once(take room: Classroom, undos: [(Int, Duration, Duration
 // ## Changing the step's time
 
 // The countdown that an adjustment leaves the step with.
-fn adjusted_countdown(current: Countdown?, adjustment: Adjustment, elapsed_ms: Int) -> Countdown
+fn adjusted_countdown(current: Countdown?, adjustment: Adjustment, elapsed: Duration) -> Countdown
     fails Refusal {
   match adjustment {
     :end_in(seconds) => Countdown { from_ms: seconds * 1_000 }
     :extend(seconds) => {
       before = current else fail Refusal.no_timer
-      from_ms = MsLeft.of(before.ms_left(elapsed_ms) + seconds * 1_000) else fail Refusal.over_a_day
+      from_ms =
+        MsLeft.of(before.ms_left(elapsed.ms()) + seconds * 1_000) else fail Refusal.over_a_day
       Countdown { from_ms, is_paused: before.is_paused }
     }
     :pause => {
       before = current else fail Refusal.no_timer
       if before.is_paused { fail Refusal.already_paused }
-      Countdown { from_ms: before.ms_left(elapsed_ms), is_paused: true, is_continued: true }
+      Countdown { from_ms: before.ms_left(elapsed.ms()), is_paused: true, is_continued: true }
     }
     :resume => {
       before = current else fail Refusal.no_timer
@@ -330,17 +331,17 @@ spec fn first_refusal(
   if shown_for < 1s { :too_soon } else { none }
 }
 
-// `elapsed_ms` is the current revision's time, and `shown_for` is how long devices have been shown
+// `elapsed` is the current revision's time, and `shown_for` is how long devices have been shown
 // that revision.
 pub fn Classroom.adjust(
   edit self,
   seen_revision: Int,
   adjustment: Adjustment,
-  elapsed_ms: Int,
+  elapsed: Duration,
   shown_for: Duration,
   now: Moment,
 ) fails Refusal {
-  spec before = (old self).view(elapsed_ms)
+  spec before = (old self).view(elapsed)
   spec refusal = first_refusal(before, seen_revision, adjustment, shown_for)
 
   claim if refusal is some(reason) { fails reason } else { succeeds }
@@ -352,7 +353,7 @@ pub fn Classroom.adjust(
   claim if succeeds { @begun_by is :other and @progress_if_undone == 0s }
 
   claim if succeeds {
-    @view(0).timer is some(after) and match adjustment {
+    @view(0s).timer is some(after) and match adjustment {
       :end_in(seconds) => after.ms_left == seconds * 1_000 and not after.paused
       :extend(seconds) => before.timer is some(was)
         and after.ms_left == was.ms_left + seconds * 1_000
@@ -374,7 +375,7 @@ pub fn Classroom.adjust(
 
   if seen_revision != @revision { fail Refusal.stale }
   if @plan is none { fail Refusal.no_schedule }
-  adjusted = adjusted_countdown(@countdown(), adjustment, elapsed_ms)
+  adjusted = adjusted_countdown(@countdown(), adjustment, elapsed)
   if shown_for < settling_time { fail Refusal.too_soon }
   @begin_revision(:other, adjusted, now)
 }
@@ -385,20 +386,20 @@ pub fn double_change_counts_once(
   take room: Classroom,
   seen_revision: Int,
   adjustments: (Adjustment, Adjustment),
-  elapsed_ms: (Int, Int),
+  elapsed: (Duration, Duration),
   shown_for: (Duration, Duration),
   now: (Moment, Moment),
 ) -> Bool {
   claim result
 
-  room.adjust(seen_revision, adjustments.0, elapsed_ms.0, shown_for.0, now.0) catch _ {
-    return true
-  }
+  room.adjust(seen_revision, adjustments.0, elapsed.0, shown_for.0, now.0) catch _ { return true }
 
-  once = room.view(0)
-  room.adjust(seen_revision, adjustments.1, elapsed_ms.1, shown_for.1, now.1) catch _ {}
-  room.view(0) == once
+  once = room.view(0s)
+  room.adjust(seen_revision, adjustments.1, elapsed.1, shown_for.1, now.1) catch _ {}
+  room.view(0s) == once
 }
+
+type WaitTime = Duration where it >= 0s
 
 // Whether a warning has nothing more to come in the countdown that follows a pause.
 spec fn Classroom.is_past(self, seconds_before: Int) -> Bool {
@@ -408,30 +409,30 @@ spec fn Classroom.is_past(self, seconds_before: Int) -> Bool {
 }
 
 // A warning that was shown before a pause is never shown after it, however often staff then resume
-// and pause, after each of `waits_ms`. This is here for its claim, and nothing calls it.
+// and pause, after each of `waits`. This is here for its claim, and nothing calls it.
 pub fn pausing_replays_nothing(
   take room: Classroom,
-  warned_ms: Size,
-  paused_ms: Size,
-  waits_ms: [Size],
-  later_ms: Size,
+  warned_at: Duration,
+  paused_at: Duration,
+  waits: [WaitTime],
+  later: Duration,
   now: Moment,
 ) -> Bool {
-  require warned_ms <= paused_ms
+  require 0s <= warned_at <= paused_at, later >= 0s
   claim result
 
   plan = copy room.plan else return true
-  shown = room.view(warned_ms).warning else return true
-  room.adjust(room.revision, :pause, paused_ms, settling_time, now) catch _ { return false }
-  for wait_ms in waits_ms {
+  shown = room.view(warned_at).warning else return true
+  room.adjust(room.revision, :pause, paused_at, settling_time, now) catch _ { return false }
+  for wait in waits {
     invariant room.plan == plan
       and room.is_past(plan.steps[plan.index].warnings[shown.index].seconds_before)
 
     adjustment: Adjustment = if room.countdown()?.is_paused == true { :resume } else { :pause }
-    room.adjust(room.revision, adjustment, wait_ms, settling_time, now) catch _ { return false }
+    room.adjust(room.revision, adjustment, wait, settling_time, now) catch _ { return false }
   }
 
-  room.view(later_ms).warning?.index != shown.index
+  room.view(later).warning?.index != shown.index
 }
 
 // ## What devices show
@@ -448,8 +449,8 @@ pub data View {
 
 pub View is Json
 
-// `elapsed_ms` is the current revision's time.
-pub fn Classroom.view(self, elapsed_ms: Int) -> View {
+// `elapsed` is the current revision's time.
+pub fn Classroom.view(self, elapsed: Duration) -> View {
   claim result.revision == @revision
   claim (result.step is none) == (@plan is none)
   claim if @plan is some(plan) and result.step is some(shown) {
@@ -464,7 +465,7 @@ pub fn Classroom.view(self, elapsed_ms: Int) -> View {
   claim if @countdown() is some(countdown) {
     result.timer is some(timer)
       and timer.paused == countdown.is_paused
-      and timer.ms_left == max(countdown.from_ms - if timer.paused { 0 } else { elapsed_ms }, 0)
+      and timer.ms_left == max(countdown.from_ms - if timer.paused { 0 } else { elapsed.ms() }, 0)
   } else {
     result.timer is none
   }
@@ -476,12 +477,12 @@ pub fn Classroom.view(self, elapsed_ms: Int) -> View {
     result.timer is some(timer)
       and not timer.paused
       and 0 <= announced_ms - timer.ms_left < 30_000
-      and announced_ms - timer.ms_left <= elapsed_ms
+      and announced_ms - timer.ms_left <= elapsed.ms()
   }
 
   // The only warning in a view is the one that's due in the current step.
   claim if @plan is some(plan) and @countdown() is some(countdown) {
-    result.warning == plan.steps[plan.index].warning_at(countdown, elapsed_ms)
+    result.warning == plan.steps[plan.index].warning_at(countdown, elapsed.ms())
   } else {
     result.warning is none
   }
@@ -493,19 +494,19 @@ pub fn Classroom.view(self, elapsed_ms: Int) -> View {
   View {
     revision: @revision,
     step: shown,
-    warning: step.warning_at(countdown, elapsed_ms),
-    timer: countdown.timer(elapsed_ms),
+    warning: step.warning_at(countdown, elapsed.ms()),
+    timer: countdown.timer(elapsed.ms()),
   }
 }
 
 // How long until a warning appears or expires, if one ever will.
-pub fn Classroom.ms_until_change(self, elapsed_ms: Int) -> Int? {
+pub fn Classroom.ms_until_change(self, elapsed: Duration) -> Int? {
   claim if @plan is some(plan) and @countdown() is some(countdown) {
-    plan.steps[plan.index].changes_next_in(countdown, elapsed_ms, result)
+    plan.steps[plan.index].changes_next_in(countdown, elapsed.ms(), result)
   } else {
     result is none
   }
 
   plan = try @plan
-  plan.steps[plan.index].ms_until_change(try @countdown(), elapsed_ms)
+  plan.steps[plan.index].ms_until_change(try @countdown(), elapsed.ms())
 }

@@ -146,8 +146,8 @@ fn Hub.save_progress(edit self, now: Uptime) {
 
 // When the round that updated the clients at `now` has to be followed by another.
 fn Hub.next_round(self, now: Uptime) -> Uptime {
-  elapsed_ms = @stopwatch.elapsed(now).ms()
-  until_change_ms = state.read(room => room.ms_until_change(elapsed_ms)) else return now + max_wait
+  elapsed = @stopwatch.elapsed(now)
+  until_change_ms = state.read(room => room.ms_until_change(elapsed)) else return now + max_wait
   now + min(Duration.from_ms(until_change_ms), max_wait)
 }
 
@@ -273,8 +273,8 @@ fn Hub.undo(edit self, revision: Int) -> Message {
 fn Hub.adjust(edit self, revision: Int, adjustment: Adjustment) -> Message {
   now = @update_stopwatch()
   shown_for = @stopwatch.shown_for(@listening_time())
-  elapsed_ms = @stopwatch.elapsed(now.uptime).ms()
-  @begin_revision(now, room => room.adjust(revision, adjustment, elapsed_ms, shown_for, now.date))
+  elapsed = @stopwatch.elapsed(now.uptime)
+  @begin_revision(now, room => room.adjust(revision, adjustment, elapsed, shown_for, now.date))
 }
 
 // Ends the current revision, and its warning with it, unless `apply` refuses. The next one counts

@@ -29,7 +29,7 @@ fn Classroom.saved(take self, elapsed: Duration, if_undone: Duration = 0s) -> Cl
 
 fn Classroom.ending_in(take self, seconds: countdown.GivenSeconds) -> Classroom {
   var room = self
-  room.adjust(room.revision, :end_in(seconds), 0, 1s, nine_o_clock)
+  room.adjust(room.revision, :end_in(seconds), 0s, 1s, nine_o_clock)
   room
 }
 

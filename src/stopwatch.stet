@@ -74,7 +74,7 @@ pub fn Stopwatch.next(self, room: Classroom, now: Uptime) -> Stopwatch {
     :undo(advanced_at) => result.revision == room.revision
       and result.tally == @if_undone
       and result.shown_at is none
-      and result.interrupted == room.view(advanced_at.ms()).warning?.index
+      and result.interrupted == room.view(advanced_at).warning?.index
     :other => identical(Stopwatch { ..result, step_shown_at: none }, Stopwatch(room, now))
   }
 
@@ -88,7 +88,7 @@ pub fn Stopwatch.next(self, room: Classroom, now: Uptime) -> Stopwatch {
       ..fresh,
       tally: @if_undone,
       if_undone: @if_undone,
-      interrupted: room.view(advanced_at.ms()).warning?.index,  // It expired at the advance.
+      interrupted: room.view(advanced_at).warning?.index,  // It expired at the advance.
     }
     :other if room.adjusted is none => fresh
     :other => Stopwatch { ..fresh, step_shown_at: @step_shown_at }
@@ -99,9 +99,9 @@ pub fn Stopwatch.next(self, room: Classroom, now: Uptime) -> Stopwatch {
 // so a warning that was showing may have expired since, whatever the date says.
 pub fn Stopwatch.resume(room: Classroom, now: Uptime) -> Stopwatch {
   claim identical(Stopwatch { ..result, interrupted: none }, Stopwatch(room, now))
-  claim result.interrupted == room.view(room.progress.ms()).warning?.index
+  claim result.interrupted == room.view(room.progress).warning?.index
 
-  Stopwatch { ..Stopwatch(room, now), interrupted: room.view(room.progress.ms()).warning?.index }
+  Stopwatch { ..Stopwatch(room, now), interrupted: room.view(room.progress).warning?.index }
 }
 
 // How long this run of the server has been showing the revision, by the clock that times clients.
@@ -175,7 +175,7 @@ pub fn Stopwatch.catch_up(edit self, now: Uptime, date: Moment) {
 
 // What devices should show now.
 pub fn Stopwatch.view(self, room: Classroom, now: Uptime) -> View {
-  spec due = room.view(@elapsed(now).ms())
+  spec due = room.view(@elapsed(now))
 
   claim result.revision == due.revision and result.step == due.step and result.timer == due.timer
   claim if due.warning?.index == @interrupted {
@@ -189,7 +189,7 @@ pub fn Stopwatch.view(self, room: Classroom, now: Uptime) -> View {
 
 // What devices are shown when the revision's time is `elapsed`.
 pub fn Stopwatch.view_at(self, room: Classroom, elapsed: Duration) -> View {
-  view = room.view(elapsed.ms())
+  view = room.view(elapsed)
   if view.warning?.index == @interrupted { View { ..view, warning: none } } else { view }
 }
 
@@ -205,7 +205,7 @@ pub fn restart_replays_nothing(
   require warned_at <= saved.progress, restarted_at <= now
   claim result
 
-  shown = saved.view(warned_at.ms()).warning else return true
+  shown = saved.view(warned_at).warning else return true
   var watch = Stopwatch.resume(saved, restarted_at)
   watch.catch_up(now, date)
   watch.view(saved, now).warning?.index != shown.index
@@ -226,15 +226,14 @@ pub fn restart_loses_little(
   var watch = Stopwatch.resume(room, now)
   watch.catch_up(now, date)
   if watch.view(room, now).timer is some(resumed)
-      and room.view((reached.elapsed - 15s).ms()).timer is some(allowed)
+      and room.view(reached.elapsed - 15s).timer is some(allowed)
       and resumed.ms_left > allowed.ms_left {
     return false
   }
 
   room.undo(room.revision, watch.elapsed_if_undone(now), 1s) catch _ { return true }
   undone = watch.next(room, now).view(room, now).timer else return true
-  room.view((reached.if_undone - 15s).ms()).timer is some(allowed)
-    and undone.ms_left <= allowed.ms_left
+  room.view(reached.if_undone - 15s).timer is some(allowed) and undone.ms_left <= allowed.ms_left
 }
 
 // Devices show the step, the timer and the warning that they would if an undone advance had never
@@ -254,7 +253,7 @@ pub fn undone_advance_changes_nothing(
   claim result
 
   var room = unpressed, watch = copy before, unpressed_watch = copy before
-  taken_down = room.view(watch.elapsed(at.0).ms()).warning?.index
+  taken_down = room.view(watch.elapsed(at.0)).warning?.index
   room.advance(room.revision, watch.elapsed(at.0), 1s, pressed_on) catch _ { return true }
   watch = watch.next(room, at.1)
   for (uptime, moment) in readings {
@@ -270,7 +269,7 @@ pub fn undone_advance_changes_nothing(
   unpressed_watch.catch_up(now, date)
 
   shown = watch.view(room, now)
-  due = unpressed.view(unpressed_watch.elapsed(now).ms())
+  due = unpressed.view(unpressed_watch.elapsed(now))
   shown.step == due.step
     and shown.timer == due.timer
     and shown.warning == if due.warning?.index == taken_down { none } else { due.warning }
@@ -289,7 +288,7 @@ pub fn undoing_replays_nothing(
   require warned_at <= advanced_at, restarted_at <= now
   claim result
 
-  shown = room.view(warned_at.ms()).warning else return true
+  shown = room.view(warned_at).warning else return true
   room.advance(room.revision, advanced_at, 1s, dates.0) catch _ { return true }
   var watch = Stopwatch.resume(room, restarted_at)
   watch.catch_up(now, dates.1)
@@ -311,7 +310,7 @@ pub fn undoing_loses_no_warning(
   claim result
 
   var room = unpressed
-  taken_down = room.view(advanced_at.ms()).warning?.index
+  taken_down = room.view(advanced_at).warning?.index
   room.advance(room.revision, advanced_at, 1s, dates.0) catch _ { return true }
   room.record_progress(saved)
 
@@ -321,6 +320,6 @@ pub fn undoing_loses_no_warning(
   watch = watch.next(room, at.1)
   watch.catch_up(at.2, dates.2)
 
-  due = unpressed.view(watch.elapsed(at.2).ms()).warning
+  due = unpressed.view(watch.elapsed(at.2)).warning
   due?.index == taken_down or watch.view(room, at.2).warning == due
 }
