@@ -202,23 +202,6 @@ pub fn Classroom.advance(
   @begin_revision(:advance(@timing()), adjusted: none, now: now)
 }
 
-// No activity is skipped because two people pressed advance on the same step, however far apart
-// their presses arrive. This is here for its claim, and nothing calls it.
-pub fn double_press_skips_nothing(
-  take room: Classroom,
-  seen_revision: Int,
-  elapsed: (Duration, Duration),
-  shown_for: (Duration, Duration),
-  now: Moment,
-) -> Bool {
-  claim result
-
-  before = room.plan?.index else 0
-  room.advance(seen_revision, elapsed.0, shown_for.0, now) catch _ {}
-  room.advance(seen_revision, elapsed.1, shown_for.1, now) catch _ {}
-  (room.plan?.index else 0) <= before + 1
-}
-
 // ## Undoing an advance
 
 // Goes back to the step before the advance that began this revision. `elapsed` is what that step's
@@ -266,22 +249,6 @@ pub fn Classroom.undo(edit self, seen_revision: Int, elapsed: Duration, shown_fo
   @adjusted = earlier.adjusted
   @begun_by = :undo(earlier.progress)
   @progress_if_undone = 0s
-}
-
-// However many undos arrive, and whichever revisions they name, the class goes back just one step.
-// This is here for its claim, and nothing calls it.
-pub fn undos_go_back_once(take room: Classroom, undos: [(Int, Duration, Duration)]) -> Bool {
-  claim result
-
-  before = room.plan?.index else 0
-  for (seen_revision, elapsed, shown_for) in undos {
-    invariant (room.plan?.index else 0) == before
-      or ((room.plan?.index else 0) == before - 1 and room.begun_by is :undo(_))
-
-    room.undo(seen_revision, elapsed, shown_for) catch _ {}
-  }
-
-  (room.plan?.index else 0) >= before - 1
 }
 
 // ## Changing the step's time
@@ -378,61 +345,6 @@ pub fn Classroom.adjust(
   adjusted = adjusted_countdown(@countdown(), adjustment, elapsed)
   if shown_for < settling_time { fail Refusal.too_soon }
   @begin_revision(:other, adjusted, now)
-}
-
-// The time changes once if two people change it on the same revision, or a tablet sends its command
-// again. This is here for its claim, and nothing calls it.
-pub fn double_change_counts_once(
-  take room: Classroom,
-  seen_revision: Int,
-  adjustments: (Adjustment, Adjustment),
-  elapsed: (Duration, Duration),
-  shown_for: (Duration, Duration),
-  now: (Moment, Moment),
-) -> Bool {
-  claim result
-
-  room.adjust(seen_revision, adjustments.0, elapsed.0, shown_for.0, now.0) catch _ { return true }
-
-  once = room.view(0s)
-  room.adjust(seen_revision, adjustments.1, elapsed.1, shown_for.1, now.1) catch _ {}
-  room.view(0s) == once
-}
-
-type WaitTime = Duration where it >= 0s
-
-// Whether a warning has nothing more to come in the countdown that follows a pause.
-spec fn Classroom.is_past(self, seconds_before: Int) -> Bool {
-  @adjusted is some(countdown)
-    and countdown.is_continued
-    and countdown.from_ms <= seconds_before * 1_000
-}
-
-// A warning that was shown before a pause is never shown after it, however often staff then resume
-// and pause, after each of `waits`. This is here for its claim, and nothing calls it.
-pub fn pausing_replays_nothing(
-  take room: Classroom,
-  warned_at: Duration,
-  paused_at: Duration,
-  waits: [WaitTime],
-  later: Duration,
-  now: Moment,
-) -> Bool {
-  require 0s <= warned_at <= paused_at, later >= 0s
-  claim result
-
-  plan = copy room.plan else return true
-  shown = room.view(warned_at).warning else return true
-  room.adjust(room.revision, :pause, paused_at, settling_time, now) catch _ { return false }
-  for wait in waits {
-    invariant room.plan == plan
-      and room.is_past(plan.steps[plan.index].warnings[shown.index].seconds_before)
-
-    adjustment: Adjustment = if room.countdown()?.is_paused == true { :resume } else { :pause }
-    room.adjust(room.revision, adjustment, wait, settling_time, now) catch _ { return false }
-  }
-
-  room.view(later).warning?.index != shown.index
 }
 
 // ## What devices show

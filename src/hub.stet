@@ -13,7 +13,7 @@ import ./protocol { Command, Goodbye, Message }
 import ./screen { Screen, WarningId }
 import ./seating { Seat }
 import ./state { Change }
-import ./stopwatch { Stopwatch, Uptime }
+import ./stopwatch { Reading, Stopwatch, Uptime }
 
 const sign_in_timeout = 5s
 const silence_timeout = 15s  // Clients ping every 5 seconds.
@@ -103,9 +103,6 @@ fn uptime() -> Uptime {
   Duration.from_ms(Process.read_clock(:since_boot) / 1_000_000)
 }
 
-// What both clocks said in the same millisecond.
-data Reading { uptime: Uptime, date: Moment }
-
 // The server can be frozen between any two readings. One clock would then seem to be ahead of the
 // other, and the step would gain or lose the length of the freeze, so this tries again.
 fn read_clocks() -> Reading {
@@ -127,7 +124,7 @@ fn Hub.update_stopwatch(edit self) -> Reading {
   }
 
   now = read_clocks()
-  @stopwatch.catch_up(now.uptime, now.date)
+  @stopwatch.catch_up(now)
   now
 }
 

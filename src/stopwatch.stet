@@ -7,8 +7,11 @@ import ./classroom { Classroom, Progress, View }
 // asleep, which a MonotonicTime leaves out.
 pub type Uptime = Duration
 
+// What both clocks said in the same millisecond.
+pub data Reading { uptime: Uptime, date: Moment }
+
 // The time since `started_at`, by both clocks.
-type Tally {
+pub type Tally {
   started_at: Moment,
   counted_from: Uptime,
   missed: Duration,  // the part that the steady clock didn't count
@@ -20,16 +23,16 @@ fn Tally.new(started_at: Moment, progress: Duration, now: Uptime) -> Tally {
 
 fn Tally.elapsed(self, now: Uptime) -> Duration { (now - @counted_from) + @missed }
 
-fn Tally.catch_up(edit self, now: Uptime, date: Moment) {
-  @missed = max(@missed, (date - @started_at) - (now - @counted_from))
+fn Tally.catch_up(edit self, now: Reading) {
+  @missed = max(@missed, (now.date - @started_at) - (now.uptime - @counted_from))
 }
 
 pub type Stopwatch {
   pub readonly revision: Int,  // which one it's timing
-  tally: Tally,
+  pub readonly tally: Tally,
   // The tally that an advance ended runs on here, so an undo finds it as if nothing had happened.
   // With nothing to undo, this is the same as `tally`.
-  if_undone: Tally,
+  pub readonly if_undone: Tally,
   shown_at: MonotonicTime? = none,       // when this run of the server first sent it to devices
   step_shown_at: MonotonicTime? = none,  // the same, for any revision of its step
   // The warning that was showing when the server last stopped, or at an advance that was undone.
@@ -60,7 +63,7 @@ pub fn Stopwatch.new(room: Classroom, now: Uptime) -> Stopwatch {
     if_undone = Tally(earlier.started_at, max(earlier.progress, room.progress_if_undone), now)
 
     // That much is known to have passed, even in a folder that has no `progress_if_undone`.
-    if_undone.catch_up(now, room.started_at + room.progress)
+    if_undone.catch_up(Reading { uptime: now, date: room.started_at + room.progress })
   }
 
   Stopwatch { revision: room.revision, tally, if_undone }
@@ -145,8 +148,9 @@ pub proof fn keeps_pace(watch: Stopwatch, now: Uptime, later: Uptime) {
   claim watch.elapsed(later) == watch.elapsed(now) + (later - now)
 }
 
-// `now` and `date` have to be from the same instant.
-pub fn Stopwatch.catch_up(edit self, now: Uptime, date: Moment) {
+pub fn Stopwatch.catch_up(edit self, reading: Reading) {
+  spec now = reading.uptime
+
   // Whatever the date does, the revision's time never goes back.
   claim every later: Uptime {
     if later >= now { @elapsed(later) >= (old self).elapsed(now) }
@@ -154,12 +158,13 @@ pub fn Stopwatch.catch_up(edit self, now: Uptime, date: Moment) {
 
   // It jumps only if the date is ahead of it, and then exactly to the date.
   claim if now >= @tally.counted_from {
-    @elapsed(now) == max((old self).elapsed(now), date - @tally.started_at)
+    @elapsed(now) == max((old self).elapsed(now), reading.date - @tally.started_at)
   }
 
   // So does the time that an undo would carry on.
   claim if now >= @if_undone.counted_from {
-    @elapsed_if_undone(now) == max((old self).elapsed_if_undone(now), date - @if_undone.started_at)
+    @elapsed_if_undone(now)
+      == max((old self).elapsed_if_undone(now), reading.date - @if_undone.started_at)
   }
 
   // No change of date lets a second press count sooner, or changes which revision is being timed.
@@ -169,8 +174,8 @@ pub fn Stopwatch.catch_up(edit self, now: Uptime, date: Moment) {
     if_undone: Tally { ..old @if_undone, missed: @if_undone.missed },
   })
 
-  @tally.catch_up(now, date)
-  @if_undone.catch_up(now, date)
+  @tally.catch_up(reading)
+  @if_undone.catch_up(reading)
 }
 
 // What devices should show now.
@@ -191,135 +196,4 @@ pub fn Stopwatch.view(self, room: Classroom, now: Uptime) -> View {
 pub fn Stopwatch.view_at(self, room: Classroom, elapsed: Duration) -> View {
   view = room.view(elapsed)
   if view.warning?.index == @interrupted { View { ..view, warning: none } } else { view }
-}
-
-// Once the step's time has been saved with a warning showing, no later run of the server shows that
-// warning, whatever the date says. This is here for its claim, and nothing calls it.
-pub fn restart_replays_nothing(
-  saved: Classroom,
-  warned_at: Duration,
-  restarted_at: Uptime,
-  now: Uptime,
-  date: Moment,
-) -> Bool {
-  require warned_at <= saved.progress, restarted_at <= now
-  claim result
-
-  shown = saved.view(warned_at).warning else return true
-  var watch = Stopwatch.resume(saved, restarted_at)
-  watch.catch_up(now, date)
-  watch.view(saved, now).warning?.index != shown.index
-}
-
-// Whenever the loop asks for no save, a restart would leave a timer with no more time than it had
-// 15 seconds before, whatever the date says. That goes for the current step, and the one that an
-// undo would go back to. This is here for its claim, and nothing calls it.
-pub fn restart_loses_little(
-  take room: Classroom,
-  reached: Progress,
-  now: Uptime,
-  date: Moment,
-) -> Bool {
-  claim result
-
-  if room.is_behind(reached) { return true }
-  var watch = Stopwatch.resume(room, now)
-  watch.catch_up(now, date)
-  if watch.view(room, now).timer is some(resumed)
-      and room.view(reached.elapsed - 15s).timer is some(allowed)
-      and resumed.ms_left > allowed.ms_left {
-    return false
-  }
-
-  room.undo(room.revision, watch.elapsed_if_undone(now), 1s) catch _ { return true }
-  undone = watch.next(room, now).view(room, now).timer else return true
-  room.view(reached.if_undone - 15s).timer is some(allowed) and undone.ms_left <= allowed.ms_left
-}
-
-// Devices show the step, the timer and the warning that they would if an undone advance had never
-// been made, except for a warning that was showing at the press. `at` has the steady clock as the
-// advance is read, as it has been saved, and the same for the undo. Between the two, and then
-// again, the clocks say anything at all. This is here for its claim, and nothing calls it.
-pub fn undone_advance_changes_nothing(
-  unpressed: Classroom,
-  before: Stopwatch,
-  at: (Uptime, Uptime, Uptime, Uptime),
-  pressed_on: Moment,
-  readings: [(Uptime, Moment)],
-  now: Uptime,
-  date: Moment,
-) -> Bool {
-  require before.elapsed(at.0) >= unpressed.progress
-  claim result
-
-  var room = unpressed, watch = copy before, unpressed_watch = copy before
-  taken_down = room.view(watch.elapsed(at.0)).warning?.index
-  room.advance(room.revision, watch.elapsed(at.0), 1s, pressed_on) catch _ { return true }
-  watch = watch.next(room, at.1)
-  for (uptime, moment) in readings {
-    invariant watch.if_undone == unpressed_watch.tally
-
-    watch.catch_up(uptime, moment)
-    unpressed_watch.catch_up(uptime, moment)
-  }
-
-  room.undo(room.revision, watch.elapsed_if_undone(at.2), 1s) catch _ { return false }
-  watch = watch.next(room, at.3)
-  watch.catch_up(now, date)
-  unpressed_watch.catch_up(now, date)
-
-  shown = watch.view(room, now)
-  due = unpressed.view(unpressed_watch.elapsed(now))
-  shown.step == due.step
-    and shown.timer == due.timer
-    and shown.warning == if due.warning?.index == taken_down { none } else { due.warning }
-}
-
-// A warning that was shown before an advance isn't shown after the undo, even if the server
-// restarts in between, whatever the date says. This is here for its claim, and nothing calls it.
-pub fn undoing_replays_nothing(
-  take room: Classroom,
-  warned_at: Duration,
-  advanced_at: Duration,
-  restarted_at: Uptime,
-  now: Uptime,
-  dates: (Moment, Moment),
-) -> Bool {
-  require warned_at <= advanced_at, restarted_at <= now
-  claim result
-
-  shown = room.view(warned_at).warning else return true
-  room.advance(room.revision, advanced_at, 1s, dates.0) catch _ { return true }
-  var watch = Stopwatch.resume(room, restarted_at)
-  watch.catch_up(now, dates.1)
-  room.undo(room.revision, watch.elapsed_if_undone(now), 1s) catch _ { return false }
-  watch.next(room, now).view(room, now).warning?.index != shown.index
-}
-
-// After an undo, every warning of the earlier step is shown when it's due, except one that the
-// advance took down. That holds even if the server restarts in between, whatever the mistaken step
-// had got to by then. This is here for its claim, and nothing calls it.
-pub fn undoing_loses_no_warning(
-  unpressed: Classroom,
-  advanced_at: Duration,
-  saved: Progress,
-  at: (Uptime, Uptime, Uptime),     // the restart, the undo, and any look at the view after it
-  dates: (Moment, Moment, Moment),  // the advance, the undo, and that look
-) -> Bool {
-  require advanced_at >= unpressed.progress
-  claim result
-
-  var room = unpressed
-  taken_down = room.view(advanced_at).warning?.index
-  room.advance(room.revision, advanced_at, 1s, dates.0) catch _ { return true }
-  room.record_progress(saved)
-
-  var watch = Stopwatch.resume(room, at.0)
-  watch.catch_up(at.1, dates.1)
-  room.undo(room.revision, watch.elapsed_if_undone(at.1), 1s) catch _ { return false }
-  watch = watch.next(room, at.1)
-  watch.catch_up(at.2, dates.2)
-
-  due = unpressed.view(watch.elapsed(at.2)).warning
-  due?.index == taken_down or watch.view(room, at.2).warning == due
 }

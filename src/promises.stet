@@ -1,0 +1,239 @@
+// The program's main promises, each of which spans several commands. The server runs none of this.
+// Each function plays a story through the real rules, and returns whether the promise was kept. Its
+// `claim result` proves that it's kept for all arguments.
+import ./classroom { Classroom, Progress }
+import ./countdown { Adjustment }
+import ./stopwatch { Reading, Stopwatch, Uptime }
+
+// A command isn't too soon once what it changes has been shown for this long.
+const long_enough = 1s
+
+// ## A command that's repeated counts once
+
+// The revision that a command names, and what the clocks say as it arrives.
+pub data Press { seen_revision: Int, elapsed: Duration, shown_for: Duration, date: Moment }
+
+fn step_index(room: Classroom) -> Int { room.plan?.index else 0 }
+
+// No activity is skipped because two people pressed advance on the same step, however far apart
+// their presses arrive.
+pub fn double_press_skips_nothing(take room: Classroom, first: Press, second: Press) -> Bool {
+  require first.seen_revision == second.seen_revision
+  claim result
+
+  before = step_index(room)
+  room.advance(first.seen_revision, first.elapsed, first.shown_for, first.date) catch _ {}
+  room.advance(second.seen_revision, second.elapsed, second.shown_for, second.date) catch _ {}
+  step_index(room) <= before + 1
+}
+
+// However many undos arrive, and whichever revisions they name, the class goes back just one step.
+pub fn undos_go_back_once(take room: Classroom, undos: [Press]) -> Bool {
+  claim result
+
+  before = step_index(room)
+  for undo in undos {
+    invariant step_index(room) == before
+      or (step_index(room) == before - 1 and room.begun_by is :undo(_))
+
+    room.undo(undo.seen_revision, undo.elapsed, undo.shown_for) catch _ {}
+  }
+
+  step_index(room) >= before - 1
+}
+
+// The time changes once if two people change it on the same revision, or a tablet sends its command
+// again.
+pub fn double_change_counts_once(
+  take room: Classroom,
+  first: Press,
+  first_change: Adjustment,
+  second: Press,
+  second_change: Adjustment,
+) -> Bool {
+  require first.seen_revision == second.seen_revision
+  claim result
+
+  adjust(edit room, first, first_change) catch _ { return true }
+  once = room.view(0s)
+  adjust(edit room, second, second_change) catch _ {}
+  room.view(0s) == once
+}
+
+fn adjust(edit room: Classroom, press: Press, change: Adjustment) {
+  room.adjust(press.seen_revision, change, press.elapsed, press.shown_for, press.date)
+}
+
+// ## A warning that's gone doesn't come back
+// `warned_at`, `paused_at` and `advanced_at` are times since the revision began.
+
+pub type Wait = Duration where it >= 0s
+
+// Whether a warning has nothing more to come in the countdown that follows a pause.
+spec fn is_past(room: Classroom, seconds_before: Int) -> Bool {
+  room.adjusted is some(countdown)
+    and countdown.is_continued
+    and countdown.from_ms <= seconds_before * 1_000
+}
+
+// A warning that was shown before a pause is never shown after it, however often staff then resume
+// and pause, after each of `waits`.
+pub fn pausing_replays_nothing(
+  take room: Classroom,
+  warned_at: Duration,
+  paused_at: Duration,
+  waits: [Wait],
+  last_wait: Wait,
+  date: Moment,
+) -> Bool {
+  require 0s <= warned_at <= paused_at
+  claim result
+
+  plan = copy room.plan else return true
+  shown = room.view(warned_at).warning else return true
+  room.adjust(room.revision, :pause, paused_at, long_enough, date) catch _ { return false }
+  for wait in waits {
+    invariant room.plan == plan
+      and is_past(room, plan.steps[plan.index].warnings[shown.index].seconds_before)
+
+    adjustment: Adjustment = if room.countdown()?.is_paused == true { :resume } else { :pause }
+    room.adjust(room.revision, adjustment, wait, long_enough, date) catch _ { return false }
+  }
+
+  room.view(last_wait).warning?.index != shown.index
+}
+
+// Once the step's time has been saved with a warning showing, no later run of the server shows that
+// warning, whatever the date says.
+pub fn restart_replays_nothing(
+  saved: Classroom,
+  warned_at: Duration,
+  restart: Uptime,
+  look: Reading,
+) -> Bool {
+  require warned_at <= saved.progress, restart <= look.uptime
+  claim result
+
+  shown = saved.view(warned_at).warning else return true
+  var watch = Stopwatch.resume(saved, restart)
+  watch.catch_up(look)
+  watch.view(saved, look.uptime).warning?.index != shown.index
+}
+
+// A warning that was shown before an advance isn't shown after the undo, even if the server
+// restarts in between, whatever the date says.
+pub fn undoing_replays_nothing(
+  take room: Classroom,
+  warned_at: Duration,
+  advanced_at: Duration,
+  advance_date: Moment,
+  restart: Uptime,
+  undo: Reading,
+) -> Bool {
+  require warned_at <= advanced_at, restart <= undo.uptime
+  claim result
+
+  shown = room.view(warned_at).warning else return true
+  room.advance(room.revision, advanced_at, long_enough, advance_date) catch _ { return true }
+  var watch = Stopwatch.resume(room, restart)
+  watch.catch_up(undo)
+  undo_with(edit room, watch, undo.uptime) catch _ { return false }
+  watch.next(room, undo.uptime).view(room, undo.uptime).warning?.index != shown.index
+}
+
+fn undo_with(edit room: Classroom, watch: Stopwatch, now: Uptime) {
+  room.undo(room.revision, watch.elapsed_if_undone(now), long_enough)
+}
+
+// ## An undo or a restart loses next to nothing
+
+// Devices show the step, the timer and the warning that they would if an undone advance had never
+// been made, except for a warning that was showing at the press. Between the two commands, and then
+// again, the clocks say anything at all.
+pub fn undone_advance_changes_nothing(
+  unpressed: Classroom,
+  before: Stopwatch,
+  advance: Reading,
+  advance_saved: Uptime,
+  meanwhile: [Reading],
+  undo: Uptime,
+  undo_saved: Uptime,
+  look: Reading,
+) -> Bool {
+  require before.elapsed(advance.uptime) >= unpressed.progress
+  claim result
+
+  var room = unpressed, watch = copy before, unpressed_watch = copy before
+  advanced_at = watch.elapsed(advance.uptime)
+  taken_down = room.view(advanced_at).warning?.index
+  room.advance(room.revision, advanced_at, long_enough, advance.date) catch _ { return true }
+  watch = watch.next(room, advance_saved)
+  for reading in meanwhile {
+    invariant watch.if_undone == unpressed_watch.tally
+
+    watch.catch_up(reading)
+    unpressed_watch.catch_up(reading)
+  }
+
+  undo_with(edit room, watch, undo) catch _ { return false }
+  watch = watch.next(room, undo_saved)
+  watch.catch_up(look)
+  unpressed_watch.catch_up(look)
+
+  shown = watch.view(room, look.uptime)
+  due = unpressed.view(unpressed_watch.elapsed(look.uptime))
+  shown.step == due.step
+    and shown.timer == due.timer
+    and shown.warning == if due.warning?.index == taken_down { none } else { due.warning }
+}
+
+// After an undo, every warning of the earlier step is shown when it's due, except one that the
+// advance took down. That holds even if the server restarts in between, whatever the mistaken step
+// had got to by then.
+pub fn undoing_loses_no_warning(
+  unpressed: Classroom,
+  advanced_at: Duration,
+  advance_date: Moment,
+  saved: Progress,
+  restart: Uptime,
+  undo: Reading,
+  look: Reading,
+) -> Bool {
+  require advanced_at >= unpressed.progress
+  claim result
+
+  var room = unpressed
+  taken_down = room.view(advanced_at).warning?.index
+  room.advance(room.revision, advanced_at, long_enough, advance_date) catch _ { return true }
+  room.record_progress(saved)
+
+  var watch = Stopwatch.resume(room, restart)
+  watch.catch_up(undo)
+  undo_with(edit room, watch, undo.uptime) catch _ { return false }
+  watch = watch.next(room, undo.uptime)
+  watch.catch_up(look)
+
+  due = unpressed.view(watch.elapsed(look.uptime)).warning
+  due?.index == taken_down or watch.view(room, look.uptime).warning == due
+}
+
+// Whenever the loop asks for no save, a restart would leave a timer with no more time than it had
+// 15 seconds before, whatever the date says. That goes for the current step, and the one that an
+// undo would go back to.
+pub fn restart_loses_little(take room: Classroom, reached: Progress, restart: Reading) -> Bool {
+  claim result
+
+  if room.is_behind(reached) { return true }
+  now = restart.uptime
+  var watch = Stopwatch.resume(room, now)
+  watch.catch_up(restart)
+  if watch.view(room, now).timer is some(resumed)
+      and room.view(reached.elapsed - 15s).timer is some(allowed)
+      and resumed.ms_left > allowed.ms_left {
+    return false
+  }
+
+  undo_with(edit room, watch, now) catch _ { return true }
+  undone = watch.next(room, now).view(room, now).timer else return true
+  room.view(reached.if_undone - 15s).timer is some(allowed) and undone.ms_left <= allowed.ms_left
+}
