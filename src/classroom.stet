@@ -3,6 +3,7 @@
 import json { Json }
 import server/store
 import ./countdown { Adjustment, Countdown, MsLeft, Timer }
+import ./old_layout { ClassroomV1 }
 import ./schedule { DueWarning, Label, Picture, Step, Steps }
 
 // A press this soon after a change appears was meant for what came before: the tablet updated while
@@ -17,15 +18,29 @@ const max_unsaved_time = 15s
 pub data Plan { steps: Steps, index: Size = 0 }
   where index < steps.size, "index has to be one of the steps, counting from 0"
 
-// A revision's timing, as it stood when an advance ended it.
-pub data Timing { started_at: Moment, progress: Duration, adjusted: Countdown? }
+// How a revision is timed.
+pub data Timing {
+  // The revision's time counts from this. It's when the revision began, except that an undo carries
+  // on the timing of the one before the advance.
+  started_at: Moment,
+  // The revision's time at the latest save. That's no earlier than when a warning last appeared or
+  // expired, which is saved before devices hear.
+  elapsed: Duration = 0s,
+  // This began at `started_at`. It's none until staff change the step's time.
+  adjusted: Countdown? = none,
+}
 
-// How far a revision's time has got, and the time that an undo would carry on.
+// What began a revision. An advance keeps the timing of the revision that it ended, whose time goes
+// on being saved in case of an undo. `advanced_at` is what that time was at the press.
+pub type Cause =
+  | load
+  | change_of_time
+  | advance(earlier: Timing, advanced_at: Duration)
+  | undo(advanced_at: Duration)
+
+// How far a revision's time has got, and the time that an undo would carry on. Neither can be
+// worked out from the other, since a change of date may move just one of them.
 pub data Progress { revision: Int, elapsed: Duration, if_undone: Duration }
-
-// What began a revision. `other` is a load, a change of time, or anything that was saved before
-// staff could undo. An undo keeps how far the revision that it carries on had got at the advance.
-pub type Cause = advance(earlier: Timing) | undo(advanced_at: Duration) | other
 
 pub type Classroom {
   // This goes up by one whenever a step begins, or staff change its time or undo an advance. A
@@ -33,31 +48,35 @@ pub type Classroom {
   // twice, does nothing.
   pub readonly revision: Int = 0,
   pub readonly plan: Plan? = none,  // There's none until staff load the first schedule.
-  // The revision's time counts from this. It's when the revision began, except that an undo carries
-  // on the time of the one before the advance.
-  pub readonly started_at: Moment = Moment.epoch(),
-  // The revision's time at the latest save. That's no earlier than when a warning last appeared or
-  // expired, which is saved before devices hear.
-  pub readonly progress: Duration = 0s,
-  // This began at `started_at`. It's none until staff change the current step's time.
-  pub readonly adjusted: Countdown? = none,
-  pub readonly begun_by: Cause = :other,
-  // The time that an undo would have carried on at the latest save since the advance, or else zero.
-  // It can't be worked out from `progress`, since a change of date may move just one of the two.
-  pub readonly progress_if_undone: Duration = 0s,
+  pub readonly timing: Timing = Timing { started_at: Moment.epoch() },
+  pub readonly begun_by: Cause = :load,  // An empty classroom counts as freshly loaded.
 }
   // An advance always leaves a step to go back to.
-  claim if @begun_by is :advance(_) { @plan is some(plan) and plan.index > 0 }
+  claim if @begun_by is :advance(_, _) { @plan is some(plan) and plan.index > 0 }
 
 pub Plan is Json
-pub Classroom is store.Row
+
+pub Classroom is store.Row {
+  version = 2
+
+  fn upgrade(take saved: ClassroomV1) -> Classroom {
+    Classroom {
+      revision: saved.revision,
+      plan: saved.plan,
+      timing: saved.timing(),
+      begun_by: saved.cause(),
+    }
+  }
+}
 
 pub fn Classroom.new() -> Classroom { Classroom {} }
+
+fn Timing.countdown(self, step: Step) -> Countdown? { @adjusted else step.planned_countdown() }
 
 // The current step's countdown, if it has an end.
 pub fn Classroom.countdown(self) -> Countdown? {
   // Until staff change it, it runs from the step's planned length.
-  claim if @plan is some(plan) and @adjusted is none {
+  claim if @plan is some(plan) and @timing.adjusted is none {
     seconds = plan.steps[plan.index].seconds
     result
       == if seconds > 0 {
@@ -66,11 +85,11 @@ pub fn Classroom.countdown(self) -> Countdown? {
         none
       }
   } else {
-    result == if @plan is none { none } else { @adjusted }
+    result == if @plan is none { none } else { @timing.adjusted }
   }
 
   plan = try @plan
-  @adjusted else plan.steps[plan.index].planned_countdown()
+  @timing.countdown(plan.steps[plan.index])
 }
 
 pub type Refusal =
@@ -84,60 +103,55 @@ pub type Refusal =
   | over_a_day
   | too_soon
 
-pub fn Classroom.timing(self) -> Timing {
-  Timing { started_at: @started_at, progress: @progress, adjusted: @adjusted }
-}
-
-fn Classroom.begin_revision(edit self, cause: Cause, adjusted: Countdown?, now: Moment) {
-  proved require if cause is :advance(_) { @plan is some(plan) and plan.index > 0 }
+fn Classroom.begin_revision(edit self, cause: Cause, timing: Timing) {
+  proved require if cause is :advance(_, _) { @plan is some(plan) and plan.index > 0 }
 
   @revision += 1
-  @started_at = now
-  @progress = 0s
-  @adjusted = adjusted
   @begun_by = cause
-  @progress_if_undone = 0s
+  @timing = timing
+}
+
+// A time that's earlier than the saved one leaves that as it is.
+fn Timing.brought_up_to(self, elapsed: Duration) -> Timing {
+  Timing { ..self, elapsed: max(@elapsed, elapsed) }
 }
 
 // This does nothing if another revision has begun since `progress` was read.
 pub fn Classroom.record_progress(edit self, progress: Progress) {
-  spec is_current = progress.revision == old @revision
-
-  claim identical(self, Classroom {
-    ..old self,
-    progress: if is_current { max(old @progress, progress.elapsed) } else { old @progress },
-    progress_if_undone: if is_current and old @begun_by is :advance(_) {
-      max(old @progress_if_undone, progress.if_undone)
-    } else {
-      old @progress_if_undone
-    },
-  })
+  claim if progress.revision != old @revision { identical(self, old self) }
+  claim @revision == old @revision and identical(@plan, old @plan)
+  claim if progress.revision == old @revision {
+    @timing == Timing { ..old @timing, elapsed: max(old @timing.elapsed, progress.elapsed) }
+      and @begun_by == match old @begun_by {
+        :advance(earlier, advanced_at) => Cause.advance(
+          Timing { ..earlier, elapsed: max(earlier.elapsed, progress.if_undone) },
+          advanced_at,
+        )
+        else => old @begun_by
+      }
+  }
 
   if progress.revision != @revision { return }
-  @progress = max(@progress, progress.elapsed)
-  if @begun_by is :advance(_) {
-    @progress_if_undone = max(@progress_if_undone, progress.if_undone)
+  @timing = @timing.brought_up_to(progress.elapsed)
+  if @begun_by is :advance(earlier, advanced_at) {
+    @begun_by = :advance(earlier.brought_up_to(progress.if_undone), advanced_at)
   }
 }
 
 // There's nothing to lose in a step that has no end, is paused or was saved after it ran out.
-fn has_unsaved_time(countdown: Countdown?, saved: Duration, elapsed: Duration) -> Bool {
-  elapsed - saved >= max_unsaved_time
-    and countdown is some(running)
-    and running.ms_left(elapsed.ms()) < running.ms_left(saved.ms())
+fn Timing.is_behind(self, step: Step, elapsed: Duration) -> Bool {
+  elapsed - @elapsed >= max_unsaved_time
+    and @countdown(step) is some(running)
+    and running.ms_left(elapsed.ms()) < running.ms_left(@elapsed.ms())
 }
 
 // Whether `progress` should be saved, for the current step or the one that an undo would go back
 // to.
 pub fn Classroom.is_behind(self, progress: Progress) -> Bool {
-  if has_unsaved_time(@countdown(), @progress, progress.elapsed) { return true }
-  :advance(earlier) = @begun_by else return false
-  plan = @plan else return false
-  has_unsaved_time(
-    earlier.adjusted else plan.steps[plan.index - 1].planned_countdown(),
-    max(earlier.progress, @progress_if_undone),
-    progress.if_undone,
-  )
+  Plan { steps, index } = @plan else return false
+  @timing.is_behind(steps[index], progress.elapsed)
+    or (@begun_by is :advance(earlier, _)
+      and earlier.is_behind(steps[index - 1], progress.if_undone))
 }
 
 // Replaces the schedule, and begins the step that the plan names.
@@ -146,17 +160,14 @@ pub fn Classroom.load(edit self, seen_revision: Int, take plan: Plan, now: Momen
   claim if succeeds {
     @plan == old plan
       and @revision == old @revision + 1
-      and @started_at == now
-      and @progress == 0s
-      and @adjusted is none
-      and @begun_by is :other
-      and @progress_if_undone == 0s
+      and @timing == Timing { started_at: now, elapsed: 0s, adjusted: none }
+      and @begun_by is :load
   }
 
   claim if fails { identical(self, old self) }
 
   if seen_revision != @revision { fail Refusal.stale }
-  @begin_revision(:other, adjusted: none, now: now)
+  @begin_revision(:load, Timing { started_at: now })
   @plan = plan
 }
 
@@ -174,10 +185,7 @@ pub fn Classroom.advance(
   claim succeeds == (seen_revision == old @revision and has_next_step and shown_for >= 1s)
   claim if succeeds {
     @revision == old @revision + 1
-      and @started_at == now
-      and @progress == 0s
-      and @progress_if_undone == 0s
-      and @adjusted is none
+      and @timing == Timing { started_at: now, elapsed: 0s, adjusted: none }
       and old @plan is some(before)
       and @plan is some(after)
       and after.index == before.index + 1
@@ -185,10 +193,9 @@ pub fn Classroom.advance(
   }
 
   claim if succeeds {
-    @begun_by is :advance(earlier)
-      and earlier.started_at == old @started_at
-      and earlier.adjusted == old @adjusted
-      and earlier.progress == max(old @progress, elapsed)
+    @begun_by is :advance(earlier, advanced_at)
+      and advanced_at == max(old @timing.elapsed, elapsed)
+      and earlier == Timing { ..old @timing, elapsed: advanced_at }
   }
 
   claim if fails { identical(self, old self) }
@@ -198,8 +205,8 @@ pub fn Classroom.advance(
   if plan.index + 1 == plan.steps.size { fail Refusal.last_step }
   if shown_for < settling_time { fail Refusal.too_soon }
   plan.index += 1
-  @progress = max(@progress, elapsed)
-  @begin_revision(:advance(@timing()), adjusted: none, now: now)
+  earlier = @timing.brought_up_to(elapsed)
+  @begin_revision(:advance(earlier, advanced_at: earlier.elapsed), Timing { started_at: now })
 }
 
 // ## Undoing an advance
@@ -212,7 +219,7 @@ pub fn Classroom.undo(edit self, seen_revision: Int, elapsed: Duration, shown_fo
     fails Refusal.stale
   } else if old @plan is none {
     fails Refusal.no_schedule
-  } else if old @begun_by is not :advance(_) {
+  } else if old @begun_by is not :advance(_, _) {
     fails Refusal.nothing_to_undo
   } else if shown_for < 1s {
     fails Refusal.too_soon
@@ -230,25 +237,19 @@ pub fn Classroom.undo(edit self, seen_revision: Int, elapsed: Duration, shown_fo
   }
 
   claim if succeeds {
-    old @begun_by is :advance(earlier)
-      and @started_at == earlier.started_at
-      and @adjusted == earlier.adjusted
-      and @progress == max(earlier.progress, elapsed)
-      and @begun_by == :undo(earlier.progress)
-      and @progress_if_undone == 0s
+    old @begun_by is :advance(earlier, advanced_at)
+      and @timing == Timing { ..earlier, elapsed: max(earlier.elapsed, elapsed) }
+      and @begun_by == :undo(advanced_at)
   }
 
   if seen_revision != @revision { fail Refusal.stale }
   edit plan = @plan else fail Refusal.no_schedule
-  :advance(earlier) = @begun_by else fail Refusal.nothing_to_undo
+  :advance(earlier, advanced_at) = @begun_by else fail Refusal.nothing_to_undo
   if shown_for < settling_time { fail Refusal.too_soon }
   plan.index -= 1
   @revision += 1
-  @started_at = earlier.started_at
-  @progress = max(earlier.progress, elapsed)
-  @adjusted = earlier.adjusted
-  @begun_by = :undo(earlier.progress)
-  @progress_if_undone = 0s
+  @begun_by = :undo(advanced_at)
+  @timing = earlier.brought_up_to(elapsed)
 }
 
 // ## Changing the step's time
@@ -314,10 +315,12 @@ pub fn Classroom.adjust(
   claim if refusal is some(reason) { fails reason } else { succeeds }
   claim if fails { identical(self, old self) }
   claim if succeeds {
-    @revision == old @revision + 1 and @plan == old @plan and @started_at == now and @progress == 0s
+    @revision == old @revision + 1
+      and @plan == old @plan
+      and @timing.started_at == now
+      and @timing.elapsed == 0s
+      and @begun_by is :change_of_time
   }
-
-  claim if succeeds { @begun_by is :other and @progress_if_undone == 0s }
 
   claim if succeeds {
     @view(0s).timer is some(after) and match adjustment {
@@ -344,7 +347,7 @@ pub fn Classroom.adjust(
   if @plan is none { fail Refusal.no_schedule }
   adjusted = adjusted_countdown(@countdown(), adjustment, elapsed)
   if shown_for < settling_time { fail Refusal.too_soon }
-  @begin_revision(:other, adjusted, now)
+  @begin_revision(:change_of_time, Timing { started_at: now, adjusted })
 }
 
 // ## What devices show

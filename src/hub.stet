@@ -120,7 +120,8 @@ fn Hub.listening_time(self) -> MonotonicTime { Clock.monotonic() - @time_saving 
 fn Hub.update_stopwatch(edit self) -> Reading {
   if @stopwatch.revision != state.read(room => room.revision) {
     @stopwatch = state.read(room => @stopwatch.next(room, @commanded_at))
-    @last_warning = screen.warning_in(state.read(room => @stopwatch.view_at(room, room.progress)))
+    @last_warning =
+      screen.warning_in(state.read(room => @stopwatch.view_at(room, room.timing.elapsed)))
   }
 
   now = read_clocks()

@@ -71,7 +71,7 @@ pub type Wait = Duration where it >= 0s
 
 // Whether a warning has nothing more to come in the countdown that follows a pause.
 spec fn is_past(room: Classroom, seconds_before: Int) -> Bool {
-  room.adjusted is some(countdown)
+  room.timing.adjusted is some(countdown)
     and countdown.is_continued
     and countdown.from_ms <= seconds_before * 1_000
 }
@@ -111,7 +111,7 @@ pub fn restart_replays_nothing(
   restart: Uptime,
   look: Reading,
 ) -> Bool {
-  require warned_at <= saved.progress, restart <= look.uptime
+  require warned_at <= saved.timing.elapsed, restart <= look.uptime
   claim result
 
   shown = saved.view(warned_at).warning else return true
@@ -160,7 +160,7 @@ pub fn undone_advance_changes_nothing(
   undo_saved: Uptime,
   look: Reading,
 ) -> Bool {
-  require before.elapsed(advance.uptime) >= unpressed.progress
+  require before.elapsed(advance.uptime) >= unpressed.timing.elapsed
   claim result
 
   var room = unpressed, watch = copy before, unpressed_watch = copy before
@@ -199,7 +199,7 @@ pub fn undoing_loses_no_warning(
   undo: Reading,
   look: Reading,
 ) -> Bool {
-  require advanced_at >= unpressed.progress
+  require advanced_at >= unpressed.timing.elapsed
   claim result
 
   var room = unpressed

@@ -2,7 +2,7 @@
 import server/rules
 import server/saved_state
 import server/store
-import ./classroom { Classroom, Plan, Refusal, Timing }
+import ./classroom { Cause, Classroom, Plan, Refusal, Timing }
 
 pub type State { classroom: Classroom = Classroom.new() }
 
@@ -15,8 +15,22 @@ fn is_one_step(from: Plan?, to: Plan?) -> Bool {
     and second.steps == first.steps
 }
 
+// These two leave out how far the time has got.
+fn is_same_timing(from: Timing, to: Timing) -> Bool {
+  to.started_at == from.started_at and to.adjusted == from.adjusted
+}
+
+fn is_same_cause(from: Cause, to: Cause) -> Bool {
+  :advance(earlier, advanced_at) = from else return to == from
+  to is :advance(kept, kept_at) and is_same_timing(earlier, kept) and kept_at == advanced_at
+}
+
+fn elapsed_if_undone(room: Classroom) -> Duration {
+  if room.begun_by is :advance(earlier, _) { earlier.elapsed } else { 0s }
+}
+
 fn carries_on(from: Timing, to: Timing) -> Bool {
-  to.started_at == from.started_at and to.adjusted == from.adjusted and to.progress >= from.progress
+  is_same_timing(from, to) and to.elapsed >= from.elapsed
 }
 
 pub State is saved_state.Stored {
@@ -36,24 +50,26 @@ pub State is saved_state.Stored {
       "the schedule, the step and its timing change only with the revision",
       not is_same_revision
         or (room.plan == was.plan
-          and room.started_at == was.started_at
-          and room.adjusted == was.adjusted
-          and room.begun_by == was.begun_by),
+          and is_same_timing(was.timing, room.timing)
+          and is_same_cause(was.begun_by, room.begun_by)),
     )
     proved require kept_step
 
     kept_plan = tx.keeps_rule(
       "a change of time leaves the schedule and the step alone",
-      room.adjusted is none or room.plan == was.plan or room.begun_by is :undo(_),
+      room.timing.adjusted is none or room.plan == was.plan or room.begun_by is :undo(_),
     )
     proved require kept_plan
 
     kept_progress = tx.keeps_rule(
       "a revision's progress starts at zero and never goes back",
       if is_same_revision {
-        room.progress >= was.progress and room.progress_if_undone >= was.progress_if_undone
+        room.timing.elapsed >= was.timing.elapsed
+          and elapsed_if_undone(room) >= elapsed_if_undone(was)
       } else {
-        (room.progress == 0s or room.begun_by is :undo(_)) and room.progress_if_undone == 0s
+        (room.timing.elapsed == 0s or room.begun_by is :undo(_))
+          and (room.begun_by is not :advance(earlier, advanced_at)
+            or earlier.elapsed == advanced_at)
       },
     )
     proved require kept_progress
@@ -61,9 +77,9 @@ pub State is saved_state.Stored {
     kept_earlier = tx.keeps_rule(
       "an advance moves one step, and keeps the timing that it ends",
       match room.begun_by {
-        :advance(earlier) => is_same_revision
-          or (is_one_step(was.plan, room.plan) and carries_on(was.timing(), earlier))
-        :undo(_) | :other => true
+        :advance(earlier, _) =>
+          is_same_revision or (is_one_step(was.plan, room.plan) and carries_on(was.timing, earlier))
+        :undo(_) | :load | :change_of_time => true
       },
     )
     proved require kept_earlier
@@ -72,10 +88,10 @@ pub State is saved_state.Stored {
     kept_undo = tx.keeps_rule(
       "an undo goes back one step, and carries on the timing that the advance kept",
       match room.begun_by {
-        :undo(advanced_at) if not is_same_revision => was.begun_by is :advance(earlier)
+        :undo(advanced_at) if not is_same_revision => was.begun_by is :advance(earlier, pressed_at)
           and is_one_step(room.plan, was.plan)
-          and carries_on(earlier, room.timing())
-          and advanced_at == earlier.progress
+          and carries_on(earlier, room.timing)
+          and advanced_at == pressed_at
         else => true
       },
     )

@@ -1,7 +1,7 @@
 // Times the current revision. Neither clock would do alone, since each could bring back a warning
 // that has expired: the date can be set back, and the steady clock starts again with the machine.
 // So this goes by whichever has counted more.
-import ./classroom { Classroom, Progress, View }
+import ./classroom { Classroom, Progress, Timing, View }
 
 // A reading of the steady clock: the time since the machine started, including any that it spent
 // asleep, which a MonotonicTime leaves out.
@@ -17,8 +17,8 @@ pub type Tally {
   missed: Duration,  // the part that the steady clock didn't count
 }
 
-fn Tally.new(started_at: Moment, progress: Duration, now: Uptime) -> Tally {
-  Tally { started_at, counted_from: now, missed: progress }
+fn Tally.new(saved: Timing, now: Uptime) -> Tally {
+  Tally { started_at: saved.started_at, counted_from: now, missed: saved.elapsed }
 }
 
 fn Tally.elapsed(self, now: Uptime) -> Duration { (now - @counted_from) + @missed }
@@ -41,31 +41,21 @@ pub type Stopwatch {
 
 // For a revision that has just begun.
 pub fn Stopwatch.new(room: Classroom, now: Uptime) -> Stopwatch {
-  // It times the room's revision, from the progress that was saved.
-  claim result.revision == room.revision and result.tally.started_at == room.started_at
-  claim result.elapsed(now) == room.progress
+  // It times the room's revision, from the time that was saved.
+  claim result.revision == room.revision and result.tally.started_at == room.timing.started_at
+  claim result.elapsed(now) == room.timing.elapsed
   claim result.tally.counted_from == now and result.interrupted is none
   claim result.shown_at is none and result.step_shown_at is none
 
-  // An undo would carry on from no earlier than was saved for it, or than the date at that save.
-  claim if room.begun_by is :advance(earlier) {
+  // An undo would carry on from the time that was saved for it.
+  claim if room.begun_by is :advance(earlier, _) {
     result.if_undone.started_at == earlier.started_at
       and result.if_undone.counted_from == now
-      and result.elapsed_if_undone(now) == max(
-        max(earlier.progress, room.progress_if_undone),
-        (room.started_at + room.progress) - earlier.started_at,
-      )
+      and result.elapsed_if_undone(now) == earlier.elapsed
   }
 
-  tally = Tally(room.started_at, room.progress, now)
-  var if_undone = tally
-  if room.begun_by is :advance(earlier) {
-    if_undone = Tally(earlier.started_at, max(earlier.progress, room.progress_if_undone), now)
-
-    // That much is known to have passed, even in a folder that has no `progress_if_undone`.
-    if_undone.catch_up(Reading { uptime: now, date: room.started_at + room.progress })
-  }
-
+  tally = Tally(room.timing, now)
+  if_undone = if room.begun_by is :advance(earlier, _) { Tally(earlier, now) } else { tally }
   Stopwatch { revision: room.revision, tally, if_undone }
 }
 
@@ -73,28 +63,28 @@ pub fn Stopwatch.new(room: Classroom, now: Uptime) -> Stopwatch {
 // an undo doesn't start the time again.
 pub fn Stopwatch.next(self, room: Classroom, now: Uptime) -> Stopwatch {
   claim match room.begun_by {
-    :advance(_) => identical(result, Stopwatch { ..Stopwatch(room, now), if_undone: @tally })
+    :advance(_, _) => identical(result, Stopwatch { ..Stopwatch(room, now), if_undone: @tally })
     :undo(advanced_at) => result.revision == room.revision
       and result.tally == @if_undone
       and result.shown_at is none
       and result.interrupted == room.view(advanced_at).warning?.index
-    :other => identical(Stopwatch { ..result, step_shown_at: none }, Stopwatch(room, now))
+    :load | :change_of_time =>
+      identical(Stopwatch { ..result, step_shown_at: none }, Stopwatch(room, now))
   }
 
-  spec is_change_of_time = room.begun_by is :other and room.adjusted is not none
-  claim result.step_shown_at == if is_change_of_time { @step_shown_at } else { none }
+  claim result.step_shown_at == if room.begun_by is :change_of_time { @step_shown_at } else { none }
 
   fresh = Stopwatch(room, now)
   match room.begun_by {
-    :advance(_) => Stopwatch { ..fresh, if_undone: @tally }
+    :advance(_, _) => Stopwatch { ..fresh, if_undone: @tally }
     :undo(advanced_at) => Stopwatch {
       ..fresh,
       tally: @if_undone,
       if_undone: @if_undone,
       interrupted: room.view(advanced_at).warning?.index,  // It expired at the advance.
     }
-    :other if room.adjusted is none => fresh
-    :other => Stopwatch { ..fresh, step_shown_at: @step_shown_at }
+    :load => fresh
+    :change_of_time => Stopwatch { ..fresh, step_shown_at: @step_shown_at }
   }
 }
 
@@ -102,9 +92,9 @@ pub fn Stopwatch.next(self, room: Classroom, now: Uptime) -> Stopwatch {
 // so a warning that was showing may have expired since, whatever the date says.
 pub fn Stopwatch.resume(room: Classroom, now: Uptime) -> Stopwatch {
   claim identical(Stopwatch { ..result, interrupted: none }, Stopwatch(room, now))
-  claim result.interrupted == room.view(room.progress).warning?.index
+  claim result.interrupted == room.view(room.timing.elapsed).warning?.index
 
-  Stopwatch { ..Stopwatch(room, now), interrupted: room.view(room.progress).warning?.index }
+  Stopwatch { ..Stopwatch(room, now), interrupted: room.view(room.timing.elapsed).warning?.index }
 }
 
 // How long this run of the server has been showing the revision, by the clock that times clients.
