@@ -2,36 +2,11 @@
 import server/rules
 import server/saved_state
 import server/store
-import ./classroom { Cause, Classroom, Plan, Refusal, Timing }
+import ./classroom { Classroom, Plan, Refusal, Timing }
 
 pub type State { classroom: Classroom = Classroom.new() }
 
 pub State is store.Tables
-
-fn is_one_step(from: Plan?, to: Plan?) -> Bool {
-  from is some(first)
-    and to is some(second)
-    and second.index == first.index + 1
-    and second.steps == first.steps
-}
-
-// These two leave out how far the time has got.
-fn is_same_timing(from: Timing, to: Timing) -> Bool {
-  to.started_at == from.started_at and to.adjusted == from.adjusted
-}
-
-fn is_same_cause(from: Cause, to: Cause) -> Bool {
-  :advance(earlier, advanced_at) = from else return to == from
-  to is :advance(kept, kept_at) and is_same_timing(earlier, kept) and kept_at == advanced_at
-}
-
-fn elapsed_if_undone(room: Classroom) -> Duration {
-  if room.begun_by is :advance(earlier, _) { earlier.elapsed } else { 0s }
-}
-
-fn carries_on(from: Timing, to: Timing) -> Bool {
-  is_same_timing(from, to) and to.elapsed >= from.elapsed
-}
 
 pub State is saved_state.Stored {
   // This runs after every change, and nothing is saved if a rule is broken. A command or a warning
@@ -47,56 +22,85 @@ pub State is saved_state.Stored {
     proved require kept_order
 
     kept_step = tx.keeps_rule(
-      "the schedule, the step and its timing change only with the revision",
-      not is_same_revision
-        or (room.plan == was.plan
-          and is_same_timing(was.timing, room.timing)
-          and is_same_cause(was.begun_by, room.begun_by)),
+      "within a revision, only the saved times change",
+      not is_same_revision or differs_only_in_times(was, room),
     )
     proved require kept_step
 
-    kept_plan = tx.keeps_rule(
-      "a change of time leaves the schedule and the step alone",
-      room.timing.adjusted is none or room.plan == was.plan or room.begun_by is :undo(_),
+    kept_times = tx.keeps_rule(
+      "within a revision, neither its time nor the time that an undo would carry on goes back",
+      not is_same_revision
+        or (room.timing.elapsed >= was.timing.elapsed
+          and elapsed_if_undone(room) >= elapsed_if_undone(was)),
     )
-    proved require kept_plan
+    proved require kept_times
 
-    kept_progress = tx.keeps_rule(
-      "a revision's progress starts at zero and never goes back",
-      if is_same_revision {
-        room.timing.elapsed >= was.timing.elapsed
-          and elapsed_if_undone(room) >= elapsed_if_undone(was)
-      } else {
-        (room.timing.elapsed == 0s or room.begun_by is :undo(_))
-          and (room.begun_by is not :advance(earlier, advanced_at)
-            or earlier.elapsed == advanced_at)
-      },
-    )
-    proved require kept_progress
-
-    kept_earlier = tx.keeps_rule(
-      "an advance moves one step, and keeps the timing that it ends",
-      match room.begun_by {
-        :advance(earlier, _) =>
-          is_same_revision or (is_one_step(was.plan, room.plan) and carries_on(was.timing, earlier))
-        :undo(_) | :load | :change_of_time => true
-      },
-    )
-    proved require kept_earlier
-
-    // This takes the place of the two rules that let an undo off.
-    kept_undo = tx.keeps_rule(
-      "an undo goes back one step, and carries on the timing that the advance kept",
-      match room.begun_by {
-        :undo(advanced_at) if not is_same_revision => was.begun_by is :advance(earlier, pressed_at)
-          and is_one_step(room.plan, was.plan)
-          and carries_on(earlier, room.timing)
-          and advanced_at == pressed_at
-        else => true
-      },
-    )
-    proved require kept_undo
+    // Each way of beginning a revision has one rule.
+    if is_same_revision { return }
+    match room.begun_by {
+      :load => {
+        kept_load = tx.keeps_rule("a load begins its step afresh", is_fresh(room.timing))
+        proved require kept_load
+      }
+      :change_of_time => {
+        kept_change = tx.keeps_rule(
+          "a change of time counts from zero, and leaves the schedule and the step alone",
+          room.timing.elapsed == 0s and room.plan == was.plan,
+        )
+        proved require kept_change
+      }
+      :advance(earlier, advanced_at) => {
+        kept_advance = tx.keeps_rule(
+          "an advance begins the next step afresh, and keeps the timing that it ends",
+          is_one_step(was.plan, room.plan)
+            and is_fresh(room.timing)
+            and carries_on(was.timing, earlier)
+            and advanced_at == earlier.elapsed,
+        )
+        proved require kept_advance
+      }
+      :undo(advanced_at) => {
+        kept_undo = tx.keeps_rule(
+          "an undo goes back one step, and carries on the timing that the advance kept",
+          was.begun_by is :advance(earlier, kept_at)
+            and is_one_step(room.plan, was.plan)
+            and carries_on(earlier, room.timing)
+            and advanced_at == kept_at,
+        )
+        proved require kept_undo
+      }
+    }
   }
+}
+
+fn is_one_step(from: Plan?, to: Plan?) -> Bool {
+  from is some(first)
+    and to is some(second)
+    and second.index == first.index + 1
+    and second.steps == first.steps
+}
+
+fn is_fresh(timing: Timing) -> Bool { timing.elapsed == 0s and timing.adjusted is none }
+
+fn has_same_start(from: Timing, to: Timing) -> Bool {
+  to.started_at == from.started_at and to.adjusted == from.adjusted
+}
+
+fn carries_on(from: Timing, to: Timing) -> Bool {
+  has_same_start(from, to) and to.elapsed >= from.elapsed
+}
+
+fn differs_only_in_times(was: Classroom, room: Classroom) -> Bool {
+  room.plan == was.plan and has_same_start(was.timing, room.timing) and match was.begun_by {
+    :advance(earlier, advanced_at) => room.begun_by is :advance(kept, kept_at)
+      and has_same_start(earlier, kept)
+      and kept_at == advanced_at
+    :load | :change_of_time | :undo(_) => room.begun_by == was.begun_by
+  }
+}
+
+fn elapsed_if_undone(room: Classroom) -> Duration {
+  if room.begun_by is :advance(earlier, _) { earlier.elapsed } else { 0s }
 }
 
 pub const database = saved_state.Database<State>.new()
