@@ -7,13 +7,14 @@ import tasks
 import unix { Process }
 import ./access { Access, Pass, Role }
 import ./autosave
+import ./board { Board }
 import ./classroom { Classroom, Progress, Refusal, View }
 import ./countdown { Adjustment }
 import ./protocol { Command, Goodbye, Message }
 import ./screen { Screen, WarningId }
 import ./seating { Seat }
 import ./state { Change }
-import ./stopwatch { Reading, Stopwatch, Uptime }
+import ./stopwatch { Reading, Uptime }
 
 const sign_in_timeout = 5s
 const silence_timeout = 15s  // Clients ping every 5 seconds.
@@ -47,7 +48,7 @@ type Client {
 // A connection that's closing is still in `connections`, but no longer in `clients`.
 type Hub {
   access: Access,
-  stopwatch: Stopwatch,
+  board: Board,
   commanded_at: Uptime = 0s,        // when the loop read the latest command that it tried to save
   last_warning: WarningId? = none,  // the one that was due at the revision's latest save
   connections: Conns<ClientId> = Conns<ClientId>.new(limits),
@@ -66,31 +67,29 @@ fn run_rounds(listener: net.Conn, access: Access, request_save: fn(Progress)) {
   // A view only goes to a client that has signed in, and is the one that was just worked out.
   claim before Hub.send(hub, id, message) {
     if message is :view(sent) {
-      hub.clients.get(id)?.pass is not none
-        and last Stopwatch.view returned latest
-        and sent == latest
+      hub.clients.get(id)?.pass is not none and last Board.view returned latest and sent == latest
     }
   }
 
   // The loop only has the date along with the uptime of the same instant.
   claim never uses Clock.now except [read_clocks, state.change]
 
-  stopwatch = state.read(room => Stopwatch.resume(room, uptime()))
-  var hub = Hub { access, stopwatch }
+  board = state.read(room => Board.resume(room, uptime()))
+  var hub = Hub { access, board }
   while not tasks.is_canceled() {
-    now = hub.update_stopwatch().uptime
+    now = hub.update_board().uptime
     hub.drop_silent_clients()
-    view = state.read(room => hub.stopwatch.view(room, now))
+    view = state.read(room => hub.board.view(room, now))
     warning = screen.warning_in(view)
     if replace(edit hub.last_warning, warning) != warning {
       hub.save_progress(now)
       continue  // Time has passed, so the view may be out of date.
     }
 
-    progress = hub.stopwatch.progress(now)
+    progress = hub.board.stopwatch.progress(now)
     if state.read(room => room.is_behind(progress)) { request_save(progress) }
 
-    hub.stopwatch.mark_shown(hub.listening_time())
+    hub.board.guard.mark_shown(hub.listening_time())
     hub.update_clients(view)
     hub.wait_for_events(listener, hub.next_round(now) - uptime())
     while hub.connections.next() is some(event) { hub.handle(take event) }
@@ -116,16 +115,15 @@ fn read_clocks() -> Reading {
 // can't tell how soon after the save began a ping or a press arrived.
 fn Hub.listening_time(self) -> MonotonicTime { Clock.monotonic() - @time_saving }
 
-// Moves the stopwatch on if another revision has begun, and returns the time to read it at.
-fn Hub.update_stopwatch(edit self) -> Reading {
-  if @stopwatch.revision != state.read(room => room.revision) {
-    @stopwatch = state.read(room => @stopwatch.next(room, @commanded_at))
-    @last_warning =
-      screen.warning_in(state.read(room => @stopwatch.view_at(room, room.timing.elapsed)))
+// Moves the board on if another revision has begun, and returns the time to read it at.
+fn Hub.update_board(edit self) -> Reading {
+  if @board.stopwatch.revision != state.read(room => room.revision) {
+    @board = state.read(room => @board.next(room, @commanded_at))
+    @last_warning = screen.warning_in(state.read(room => @board.view_at(room, room.timing.elapsed)))
   }
 
   now = read_clocks()
-  @stopwatch.catch_up(now)
+  @board.stopwatch.catch_up(now)
   now
 }
 
@@ -138,13 +136,13 @@ fn Hub.save_progress(edit self, now: Uptime) {
   claim never uses Classroom.adjust
 
   @drop_unconfirmed_clients()  // Any warning that they were sent is over.
-  progress = @stopwatch.progress(now)
+  progress = @board.stopwatch.progress(now)
   _ = @save(room => room.record_progress(progress))  // The class goes on if this fails.
 }
 
 // When the round that updated the clients at `now` has to be followed by another.
 fn Hub.next_round(self, now: Uptime) -> Uptime {
-  elapsed = @stopwatch.elapsed(now)
+  elapsed = @board.stopwatch.elapsed(now)
   until_change_ms = state.read(room => room.ms_until_change(elapsed)) else return now + max_wait
   now + min(Duration.from_ms(until_change_ms), max_wait)
 }
@@ -250,28 +248,28 @@ fn Hub.run_command(edit self, id: ClientId, command: Command, heard_at: Monotoni
 
 fn Hub.load(edit self, revision: Int, plan_json: Str) -> Message {
   plan = protocol.parse_plan(plan_json) catch e { return :invalid("{e}") }
-  now = @update_stopwatch()
+  now = @update_board()
   @begin_revision(now, room => room.load(revision, plan, now.date))
 }
 
 fn Hub.advance(edit self, revision: Int) -> Message {
-  now = @update_stopwatch()
-  shown_for = @stopwatch.step_shown_for(@listening_time())
-  elapsed = @stopwatch.elapsed(now.uptime)
+  now = @update_board()
+  shown_for = @board.guard.step_shown_for(@listening_time())
+  elapsed = @board.stopwatch.elapsed(now.uptime)
   @begin_revision(now, room => room.advance(revision, elapsed, shown_for, now.date))
 }
 
 fn Hub.undo(edit self, revision: Int) -> Message {
-  now = @update_stopwatch()
-  shown_for = @stopwatch.step_shown_for(@listening_time())
-  elapsed = @stopwatch.elapsed_if_undone(now.uptime)
+  now = @update_board()
+  shown_for = @board.guard.step_shown_for(@listening_time())
+  elapsed = @board.stopwatch.elapsed_if_undone(now.uptime)
   @begin_revision(now, room => room.undo(revision, elapsed, shown_for))
 }
 
 fn Hub.adjust(edit self, revision: Int, adjustment: Adjustment) -> Message {
-  now = @update_stopwatch()
-  shown_for = @stopwatch.shown_for(@listening_time())
-  elapsed = @stopwatch.elapsed(now.uptime)
+  now = @update_board()
+  shown_for = @board.guard.revision_shown_for(@listening_time())
+  elapsed = @board.stopwatch.elapsed(now.uptime)
   @begin_revision(now, room => room.adjust(revision, adjustment, elapsed, shown_for, now.date))
 }
 

@@ -1,9 +1,10 @@
 // The program's main promises, each of which spans several commands. The server runs none of this.
 // Each function plays a story through the real rules, and returns whether the promise was kept. Its
 // `claim result` proves that it's kept for all arguments.
+import ./board { Board }
 import ./classroom { Classroom, Progress }
 import ./countdown { Adjustment }
-import ./stopwatch { Reading, Stopwatch, Uptime }
+import ./stopwatch { Reading, Uptime }
 
 // A command isn't too soon once what it changes has been shown for this long.
 const long_enough = 1s
@@ -115,9 +116,9 @@ pub fn restart_replays_nothing(
   claim result
 
   shown = saved.view(warned_at).warning else return true
-  var watch = Stopwatch.resume(saved, restart)
-  watch.catch_up(look)
-  watch.view(saved, look.uptime).warning?.index != shown.index
+  var board = Board.resume(saved, restart)
+  board.stopwatch.catch_up(look)
+  board.view(saved, look.uptime).warning?.index != shown.index
 }
 
 // A warning that was shown before an advance isn't shown after the undo, even if the server
@@ -135,14 +136,14 @@ pub fn undoing_replays_nothing(
 
   shown = room.view(warned_at).warning else return true
   room.advance(room.revision, advanced_at, long_enough, advance_date) catch _ { return true }
-  var watch = Stopwatch.resume(room, restart)
-  watch.catch_up(undo)
-  undo_with(edit room, watch, undo.uptime) catch _ { return false }
-  watch.next(room, undo.uptime).view(room, undo.uptime).warning?.index != shown.index
+  var board = Board.resume(room, restart)
+  board.stopwatch.catch_up(undo)
+  undo_with(edit room, board, undo.uptime) catch _ { return false }
+  board.next(room, undo.uptime).view(room, undo.uptime).warning?.index != shown.index
 }
 
-fn undo_with(edit room: Classroom, watch: Stopwatch, now: Uptime) {
-  room.undo(room.revision, watch.elapsed_if_undone(now), long_enough)
+fn undo_with(edit room: Classroom, board: Board, now: Uptime) {
+  room.undo(room.revision, board.stopwatch.elapsed_if_undone(now), long_enough)
 }
 
 // ## An undo or a restart loses next to nothing
@@ -152,7 +153,7 @@ fn undo_with(edit room: Classroom, watch: Stopwatch, now: Uptime) {
 // again, the clocks say anything at all.
 pub fn undone_advance_changes_nothing(
   unpressed: Classroom,
-  before: Stopwatch,
+  before: Board,
   advance: Reading,
   advance_saved: Uptime,
   meanwhile: [Reading],
@@ -160,27 +161,27 @@ pub fn undone_advance_changes_nothing(
   undo_saved: Uptime,
   look: Reading,
 ) -> Bool {
-  require before.elapsed(advance.uptime) >= unpressed.timing.elapsed
+  require before.stopwatch.elapsed(advance.uptime) >= unpressed.timing.elapsed
   claim result
 
-  var room = unpressed, watch = copy before, unpressed_watch = copy before
-  advanced_at = watch.elapsed(advance.uptime)
+  var room = unpressed, board = copy before, unpressed_watch = copy before.stopwatch
+  advanced_at = board.stopwatch.elapsed(advance.uptime)
   taken_down = room.view(advanced_at).warning?.index
   room.advance(room.revision, advanced_at, long_enough, advance.date) catch _ { return true }
-  watch = watch.next(room, advance_saved)
+  board = board.next(room, advance_saved)
   for reading in meanwhile {
-    invariant watch.if_undone == unpressed_watch.tally
+    invariant board.stopwatch.if_undone == unpressed_watch.tally
 
-    watch.catch_up(reading)
+    board.stopwatch.catch_up(reading)
     unpressed_watch.catch_up(reading)
   }
 
-  undo_with(edit room, watch, undo) catch _ { return false }
-  watch = watch.next(room, undo_saved)
-  watch.catch_up(look)
+  undo_with(edit room, board, undo) catch _ { return false }
+  board = board.next(room, undo_saved)
+  board.stopwatch.catch_up(look)
   unpressed_watch.catch_up(look)
 
-  shown = watch.view(room, look.uptime)
+  shown = board.view(room, look.uptime)
   due = unpressed.view(unpressed_watch.elapsed(look.uptime))
   shown.step == due.step
     and shown.timer == due.timer
@@ -207,14 +208,14 @@ pub fn undoing_loses_no_warning(
   room.advance(room.revision, advanced_at, long_enough, advance_date) catch _ { return true }
   room.record_progress(saved)
 
-  var watch = Stopwatch.resume(room, restart)
-  watch.catch_up(undo)
-  undo_with(edit room, watch, undo.uptime) catch _ { return false }
-  watch = watch.next(room, undo.uptime)
-  watch.catch_up(look)
+  var board = Board.resume(room, restart)
+  board.stopwatch.catch_up(undo)
+  undo_with(edit room, board, undo.uptime) catch _ { return false }
+  board = board.next(room, undo.uptime)
+  board.stopwatch.catch_up(look)
 
-  due = unpressed.view(watch.elapsed(look.uptime)).warning
-  due?.index == taken_down or watch.view(room, look.uptime).warning == due
+  due = unpressed.view(board.stopwatch.elapsed(look.uptime)).warning
+  due?.index == taken_down or board.view(room, look.uptime).warning == due
 }
 
 // Whenever the loop asks for no save, a restart would leave a timer with no more time than it had
@@ -225,15 +226,15 @@ pub fn restart_loses_little(take room: Classroom, reached: Progress, restart: Re
 
   if room.is_behind(reached) { return true }
   now = restart.uptime
-  var watch = Stopwatch.resume(room, now)
-  watch.catch_up(restart)
-  if watch.view(room, now).timer is some(resumed)
+  var board = Board.resume(room, now)
+  board.stopwatch.catch_up(restart)
+  if board.view(room, now).timer is some(resumed)
       and room.view(reached.elapsed - 15s).timer is some(allowed)
       and resumed.ms_left > allowed.ms_left {
     return false
   }
 
-  undo_with(edit room, watch, now) catch _ { return true }
-  undone = watch.next(room, now).view(room, now).timer else return true
+  undo_with(edit room, board, now) catch _ { return true }
+  undone = board.next(room, now).view(room, now).timer else return true
   room.view(reached.if_undone - 15s).timer is some(allowed) and undone.ms_left <= allowed.ms_left
 }

@@ -1,10 +1,10 @@
-// Times the current revision. Neither clock would do alone, since each could bring back a warning
-// that has expired: the date can be set back, and the steady clock starts again with the machine.
-// So this goes by whichever has counted more.
-import ./classroom { Classroom, Progress, Timing, View }
+// Times the current revision. Neither the date nor the uptime would do alone, since each could
+// bring back a warning that has expired: the date can be set back, and the uptime starts again with
+// the machine. So this goes by whichever has counted more.
+import ./classroom { Classroom, Progress, Timing }
 
-// A reading of the steady clock: the time since the machine started, including any that it spent
-// asleep, which a MonotonicTime leaves out.
+// The time since the machine started, including any that it spent asleep, which a MonotonicTime
+// leaves out.
 pub type Uptime = Duration
 
 // What both clocks said in the same millisecond.
@@ -14,7 +14,7 @@ pub data Reading { uptime: Uptime, date: Moment }
 pub type Tally {
   started_at: Moment,
   counted_from: Uptime,
-  missed: Duration,  // the part that the steady clock didn't count
+  missed: Duration,  // the part that the uptime didn't count
 }
 
 fn Tally.new(saved: Timing, now: Uptime) -> Tally {
@@ -33,19 +33,13 @@ pub type Stopwatch {
   // The tally that an advance ended runs on here, so an undo finds it as if nothing had happened.
   // With nothing to undo, this is the same as `tally`.
   pub readonly if_undone: Tally,
-  shown_at: MonotonicTime? = none,       // when this run of the server first sent it to devices
-  step_shown_at: MonotonicTime? = none,  // the same, for any revision of its step
-  // The warning that was showing when the server last stopped, or at an advance that was undone.
-  interrupted: Size? = none,
 }
 
-// For a revision that has just begun.
+// Starts from what was saved.
 pub fn Stopwatch.new(room: Classroom, now: Uptime) -> Stopwatch {
   // It times the room's revision, from the time that was saved.
   claim result.revision == room.revision and result.tally.started_at == room.timing.started_at
-  claim result.elapsed(now) == room.timing.elapsed
-  claim result.tally.counted_from == now and result.interrupted is none
-  claim result.shown_at is none and result.step_shown_at is none
+  claim result.tally.counted_from == now and result.elapsed(now) == room.timing.elapsed
 
   // An undo would carry on from the time that was saved for it.
   claim if room.begun_by is :advance(earlier, _) {
@@ -59,66 +53,20 @@ pub fn Stopwatch.new(room: Classroom, now: Uptime) -> Stopwatch {
   Stopwatch { revision: room.revision, tally, if_undone }
 }
 
-// For the revision after this one, which began at `now`. A change of time doesn't begin a step, and
-// an undo doesn't start the time again.
+// For the revision after this one, which began at `now`. An undo doesn't start the time again.
 pub fn Stopwatch.next(self, room: Classroom, now: Uptime) -> Stopwatch {
   claim match room.begun_by {
+    :load | :change_of_time => identical(result, Stopwatch(room, now))
     :advance(_, _) => identical(result, Stopwatch { ..Stopwatch(room, now), if_undone: @tally })
-    :undo(advanced_at) => result.revision == room.revision
-      and result.tally == @if_undone
-      and result.shown_at is none
-      and result.interrupted == room.view(advanced_at).warning?.index
-    :load | :change_of_time =>
-      identical(Stopwatch { ..result, step_shown_at: none }, Stopwatch(room, now))
+    :undo(_) => result.revision == room.revision and result.tally == @if_undone
   }
-
-  claim result.step_shown_at == if room.begun_by is :change_of_time { @step_shown_at } else { none }
 
   fresh = Stopwatch(room, now)
   match room.begun_by {
+    :load | :change_of_time => fresh
     :advance(_, _) => Stopwatch { ..fresh, if_undone: @tally }
-    :undo(advanced_at) => Stopwatch {
-      ..fresh,
-      tally: @if_undone,
-      if_undone: @if_undone,
-      interrupted: room.view(advanced_at).warning?.index,  // It expired at the advance.
-    }
-    :load => fresh
-    :change_of_time => Stopwatch { ..fresh, step_shown_at: @step_shown_at }
+    :undo(_) => Stopwatch { ..fresh, tally: @if_undone, if_undone: @if_undone }
   }
-}
-
-// For the revision that a server finds when it starts. Nothing says for sure how long it was down,
-// so a warning that was showing may have expired since, whatever the date says.
-pub fn Stopwatch.resume(room: Classroom, now: Uptime) -> Stopwatch {
-  claim identical(Stopwatch { ..result, interrupted: none }, Stopwatch(room, now))
-  claim result.interrupted == room.view(room.timing.elapsed).warning?.index
-
-  Stopwatch { ..Stopwatch(room, now), interrupted: room.view(room.timing.elapsed).warning?.index }
-}
-
-// How long this run of the server has been showing the revision, by the clock that times clients.
-pub fn Stopwatch.shown_for(self, now: MonotonicTime) -> Duration {
-  claim result == if @shown_at is some(first) { now - first } else { 0s }
-
-  now - (@shown_at else now)
-}
-
-pub fn Stopwatch.step_shown_for(self, now: MonotonicTime) -> Duration {
-  claim result == if @step_shown_at is some(first) { now - first } else { 0s }
-
-  now - (@step_shown_at else now)
-}
-
-pub fn Stopwatch.mark_shown(edit self, now: MonotonicTime) {
-  claim identical(self, Stopwatch {
-    ..old self,
-    shown_at: old @shown_at else now,
-    step_shown_at: old @step_shown_at else now,
-  })
-
-  if @shown_at is none { @shown_at = now }
-  if @step_shown_at is none { @step_shown_at = now }
 }
 
 // The revision's time.
@@ -157,7 +105,7 @@ pub fn Stopwatch.catch_up(edit self, reading: Reading) {
       == max((old self).elapsed_if_undone(now), reading.date - @if_undone.started_at)
   }
 
-  // No change of date lets a second press count sooner, or changes which revision is being timed.
+  // No change of date changes which revision is being timed, or when it counts from.
   claim identical(self, Stopwatch {
     ..old self,
     tally: Tally { ..old @tally, missed: @tally.missed },
@@ -166,24 +114,4 @@ pub fn Stopwatch.catch_up(edit self, reading: Reading) {
 
   @tally.catch_up(reading)
   @if_undone.catch_up(reading)
-}
-
-// What devices should show now.
-pub fn Stopwatch.view(self, room: Classroom, now: Uptime) -> View {
-  spec due = room.view(@elapsed(now))
-
-  claim result.revision == due.revision and result.step == due.step and result.timer == due.timer
-  claim if due.warning?.index == @interrupted {
-    result.warning is none
-  } else {
-    result.warning == due.warning
-  }
-
-  @view_at(room, @elapsed(now))
-}
-
-// What devices are shown when the revision's time is `elapsed`.
-pub fn Stopwatch.view_at(self, room: Classroom, elapsed: Duration) -> View {
-  view = room.view(elapsed)
-  if view.warning?.index == @interrupted { View { ..view, warning: none } } else { view }
 }
