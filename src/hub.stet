@@ -4,11 +4,11 @@ import conns { Conns }
 import error
 import net
 import tasks
-import unix { Process }
 import ./access { Access, Pass, Role }
 import ./autosave
 import ./board { Board }
 import ./classroom { Classroom, Progress, Refusal, View }
+import ./clocks { ListeningClock, uptime }
 import ./countdown { Adjustment }
 import ./protocol { Command, Goodbye, Message }
 import ./screen { Screen, WarningId }
@@ -55,7 +55,7 @@ type Hub {
   clients: Map<ClientId, Client> = Map(),
   closing: Deque<ClientId> = Deque(),  // the latest to be closed, which may have ended since
   last_id: ClientId = 0,
-  time_saving: Duration = 0s,  // in all, since the server started
+  listening: ListeningClock = ListeningClock(),
 }
 
 // Serves clients until the task is canceled.
@@ -72,7 +72,7 @@ fn run_rounds(listener: net.Conn, access: Access, request_save: fn(Progress)) {
   }
 
   // The loop only has the date along with the uptime of the same instant.
-  claim never uses Clock.now except [read_clocks, state.change]
+  claim never uses Clock.now except [clocks.read_both, state.change]
 
   board = state.read(room => Board.resume(room, uptime()))
   var hub = Hub { access, board }
@@ -89,7 +89,7 @@ fn run_rounds(listener: net.Conn, access: Access, request_save: fn(Progress)) {
     progress = hub.board.stopwatch.progress(now)
     if state.read(room => room.is_behind(progress)) { request_save(progress) }
 
-    hub.board.guard.mark_shown(hub.listening_time())
+    hub.board.guard.mark_shown(hub.listening.now())
     hub.update_clients(view)
     hub.wait_for_events(listener, hub.next_round(now) - uptime())
     while hub.connections.next() is some(event) { hub.handle(take event) }
@@ -98,23 +98,6 @@ fn run_rounds(listener: net.Conn, access: Access, request_save: fn(Progress)) {
 
 // ## Time
 
-fn uptime() -> Uptime {
-  Duration.from_ms(Process.read_clock(:since_boot) / 1_000_000)
-}
-
-// The server can be frozen between any two readings. One clock would then seem to be ahead of the
-// other, and the step would gain or lose the length of the freeze, so this tries again.
-fn read_clocks() -> Reading {
-  loop {
-    reading = Reading { uptime: uptime(), date: Clock.now() }
-    if uptime() == reading.uptime { return reading }
-  }
-}
-
-// Clients are timed by this clock, which stops during a save. The loop reads nothing then, so it
-// can't tell how soon after the save began a ping or a press arrived.
-fn Hub.listening_time(self) -> MonotonicTime { Clock.monotonic() - @time_saving }
-
 // Moves the board on if another revision has begun, and returns the time to read it at.
 fn Hub.update_board(edit self) -> Reading {
   if @board.stopwatch.revision != state.read(room => room.revision) {
@@ -122,7 +105,7 @@ fn Hub.update_board(edit self) -> Reading {
     @last_warning = screen.warning_in(state.read(room => @board.view_at(room, room.timing.elapsed)))
   }
 
-  now = read_clocks()
+  now = clocks.read_both()
   @board.stopwatch.catch_up(now)
   now
 }
@@ -150,11 +133,10 @@ fn Hub.next_round(self, now: Uptime) -> Uptime {
 // ## Receiving
 
 fn Hub.wait_for_events(edit self, listener: net.Conn, timeout: Duration) {
-  began_at = Clock.monotonic()
-  tasks.limit_waits(timeout, () => @connections.wait_and_accept([listener.id()]))
-
-  // After every few saves, the store holds the whole server up while it tidies its files.
-  @time_saving += max(Clock.monotonic() - began_at - max_wait, 0s)
+  // The wait can only take longer than `max_wait` if the whole server is held up.
+  @listening.count_at_most(max_wait, () => {
+    tasks.limit_waits(timeout, () => @connections.wait_and_accept([listener.id()]))
+  })
 }
 
 fn Hub.handle(edit self, take event: conns.Event<ClientId>) {
@@ -171,7 +153,7 @@ fn Hub.accept(edit self, take socket: net.Conn) {
   // If the server is killed, the operating system would otherwise go on delivering its warnings.
   Net.reset_on_close(socket)
   @last_id += 1
-  client = Client { socket: socket.id(), deadline: @listening_time() + sign_in_timeout }
+  client = Client { socket: socket.id(), deadline: @listening.now() + sign_in_timeout }
   if not @connections.add(@last_id, take socket) { return }
   @clients[@last_id] = client
 
@@ -197,7 +179,7 @@ fn Hub.make_room(edit self, newcomer: ClientId) {
 
 // Runs each line that these bytes complete, unless an earlier one ends the connection.
 fn Hub.receive(edit self, id: ClientId, bytes: [u8]) {
-  now = @listening_time()
+  now = @listening.now()
   var unread = bytes
   loop {
     edit client = @clients.get(id) else return
@@ -254,21 +236,21 @@ fn Hub.load(edit self, revision: Int, plan_json: Str) -> Message {
 
 fn Hub.advance(edit self, revision: Int) -> Message {
   now = @update_board()
-  shown_for = @board.guard.step_shown_for(@listening_time())
+  shown_for = @board.guard.step_shown_for(@listening.now())
   elapsed = @board.stopwatch.elapsed(now.uptime)
   @begin_revision(now, room => room.advance(revision, elapsed, shown_for, now.date))
 }
 
 fn Hub.undo(edit self, revision: Int) -> Message {
   now = @update_board()
-  shown_for = @board.guard.step_shown_for(@listening_time())
+  shown_for = @board.guard.step_shown_for(@listening.now())
   elapsed = @board.stopwatch.elapsed_if_undone(now.uptime)
   @begin_revision(now, room => room.undo(revision, elapsed, shown_for))
 }
 
 fn Hub.adjust(edit self, revision: Int, adjustment: Adjustment) -> Message {
   now = @update_board()
-  shown_for = @board.guard.revision_shown_for(@listening_time())
+  shown_for = @board.guard.revision_shown_for(@listening.now())
   elapsed = @board.stopwatch.elapsed(now.uptime)
   @begin_revision(now, room => room.adjust(revision, adjustment, elapsed, shown_for, now.date))
 }
@@ -296,8 +278,7 @@ fn Hub.save(edit self, apply: Change) -> Message {
   claim if result is :ok(revision) { state.change returned revision }
   claim result is :ok(_) | :refused(_) | :unconfirmed
 
-  began_at = Clock.monotonic()
-  reply = Message.ok(state.change(apply)) catch e {
+  @listening.count_at_most(0s, () => Message.ok(state.change(apply)) catch e {
     match e {
       Refusal(refusal) => :refused(refusal)
       error.Error(failure) => {
@@ -305,10 +286,7 @@ fn Hub.save(edit self, apply: Change) -> Message {
         :unconfirmed
       }
     }
-  }
-
-  @time_saving += Clock.monotonic() - began_at
-  reply
+  })
 }
 
 // ## Sending
@@ -335,7 +313,7 @@ fn Hub.send(edit self, id: ClientId, message: Message) {
 
 // A device that loses the network doesn't close its connection.
 fn Hub.drop_silent_clients(edit self) {
-  now = @listening_time()
+  now = @listening.now()
   silent = @clients.filter_map((id, client) => if client.deadline <= now { id } else { none })
   for id in silent { @drop(id) }
 }
