@@ -11,6 +11,7 @@ import system
 import server/saved_state
 import ./access { Access }
 import ./autosave
+import ./clients
 import ./hub
 import ./state { database }
 
@@ -18,7 +19,7 @@ import ./state { database }
 claim never uses saved_state.Database.change except [state.change]
 claim never uses state.change except [hub.Hub.run_command, hub.Hub.save_progress, autosave.save]
 claim never uses state.change except [hub.Hub.save, autosave.save]
-claim never uses conns.Conns.send except [hub.Hub.send]
+claim never uses conns.Conns.send except [clients.Clients.send]
 
 const shutdown_timeout = 5s
 
