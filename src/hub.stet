@@ -9,9 +9,10 @@ import ./board { Board }
 import ./classroom { Classroom, Progress, Refusal }
 import ./clients { ClientId, Clients }
 import ./clocks { ListeningClock, uptime }
-import ./countdown { Adjustment }
+import ./countdown
 import ./protocol { Command, Message }
 import ./screen { WarningId }
+import ./staff { Action, Request }
 import ./state { Change }
 import ./stopwatch { Reading, Uptime }
 
@@ -142,9 +143,9 @@ fn Hub.run_command(edit self, id: ClientId, command: Command, heard_at: Monotoni
   match command {
     :sign_in(role, token) => @clients.sign_in(id, @access, role, token, heard_at)
     :load(revision, plan_json) => @clients.send(id, @load(revision, plan_json))
-    :advance(revision) => @clients.send(id, @advance(revision))
-    :undo(revision) => @clients.send(id, @undo(revision))
-    :adjust(revision, adjustment) => @clients.send(id, @adjust(revision, adjustment))
+    :advance(revision) => @clients.send(id, @carry_out(revision, :advance))
+    :undo(revision) => @clients.send(id, @carry_out(revision, :undo))
+    :adjust(revision, adjustment) => @clients.send(id, @carry_out(revision, :adjust(adjustment)))
     :seconds_out_of_range =>
       @clients.send(id, :invalid("seconds has to be from 1 to {countdown.max_seconds_left}"))
     :seen(warning) => @clients.confirm(id, warning)
@@ -152,45 +153,29 @@ fn Hub.run_command(edit self, id: ClientId, command: Command, heard_at: Monotoni
   }
 }
 
-fn Hub.load(edit self, revision: Int, plan_json: Str) -> Message {
+// ## Changing the classroom
+
+fn Hub.load(edit self, seen_revision: Int, plan_json: Str) -> Message {
   plan = protocol.parse_plan(plan_json) catch e { return :invalid("{e}") }
-  now = @update_board()
-  @begin_revision(now, room => room.load(revision, plan, now.date))
+  @carry_out(seen_revision, :load(plan))
 }
 
-fn Hub.advance(edit self, revision: Int) -> Message {
-  now = @update_board()
-  shown_for = @board.guard.step_shown_for(@listening.now())
-  elapsed = @board.stopwatch.elapsed(now.uptime)
-  @begin_revision(now, room => room.advance(revision, elapsed, shown_for, now.date))
-}
-
-fn Hub.undo(edit self, revision: Int) -> Message {
-  now = @update_board()
-  shown_for = @board.guard.step_shown_for(@listening.now())
-  elapsed = @board.stopwatch.elapsed_if_undone(now.uptime)
-  @begin_revision(now, room => room.undo(revision, elapsed, shown_for))
-}
-
-fn Hub.adjust(edit self, revision: Int, adjustment: Adjustment) -> Message {
-  now = @update_board()
-  shown_for = @board.guard.revision_shown_for(@listening.now())
-  elapsed = @board.stopwatch.elapsed(now.uptime)
-  @begin_revision(now, room => room.adjust(revision, adjustment, elapsed, shown_for, now.date))
-}
-
-// Ends the current revision, and its warning with it, unless `apply` refuses. The next one counts
-// from `now` by both clocks, so no time is gained or lost however long the save takes.
-fn Hub.begin_revision(edit self, now: Reading, apply: Change) -> Message {
+// Ends the current revision, and its warning with it, unless the action is refused. The next one
+// counts from now by both clocks, so no time is gained or lost however long the save takes.
+fn Hub.carry_out(edit self, seen_revision: Int, take action: Action) -> Message {
   claim result is :ok(_) | :refused(_) | :unconfirmed
+
+  read_at = @update_board()
+  request = Request { action, seen_revision, read_at, listening_time: @listening.now() }
+  board = copy @board
 
   // Try it on a copy first, so that nobody is reset over a command that's refused.
   var draft = state.read(room => room)
-  apply(edit draft) catch refusal { return :refused(refusal) }
+  request.apply(edit draft, board) catch refusal { return :refused(refusal) }
 
-  @commanded_at = now.uptime
+  @commanded_at = read_at.uptime
   @clients.drop_unconfirmed()
-  @save(apply)
+  @save(room => request.apply(edit room, board))
 }
 
 // Returns the reply to a change. The loop waits for the disk, so changes are made one at a time.
