@@ -3,7 +3,7 @@
 // loop. If it waited for them, it would have to reset every device with an unconfirmed warning.
 import queue
 import tasks
-import ./classroom { Classroom, Progress }
+import ./classroom { Progress }
 import ./state
 
 const retry_delay = 5s
@@ -16,7 +16,7 @@ pub fn run_beside(work: fn(fn(Progress))) {
       () => work(progress => { _ = queue.try_put(requests, progress) }),
       () => {
         while queue.pop(requests) is :ok(progress) {
-          save(progress)
+          save_running_time(progress)
           _ = queue.drain(requests)
         }
       },
@@ -24,12 +24,7 @@ pub fn run_beside(work: fn(fn(Progress))) {
   )
 }
 
-fn save(progress: Progress) {
-  claim never uses Classroom.load
-  claim never uses Classroom.advance
-  claim never uses Classroom.undo
-  claim never uses Classroom.adjust
-
+fn save_running_time(progress: Progress) {
   _ = state.change(room => room.record_progress(progress)) catch e {
     Log.line("can't save the step's time: {e}")
     _ = tasks.sleep(retry_delay)

@@ -6,7 +6,7 @@ import tasks
 import ./access { Access }
 import ./autosave
 import ./board { Board }
-import ./classroom { Classroom, Progress, Refusal }
+import ./classroom { Progress, Refusal }
 import ./clients { ClientId, Clients }
 import ./clocks { ListeningClock, uptime }
 import ./countdown
@@ -52,7 +52,7 @@ fn run_rounds(listener: net.Conn, access: Access, request_save: fn(Progress)) {
     view = state.read(room => hub.board.view(room, now))
     warning = screen.warning_in(view)
     if replace(edit hub.last_warning, warning) != warning {
-      hub.save_progress(now)
+      hub.save_warning_change(now)
       continue  // Time has passed, so the view may be out of date.
     }
 
@@ -78,19 +78,6 @@ fn Hub.update_board(edit self) -> Reading {
   now = clocks.read_both()
   @board.stopwatch.catch_up(now)
   now
-}
-
-// Saves the revision's time when a warning appears or expires, and before devices hear of that, so
-// that no restart can show it again.
-fn Hub.save_progress(edit self, now: Uptime) {
-  claim never uses Classroom.load
-  claim never uses Classroom.advance
-  claim never uses Classroom.undo
-  claim never uses Classroom.adjust
-
-  @clients.drop_unconfirmed()  // Any warning that they were sent is over.
-  progress = @board.stopwatch.progress(now)
-  _ = @save(room => room.record_progress(progress))  // The class goes on if this fails.
 }
 
 // When the round that updated the clients at `now` has to be followed by another.
@@ -176,6 +163,14 @@ fn Hub.carry_out(edit self, seen_revision: Int, take action: Action) -> Message 
   @commanded_at = read_at.uptime
   @clients.drop_unconfirmed()
   @save(room => request.apply(edit room, board))
+}
+
+// Saves the revision's time when a warning appears or expires, and before devices hear of that, so
+// that no restart can show it again. Unlike autosave's, this save has to be waited for.
+fn Hub.save_warning_change(edit self, now: Uptime) {
+  @clients.drop_unconfirmed()  // Any warning that they were sent is over.
+  progress = @board.stopwatch.progress(now)
+  _ = @save(room => room.record_progress(progress))  // The class goes on if this fails.
 }
 
 // Returns the reply to a change. The loop waits for the disk, so changes are made one at a time.

@@ -11,15 +11,32 @@ import system
 import server/saved_state
 import ./access { Access }
 import ./autosave
+import ./classroom { Classroom }
 import ./clients
 import ./hub
 import ./state { database }
 
 // The hub's claims about what's saved and sent can't be got around.
 claim never uses saved_state.Database.change except [state.change]
-claim never uses state.change except [hub.Hub.run_command, hub.Hub.save_progress, autosave.save]
-claim never uses state.change except [hub.Hub.save, autosave.save]
 claim never uses conns.Conns.send except [clients.Clients.send]
+
+// These two differ, since each lets off all that its functions call. The first says why a save can
+// be made: for a client's command, for a warning, or to keep the running time. The second says how:
+// every save that the loop waits for goes through Hub.save, which requires that no warning is
+// unconfirmed.
+claim never uses state.change except [
+  hub.Hub.run_command,
+  hub.Hub.save_warning_change,
+  autosave.save_running_time,
+]
+
+claim never uses state.change except [hub.Hub.save, autosave.save_running_time]
+
+// The server never begins a revision by itself.
+claim never uses Classroom.load except [hub.Hub.run_command]
+claim never uses Classroom.advance except [hub.Hub.run_command]
+claim never uses Classroom.undo except [hub.Hub.run_command]
+claim never uses Classroom.adjust except [hub.Hub.run_command]
 
 const shutdown_timeout = 5s
 
