@@ -52,8 +52,7 @@ fn serve(address: net.Address, access: Access) {
   hub.run(listener, access)
 }
 
-// The exit code is 2 for a bad setting, 3 if the data is in use, 4 if it's damaged, and 1 for any
-// other failure.
+// README.md lists the exit codes. This is pub so that the scenes can run it.
 pub fn main() {
   system.private_file_modes()  // so that this machine's other users can't read what it saves
   options = cli.read<Options>("visual-schedule")
