@@ -218,6 +218,38 @@ pub fn undoing_loses_no_warning(
   due?.index == taken_down or board.view(room, look.uptime).warning == due
 }
 
+// After a restart, an undo would carry on from no earlier than the date at the latest save, as the
+// mistaken step's time gives it. Between the advance and that save, the date says anything at all.
+pub fn restart_counts_the_mistaken_step(
+  take room: Classroom,
+  first_start: Uptime,
+  advance: Reading,
+  meanwhile: [Reading],
+  save: Uptime,
+  restart: Uptime,
+) -> Bool {
+  require 0s <= first_start <= advance.uptime <= save
+  require meanwhile.all(it => advance.uptime <= it.uptime <= save)
+  claim result
+
+  earlier_start = room.timing.started_at
+  var board = Board.resume(room, first_start)
+  board.stopwatch.catch_up(advance)
+  advanced_at = board.stopwatch.elapsed(advance.uptime)
+  room.advance(room.revision, advanced_at, long_enough, advance.date) catch _ { return true }
+  board = board.next(room, advance.uptime)
+  for reading in meanwhile {
+    invariant board.stopwatch.elapsed_if_undone(save)
+      >= (advance.date - earlier_start) + board.stopwatch.elapsed(save)
+
+    board.stopwatch.catch_up(reading)
+  }
+
+  room.record_progress(board.stopwatch.progress(save))
+  Board.resume(room, restart).stopwatch.elapsed_if_undone(restart)
+    >= (room.timing.started_at + room.timing.elapsed) - earlier_start
+}
+
 // Whenever the loop asks for no save, a restart would leave a timer with no more time than it had
 // 15 seconds before, whatever the date says. That goes for the current step, and the one that an
 // undo would go back to.
